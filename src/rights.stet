@@ -1,0 +1,37 @@
+// What can be held, and until when.
+import json { Json }
+import time
+
+// A name from one of the companies' systems, or a role's. It's compared exactly, so one with stray
+// spaces around it is refused rather than taken for a different name.
+pub type Name = Text
+  where is_tidy(it), "must be 1 to 200 bytes, with no control characters or spaces at its ends"
+
+fn is_tidy(text: Str) -> Bool {
+  1 <= text.size <= 200
+    and text.trim() == text
+    and text.bytes.all(byte => byte >= 32 and byte != 127)
+}
+
+pub data Right { repository: Name, permission: Name }
+pub Right is Ordered
+pub Right is Json
+
+// The last day on which something can be used, as a day number in UTC. `no_end` comes after every
+// date, so the later of two ends is always their `max`.
+pub type End = Int where -719_528 <= it <= no_end
+pub const no_end = 2_932_897
+
+pub fn end_of(last_day: time.Date?) -> End {
+  if last_day is some(date) { date.day_number() } else { no_end }
+}
+
+pub fn last_day(end: End) -> time.Date? {
+  if end == no_end { none } else { time.Date.from_day_number(end) }
+}
+
+test "an end date reads back as it was given" (date: time.Date?) {
+  expect last_day(end_of(date)) == date
+}
+
+expect end_of(time.Date.of(9999, 12, 31)) < no_end

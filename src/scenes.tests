@@ -1,0 +1,32 @@
+// Helpers for the tests that run the whole server, on a simulated network, disk and clock.
+import json
+import server/scenarios { Reply, TestClient, anonymous, as_user }
+
+pub const owner_settings: List<Text> = ["OWNER_NAME=olga", "OWNER_PASSWORD=olga's own password"]
+
+pub fn log_in(name: Str) -> TestClient {
+  login = json.object().put("name", name).put("password", "{name}'s own password").finish()
+  as_user(name).with_login(anonymous().post("/login", login))
+}
+
+// Gives each of `people` write access to each of `repositories`. Both are lists of words.
+pub fn load(
+  client: TestClient,
+  people: Str,
+  repositories: Str,
+  until: Str? = none,
+  company: Str = "Acme",
+) -> Reply {
+  var grants = List<Text>()
+  for person in people.words() {
+    for repository in repositories.words() {
+      grant =
+        json.object().put("person", person).put("repository", repository).put("permission", "write")
+      grants.push(
+        if until is some(date) { grant.put("until", date).finish() } else { grant.finish() }
+      )
+    }
+  }
+
+  client.post("/grants", "\{\"company\":{json.quote(company)},\"grants\":[{grants.join(",")}]}")
+}
