@@ -1,5 +1,5 @@
 import server/scenarios { anonymous, kill, start }
-import ./scenes { load, log_in, owner_settings }
+import ./scenes { add_account, load, log_in, new_user, owner_settings }
 
 with scenarios
 
@@ -28,5 +28,34 @@ test "a load with a bad grant, or a namesake from the other company, saves nothi
     expect load(olga, "bo", "web", company: "Acme ").status() == 400
     expect load(anonymous(), "bo", "web").status() == 401
     expect load(olga, "bo", "web").int_at("added") == 1
+  })
+}
+
+test "accounts are added and removed only by someone of a higher rank" {
+  with_server(() => {
+    (ada, lee) = (new_user("ada", "administrator"), new_user("lee", "lead"))
+    expect add_account(lee, "lou", "lead").status() == 403
+    expect add_account(ada, "abe", "administrator").status() == 403
+    expect load(lee, "ann", "api").status() == 403
+    expect load(ada, "ann", "api").status() == 200
+
+    lou_id = add_account(ada, "lou", "lead").text_at("id")
+    lou = log_in("lou")
+    accounts = ada.get("/accounts")
+    expect accounts.int_at("accounts.size") == 4 and accounts.text_at("accounts.0.rank") == "owner"
+    expect ada.delete("/accounts/{accounts.text_at("accounts.0.id")}").status() == 403
+    expect ada.delete("/accounts/{lou_id}").status() == 204
+    expect lou.post("/logout", "").status() == 401
+  })
+}
+
+test "a new password ends the old sessions" {
+  with_server(() => {
+    (lee, other_session) = (new_user("lee", "lead"), log_in("lee"))
+    change = `{"old_password":"lee's own password","password":"one that olga never saw"}`
+    expect lee.post("/password", change).status() == 200
+    expect other_session.post("/logout", "").status() == 401
+    login = `{"name":"lee","password":"one that olga never saw"}`
+    expect anonymous().post("/login", login).status() == 200
   })
 }

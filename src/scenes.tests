@@ -30,3 +30,14 @@ pub fn load(
 
   client.post("/grants", "\{\"company\":{json.quote(company)},\"grants\":[{grants.join(",")}]}")
 }
+
+pub fn add_account(client: TestClient, name: Str, rank: Str) -> Reply {
+  new = json.object().put("name", name).put("password", "{name}'s own password").put("rank", rank)
+  client.post("/accounts", new.finish())
+}
+
+// Has the owner add an account, and logs in to it.
+pub fn new_user(name: Str, rank: Str) -> TestClient {
+  expect add_account(log_in("olga"), name, rank).status() == 201
+  log_in(name)
+}
