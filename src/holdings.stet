@@ -1,11 +1,141 @@
-// What one person holds.
-import ./rights { End, Right }
+// What one person holds, and every way in which that can change.
+import server/store
+import ./rights { Bundle, End, Right }
 
-pub data Holdings { grants: Map<Right, End> = Map() }
+// A role's rights never change, so a membership is keyed by the rights themselves. What a person
+// can do then depends on this record alone, and no edit elsewhere can change it.
+pub type Holdings {
+  pub readonly grants: Map<Right, End> = Map(),
+  pub readonly memberships: Map<Bundle, End> = Map(),
+}
+
+pub Holdings is store.Row
+
+pub fn Holdings.new() -> Holdings { Holdings {} }
+
+// What "effective rights" means. The claims are about this, and the code never calls it.
+pub spec fn Holdings.allows(self, right: Right, day: Int) -> Bool {
+  (@grants.get(right) is some(end) and day <= end)
+    or any role, end in @memberships { role.rights.has(right) and day <= end }
+}
+
+pub spec fn Holdings.allows_same_as(self, other: Holdings) -> Bool {
+  every right: Right {
+    every day: Int { @allows(right, day) == other.allows(right, day) }
+  }
+}
+
+pub fn Holdings.assignments(self) -> Int { @grants.size + @memberships.size }
+
+// When the person loses a right, counting their grants and their roles.
+pub fn Holdings.end_of(self, right: Right) -> End? {
+  claim every day: Int { @allows(right, day) == (result is some(end) and day <= end) }
+
+  var latest: End? = @grants.get(right)
+  for role, end in @memberships {
+    if role.has(right) and (latest is none or (latest is some(other) and other < end)) {
+      latest = end
+    }
+  }
+
+  latest
+}
 
 // Gives a right until `end`, and returns whether that's more than the person had.
 pub fn Holdings.grant(edit self, right: Right, end: End) -> Bool {
-  if @grants.get(right) is some(held) and held >= end { return false }
+  claim every other: Right {
+    every day: Int {
+      @allows(other, day) == ((old self).allows(other, day) or (other == right and day <= end))
+    }
+  }
+
+  claim identical(@memberships, old @memberships)
+
+  if @end_of(right) is some(held) and held >= end { return false }
   @grants[right] = end
   true
+}
+
+// How a person would join a role. The membership ends with the first of the role's rights to end,
+// so it replaces only the grants that don't outlast it.
+pub data Conversion { end: End, replaced: List<Right>, saves: Int }
+
+// The last day on which the person has all of a role's rights.
+fn Holdings.end_of_all(self, role: Bundle) -> End? {
+  claim if result is some(end) {
+    every right in role.rights { @allows(right, end) }
+  }
+
+  claim every day: End {
+    if every right in role.rights { @allows(right, day) } { result is some(end) and day <= end }
+  }
+
+  var earliest: End = rights.no_end
+  for right in role.rights { earliest = min(earliest, try @end_of(right)) }
+  earliest
+}
+
+fn Holdings.is_replaced(self, right: Right, membership_end: End) -> Bool {
+  @grants.get(right) is some(end) and end <= membership_end
+}
+
+// Returns none if the person lacks one of the role's rights today, or joining would save nothing.
+pub fn Holdings.conversion(self, role: Bundle, today: End) -> Conversion? {
+  end = try @end_of_all(role)
+  if end < today { return none }
+  replaced = role.rights.filter(right => @is_replaced(right, end))
+  saves = if @memberships.has(role) { replaced.size } else { replaced.size - 1 }
+  if saves > 0 { Conversion { end, replaced, saves } } else { none }
+}
+
+pub fn Holdings.join(edit self, role: Bundle, today: End) -> Conversion? {
+  claim @allows_same_as(old self)
+  claim result == (old self).conversion(role, today)
+  claim if result is some(conversion) {
+    conversion.saves > 0 and @assignments() == (old self).assignments() - conversion.saves
+  } else {
+    identical(self, old self)
+  }
+
+  conversion = try @conversion(role, today)
+  prove if @memberships.get(role) is some(end) {
+    every right in role.rights { @allows(right, end) }
+  }
+
+  @memberships[role] = conversion.end
+  prove @allows_same_as(old self)
+  spec joined = self
+  for at, right in conversion.replaced {
+    invariant identical(@memberships, joined.memberships)
+    invariant @grants.size == joined.grants.size - at
+    invariant every other: Right {
+      @grants.get(other)
+        == if conversion.replaced[..at].has(other) { none } else { joined.grants.get(other) }
+    }
+
+    @grants.swap_remove(right)
+  }
+
+  prove @allows_same_as(joined)
+  conversion
+}
+
+// Turns a membership back into grants, apart from those that the person has anyway.
+pub fn Holdings.leave(edit self, role: Bundle) {
+  claim @allows_same_as(old self)
+  claim not @memberships.has(role)
+
+  end = @memberships.swap_remove(role) else return
+  spec without = self
+  for at, right in role.rights {
+    invariant identical(@memberships, without.memberships)
+    invariant every other: Right {
+      every day: Int {
+        @allows(other, day)
+          == (without.allows(other, day) or (role.rights[..at].has(other) and day <= end))
+      }
+    }
+
+    _ = @grant(right, end)
+  }
 }

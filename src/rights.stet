@@ -1,6 +1,9 @@
 // What can be held, and until when.
+import codec
 import json { Json }
+import sha256
 import time
+import server/store
 
 // A name from one of the companies' systems, or a role's. It's compared exactly, so one with stray
 // spaces around it is refused rather than taken for a different name.
@@ -35,3 +38,30 @@ test "an end date reads back as it was given" (date: time.Date?) {
 }
 
 expect end_of(time.Date.of(9999, 12, 31)) < no_end
+
+// A set of rights, which is all that a role is apart from its name. The rights are kept in order,
+// so two bundles of the same rights are equal.
+pub type Bundle { pub readonly rights: List<Right> }
+  claim every i in 1..@rights.size { @rights[i - 1] < @rights[i] }
+
+pub Bundle is store.Row
+
+pub fn Bundle.of(rights: [Right]) -> Bundle {
+  claim every right: Right { result.rights.has(right) == rights.has(right) }
+
+  var sorted = rights.sorted()
+  sorted.dedup()
+  Bundle { rights: sorted }
+}
+
+pub fn Bundle.has(self, right: Right) -> Bool {
+  claim result == @rights.has(right)
+
+  at = @rights.partition_point(each => each < right)
+  at < @rights.size and @rights[at] == right
+}
+
+// The same bundle has the same id, whether it's a proposal or a role.
+pub fn Bundle.id(self) -> Text { fingerprint(json.encode(@rights)) }
+
+pub fn fingerprint(text: Str) -> Text { codec.hex(sha256.sha256(text)[..16]) }

@@ -5,7 +5,7 @@ import ./holdings { Holdings }
 import ./rights { Name }
 
 // Someone who holds rights. They needn't have an account here.
-pub data Person { company: Name, holdings: Holdings = Holdings {} }
+pub data Person { company: Name, holdings: Holdings = Holdings() }
 
 // A person's name goes in a URL's path.
 pub type PersonName = Name

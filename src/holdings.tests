@@ -1,0 +1,48 @@
+import ./rights { no_end }
+import ./samples { bundle, letters, right }
+
+const today = 100
+
+fn holding(grants: [(Str, End)]) -> Holdings {
+  var holdings = Holdings()
+  for (letter, end) in grants { _ = holdings.grant(right(letter), end) }
+  holdings
+}
+
+test "a membership ends with its first right, and grants that outlast it are kept" {
+  before = holding([("a", 200), ("b", 200), ("c", no_end), ("d", 150)])
+  var holdings = copy before
+  conversion = holdings.join(bundle("abc"), today) else panic("it fits")
+  expect conversion.end == 200 and letters(conversion.replaced) == "ab" and conversion.saves == 1
+  expect letters(holdings.grants.keys().sorted()) == "cd"
+
+  holdings.leave(bundle("abc"))
+  expect holdings == before
+}
+
+test "nobody joins if they lack a right, if one has ended, or if it would save nothing" {
+  expect holding([("a", 200), ("b", 200)]).conversion(bundle("abc"), today) is none
+  expect holding([("a", 99), ("b", 99)]).conversion(bundle("ab"), today) is none
+  expect holding([("a", 100), ("b", 100)]).conversion(bundle("ab"), today) is not none
+  expect holding([("a", 200), ("b", 201)]).conversion(bundle("ab"), today) is none
+}
+
+test "roles can overlap, and leaving one restores only what the other doesn't give" {
+  var holdings = holding([("a", 200), ("b", 200), ("c", 200), ("d", 200), ("e", 200)])
+  expect holdings.join(bundle("abc"), today)?.saves == 2
+  expect holdings.join(bundle("cde"), today)?.saves == 1
+  holdings.leave(bundle("abc"))
+  expect letters(holdings.grants.keys()) == "ab"
+}
+
+test "a member whose rights were all renewed has their membership extended" {
+  var holdings = holding([("a", 200), ("b", 200)])
+  _ = holdings.join(bundle("ab"), today)
+  expect not holdings.grant(right("a"), 200)
+  expect holdings.grant(right("a"), 300) and holdings.grant(right("b"), 300)
+  expect holdings.join(bundle("ab"), today)?.saves == 2
+  expect holdings.memberships.values() == [300] and holdings.grants.is_empty()
+}
+
+expect bundle("cabba") == bundle("abc") and bundle("cab").id() == bundle("abc").id()
+expect bundle("ab").id() != bundle("abc").id()
