@@ -20,9 +20,7 @@ pub spec fn Holdings.allows(self, right: Right, day: Int) -> Bool {
 }
 
 pub spec fn Holdings.allows_same_as(self, other: Holdings) -> Bool {
-  every right: Right {
-    every day: Int { @allows(right, day) == other.allows(right, day) }
-  }
+  every right: Right, day: Int { @allows(right, day) == other.allows(right, day) }
 }
 
 pub fn Holdings.assignments(self) -> Int { @grants.size + @memberships.size }
@@ -39,6 +37,49 @@ pub fn Holdings.end_of(self, right: Right) -> End? {
   }
 
   latest
+}
+
+// All of the person's rights, each with the day that they lose it.
+pub fn Holdings.effective(self) -> Map<Right, End> {
+  claim every right: Right {
+    every day: Int {
+      @allows(right, day) == (result.get(right) is some(end) and day <= end)
+    }
+  }
+
+  var ends = copy @grants
+  for role, end in @memberships {
+    invariant every right: Right, day: Int {
+      lasts(ends, right, day)
+        == (lasts(@grants, right, day) or any done, until in @memberships {
+          not _rest.has(done) and done.rights.has(right) and day <= until
+        })
+    }
+
+    extend(edit ends, role, end)
+  }
+
+  ends
+}
+
+spec fn lasts(ends: Map<Right, End>, right: Right, day: Int) -> Bool {
+  ends.get(right) is some(end) and day <= end
+}
+
+fn extend(edit ends: Map<Right, End>, role: Bundle, end: End) {
+  claim every right: Right, day: Int {
+    lasts(ends, right, day)
+      == (lasts(old ends, right, day) or (role.rights.has(right) and day <= end))
+  }
+
+  for at, right in role.rights {
+    invariant every other: Right, day: Int {
+      lasts(ends, other, day)
+        == (lasts(old ends, other, day) or (role.rights[..at].has(other) and day <= end))
+    }
+
+    ends[right] = max(ends.get(right) else end, end)
+  }
 }
 
 // Gives a right until `end`, and returns whether that's more than the person had.
@@ -123,7 +164,9 @@ pub fn Holdings.join(edit self, role: Bundle, today: End) -> Conversion? {
 // Turns a membership back into grants, apart from those that the person has anyway.
 pub fn Holdings.leave(edit self, role: Bundle) {
   claim @allows_same_as(old self)
-  claim not @memberships.has(role)
+  claim every other: Bundle {
+    @memberships.has(other) == (other != role and (old @memberships).has(other))
+  }
 
   end = @memberships.swap_remove(role) else return
   spec without = self
@@ -138,4 +181,26 @@ pub fn Holdings.leave(edit self, role: Bundle) {
 
     _ = @grant(right, end)
   }
+}
+
+// Takes one right away. The person leaves any role that gives it, and keeps that role's others.
+pub fn Holdings.revoke(edit self, right: Right) {
+  claim every other: Right {
+    every day: Int {
+      @allows(other, day) == (other != right and (old self).allows(other, day))
+    }
+  }
+
+  roles = @memberships.keys().filter(role => role.has(right))
+  for at, role in roles {
+    invariant @allows_same_as(old self)
+    invariant every other: Bundle {
+      @memberships.has(other) == ((old @memberships).has(other) and not roles[..at].has(other))
+    }
+
+    @leave(role)
+  }
+
+  prove every role, _ in @memberships { not role.rights.has(right) }
+  @grants.swap_remove(right)
 }

@@ -46,3 +46,10 @@ test "a member whose rights were all renewed has their membership extended" {
 
 expect bundle("cabba") == bundle("abc") and bundle("cab").id() == bundle("abc").id()
 expect bundle("ab").id() != bundle("abc").id()
+
+test "revoking one of a role's rights leaves the person with its others" {
+  var holdings = holding([("a", 200), ("b", 200), ("c", no_end)])
+  _ = holdings.join(bundle("abc"), today)
+  holdings.revoke(right("c"))
+  expect holdings == holding([("a", 200), ("b", 200)])
+}

@@ -59,3 +59,27 @@ test "a new password ends the old sessions" {
     expect anonymous().post("/login", login).status() == 200
   })
 }
+
+test "a person's rights can be seen and revoked, and their history outlasts them" {
+  with_server(() => {
+    (olga, lee) = (log_in("olga"), new_user("lee", "lead"))
+    _ = load(olga, "ann bo", "web api", "2027-06-30")
+    expect lee.get("/people/ann").json_at("effective.0")
+      == `{"repository":"api","permission":"write","until":"2027-06-30"}`
+    first = lee.get("/people?limit=1")
+    expect lee.get("/people?from={first.text_at("next")}").text_at("people.0.name") == "bo"
+
+    api = `{"repository":"api","permission":"write"}`
+    expect lee.post("/people/ann/revoke", api).status() == 403
+    expect olga.post("/people/ann/revoke", api).status() == 204
+    expect olga.post("/people/ann/revoke", api).status() == 404
+    expect lee.get("/people/ann").int_at("effective.size") == 1
+
+    expect olga.delete("/people/ann").status() == 204
+    expect lee.get("/people/ann").status() == 404
+    history = lee.get("/people/ann/history")
+    expect history.int_at("history.size") == 3 and history.text_at("history.1.by") == "olga"
+    expect history.text_at("history.2.cause") == "revoked"
+    expect history.text_at("history.2.rights.0.repository") == "web"
+  })
+}

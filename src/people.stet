@@ -2,17 +2,24 @@
 import error
 import json { Json }
 import time
-import server/http { Request, Response, Staff }
+import server/http { Request, Response, SignedIn, Staff }
 import server/verbs { Verbs }
-import ./rights { Name, Right, end_of }
-import ./state { Person, PersonName, database }
+import ./rights { Name, Right, Term, end_of, terms }
+import ./state { Cause, Person, PersonName, State, database }
+import ./views { Paging, TermView, term_views }
 
 pub fn add_routes(edit router: http.Router<Text>) {
-  router.with(
-    http.Options { max_body: 4 << 20, cpu: 5s },
-    group => group.write("POST /grants", load),
-  )
+  router.read("GET /people", list)
+  router.read("GET /people/:name", show)
+  router.read("GET /people/:name/history", show_history)
+  router.write("POST /people/:name/revoke", revoke)
+  router.write("DELETE /people/:name", remove)
+  router.with(http.Options { max_body: 4 << 20 }, group => group.write("POST /grants", load))
 }
+
+// Generous for two companies, and small enough that a search for roles takes seconds at most.
+const max_people = 10_000
+const max_rights = 100_000
 
 data NewGrant { person: PersonName, repository: Name, permission: Name, until: time.Date? }
 data Load is Json { company: Name, grants: List<NewGrant> }
@@ -20,27 +27,120 @@ data Loaded is Json { added: Int, already_held: Int }
 
 fn load(caller: Staff<Text>, request: Request, load: Load) -> Response {
   by_person = load.grants.group_by(grant => copy grant.person)
-  database.write(request, caller, (state, _) => {
+  database.write(request, caller, (state, tx) => {
+    refuse_namesakes(state, load)
     var added = 0
     for name, grants in by_person {
       var person = state.people.get(name) else Person { company: load.company }
-
-      // Both companies may have an "alex", and merging the two would give each the other's rights.
-      if person.company != load.company {
-        fail error.with_field(
-          error.conflict("someone at another company has that name", code: "other_company"),
-          "grants[{load.grants.find_where(grant => grant.person == name) else panic("they're listed")}].person",
-        )
-      }
-
+      var gained = List<Term>()
       for grant in grants {
         right = Right { repository: grant.repository, permission: grant.permission }
-        if person.holdings.grant(right, end_of(grant.until)) { added += 1 }
+        end = end_of(grant.until)
+        if person.holdings.grant(right, end) { gained.push(Term { right, end }) }
       }
 
+      if gained.is_empty() { continue }
+      added += gained.size
       state.people.put(name, person)
+      state.record(edit tx, name, :loaded, gained)
     }
 
+    check_quota(state)
     http.json_of(200, Loaded { added, already_held: load.grants.size - added })
+  })
+}
+
+// Both companies may have an "alex", and merging the two would give each the other's rights.
+fn refuse_namesakes(state: State, load: Load) {
+  for at, grant in load.grants {
+    if state.people.read(grant.person, person => person.company != load.company) == true {
+      conflict = error.conflict("someone at another company has that name", code: "other_company")
+      fail error.with_field(conflict, "grants[{at}].person")
+    }
+  }
+}
+
+// This counts effective rights, so that dissolving a role can't take the service over its quota.
+fn check_quota(state: State) {
+  var held = 0
+  for row in state.people.all() { held += row.value().holdings.effective().size }
+  if state.people.size() > max_people or held > max_rights {
+    fail error.conflict(
+      "there's room for {max_people} people and {max_rights} rights",
+      code: "over_quota",
+    )
+  }
+}
+
+data PersonSummary { name: Text, company: Text, assignments: Int }
+data People { people: List<PersonSummary>, next: Text? }
+People is Json { writes_null = true }
+
+fn list(_: SignedIn<Text>, request: Request, paging: Paging) -> People {
+  database.read(request, state => {
+    page = state.people.all().page(paging.from, paging.limit, (name, person) => {
+      PersonSummary { name, company: person.company, assignments: person.holdings.assignments() }
+    })
+
+    People { people: page.items, next: page.next }
+  })
+}
+
+data PersonView is Json {
+  name: Text,
+  company: Text,
+  effective: List<TermView>,
+  grants: List<TermView>,
+}
+
+fn show(_: SignedIn<Text>, request: Request, name: Str) -> PersonView {
+  database.read(request, state => {
+    person = error.found(state.people.get(name))
+    PersonView {
+      name,
+      company: person.company,
+      effective: term_views(terms(person.holdings.effective())),
+      grants: term_views(terms(person.holdings.grants)),
+    }
+  })
+}
+
+data EntryView { cause: Cause, rights: List<TermView>, by: Text, at: Moment }
+data History { history: List<EntryView>, next: Text? }
+History is Json { writes_null = true }
+
+fn show_history(_: SignedIn<Text>, request: Request, name: Str, paging: Paging) -> History {
+  database.read(request, state => {
+    if state.history.count_under(name) == 0 { fail error.not_found() }
+    page = state.history.all().under(name).page(paging.from, paging.limit, (_, entry) => {
+      EntryView {
+        cause: entry.cause,
+        rights: term_views(entry.terms),
+        by: entry.signed.by,
+        at: entry.signed.at,
+      }
+    })
+
+    History { history: page.items, next: page.next }
+  })
+}
+
+fn revoke(caller: Staff<Text>, request: Request, name: Str, right: Right) -> Response {
+  database.write(request, caller, (state, tx) => {
+    var person = error.found(state.people.get(name))
+    end = error.found(person.holdings.end_of(right))
+    person.holdings.revoke(right)
+    state.people.put(name, person)
+    state.record(edit tx, name, :revoked, [Term { right, end }])
+    http.empty(204)
+  })
+}
+
+fn remove(caller: Staff<Text>, request: Request, name: Str) -> Response {
+  database.write(request, caller, (state, tx) => {
+    person = error.found(state.people.get(name))
+    state.record(edit tx, name, :revoked, terms(person.holdings.effective()))
+    state.people.remove(name)
+    http.empty(204)
   })
 }

@@ -33,6 +33,13 @@ pub fn last_day(end: End) -> time.Date? {
   if end == no_end { none } else { time.Date.from_day_number(end) }
 }
 
+// A right, and how long it's held for.
+pub data Term { right: Right, end: End }
+
+pub fn terms(ends: Map<Right, End>) -> List<Term> {
+  ends.map((right, end) => Term { right, end }).sorted_by(term => copy term.right)
+}
+
 test "an end date reads back as it was given" (date: time.Date?) {
   expect last_day(end_of(date)) == date
 }

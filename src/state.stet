@@ -2,7 +2,7 @@
 import server/saved_state { Tx }
 import server/store
 import ./holdings { Holdings }
-import ./rights { Name }
+import ./rights { End, Name, Right, Term }
 
 // Someone who holds rights. They needn't have an account here.
 pub data Person { company: Name, holdings: Holdings = Holdings() }
@@ -11,8 +11,29 @@ pub data Person { company: Name, holdings: Holdings = Holdings() }
 pub type PersonName = Name
   where not it.contains("/") and it != "." and it != "..", "can't have a slash, or be . or .."
 
-pub type State { pub people: store.Table<Text, Person> = store.Table() }
+// Who made a change, by their account's name, and when.
+pub data Signature { by: Text, at: Moment }
+
+pub fn signature(tx: Tx) -> Signature {
+  member = tx.members.get(tx.user_id) else panic("a change is made for a member")
+  Signature { by: member.name, at: tx.now }
+}
+
+// Why someone gained or lost rights.
+pub type Cause = loaded | revoked
+pub data Entry { cause: Cause, terms: List<Term>, signed: Signature }
+
+pub type State {
+  pub people: store.Table<Text, Person> = store.Table(),
+  pub history: store.Table<(Text, Text), Entry> = store.Table(),  // by person, oldest first
+}
+
 pub State is store.Tables
+
+// Every change to a person's effective rights has to call this, or the rules refuse it.
+pub fn State.record(edit self, edit tx: Tx, person: Str, cause: Cause, take terms: List<Term>) {
+  @history.insert((person, tx.new_id()), Entry { cause, terms, signed: signature(tx) })
+}
 
 pub const database = saved_state.Database<State>.new()
 
@@ -24,11 +45,25 @@ pub State is saved_state.Stored {
   keeps_members = true
 
   fn rules(before: State, after: State, edit tx: Tx) {
-    State { people } = after
+    State { people, history } = after
 
     tx.guard_rule(
       "only an administrator changes what people hold",
       tx.role >= administrator_rank or people.all_changes(before.people, (_, _, _) => false),
     )
+
+    tx.guard_rule(
+      "nobody gains or loses a right unless their history says why",
+      people.all_changes(before.people, (name, was, now) => {
+        history.count_under(name) > before.history.count_under(name)
+          or rights_of(was) == rights_of(now)
+      }),
+    )
+
+    tx.guard_rule("history is only added to", history.all_old_rows(before.history, _ => false))
   }
+}
+
+fn rights_of(person: Person?) -> Map<Right, End> {
+  if person is some(found) { found.holdings.effective() } else { Map() }
 }

@@ -1,0 +1,46 @@
+// These break each rule in `State.rules` on purpose. The routes never do, so nothing else would
+// notice if a rule were weakened or removed.
+import ./samples { right }
+
+const signed = Signature { by: "olga", at: Moment.epoch() }
+
+fn give(edit state: State, name: Str, letter: Str, end: End) {
+  var person = state.people.get(name) else Person { company: "Acme" }
+  _ = person.holdings.grant(right(letter), end)
+  state.people.put(name, person)
+}
+
+fn note(edit state: State, name: Str, id: Str) {
+  state.history.put((name, id), Entry { cause: :loaded, terms: [], signed })
+}
+
+// Whether the rules let someone of that rank make an edit, when Ann has a, b and c until day 200.
+fn is_allowed(rank: Int, make_edit: fn(edit State)) -> Bool {
+  var before = State {}
+  for letter in ["a", "b", "c"] { give(edit before, "ann", letter, 200) }
+  note(edit before, "ann", "1")
+  var after = copy before, tx = saved_state.fake_tx("olga", Moment.epoch(), rank)
+  make_edit(edit after)
+  saved_state.run_rules(before, after, edit tx)
+  tx.broken_rule is none
+}
+
+test "only an administrator changes what people hold" {
+  rank = each(0, administrator_rank)
+  expect is_allowed(rank, state => {
+    give(edit state, "ann", "d", 200)
+    note(edit state, "ann", "2")
+  }) == (rank == administrator_rank)
+}
+
+test "nobody gains or loses a right, or a day of one, unless their own history says why" {
+  expect not is_allowed(owner_rank, state => give(edit state, "ann", "d", 200))
+  expect not is_allowed(owner_rank, state => give(edit state, "ann", "a", 201))
+  expect not is_allowed(owner_rank, state => state.people.remove("ann"))
+  expect not is_allowed(owner_rank, state => {
+    give(edit state, "bo", "a", 200)
+    note(edit state, "ann", "2")
+  })
+}
+
+expect not is_allowed(owner_rank, state => state.history.remove(("ann", "1")))
