@@ -1,0 +1,107 @@
+// A greedy search for bundles that many rows share. It works on numbers alone, and only suggests:
+// plan.stet works out who would really join, and what that saves.
+//
+// Each right is a seed. A seed grows by the right that most of its remaining rows have, and its
+// bundle is the stage of that growth which saves the most. The best seed's bundle is suggested
+// first.
+
+pub type Search {
+  rows: List<List<Size>>,     // each row's rights, in order
+  holders: List<List<Size>>,  // each right's rows
+  seeds: Heap<Seed>,
+  counts: List<Int>,  // Scratch space for `grow`, which leaves it all zero.
+}
+
+// `saves` is what the seed's bundle saved when it was last grown, or at first a limit on that.
+data Seed { right: Size, saves: Int }
+
+fn is_better(a: Seed, b: Seed) -> Bool { (-a.saves, a.right) < (-b.saves, b.right) }
+
+// Rights are numbered from 0 up to `right_count`, and no row has one twice.
+pub fn Search.new(take rows: List<List<Size>>, right_count: Size) -> Search {
+  var holders = List.filled(right_count, List<Size>()), limits = List.filled(right_count, 0)
+  for at in 0..rows.size {
+    rows[at].sort()
+    for right in rows[at] {
+      holders[right].push(at)
+      limits[right] += rows[at].size - 1
+    }
+  }
+
+  seeds = List.filled_by(right_count, right => Seed { right: Size(right), saves: limits[right] })
+  Search { rows, holders, seeds: Heap.of(seeds, is_better), counts: List.filled(right_count, 0) }
+}
+
+// Takes a right out of a row, once a role accounts for it.
+pub fn Search.cover(edit self, row: Size, right: Size) {
+  @rows[row].retain(each => each != right)
+  @holders[right].retain(each => each != row)
+}
+
+// Returns the best bundle that it can find among those that `is_allowed`. Before the next call,
+// `cover` that bundle's rights in the rows that have it, or it will be found again.
+pub fn Search.next(edit self, is_allowed: fn([Size]) -> Bool) -> List<Size>? {
+  // Covering seldom makes a seed better, so only those that might still be the best are regrown.
+  loop {
+    right = (try @seeds.pop(is_better)).right
+    (bundle, saves) = best_stage(@grow(right), is_allowed) else continue
+    is_best = @seeds.peek() is not some(rival) or saves >= rival.saves
+    @seeds.push(Seed { right, saves }, is_better)
+    if is_best { return bundle }
+  }
+}
+
+// A right that was added to a growing bundle, and how many rows have the bundle up to there.
+data Stage { right: Size, rows: Int }
+
+fn Search.grow(edit self, seed: Size) -> List<Stage> {
+  var rows = copy @holders[seed], candidates = List<Size>()
+  if rows.size < 2 { return [] }
+  for row in rows {
+    for right in @rows[row] {
+      if @counts[right] == 0 and right != seed { candidates.push(right) }
+      @counts[right] += 1
+    }
+  }
+
+  touched = candidates + [seed]
+  var stages: List<Stage> = [Stage { right: seed, rows: rows.size }]
+  loop {
+    for right in candidates {
+      if @counts[right] == rows.size { stages.push(Stage { right, rows: rows.size }) }
+    }
+
+    candidates.retain(right => 2 <= @counts[right] < rows.size)
+    commonest = candidates.max_by(right => @counts[right]) else break
+    var kept = List<Size>()
+    for row in rows {
+      if has(@rows[row], commonest) {
+        kept.push(row)
+      } else {
+        for right in @rows[row] { @counts[right] -= 1 }
+      }
+    }
+
+    rows = kept
+  }
+
+  for right in touched { @counts[right] = 0 }
+  stages
+}
+
+fn has(sorted: [Size], right: Size) -> Bool {
+  sorted.get(sorted.partition_point(each => each < right)) == right
+}
+
+// Returns the allowed bundle that saves the most, and what it saves.
+fn best_stage(stages: [Stage], is_allowed: fn([Size]) -> Bool) -> (List<Size>, Int)? {
+  // Each row trades its rights for one membership, and the role itself lists the rights once.
+  var savings = List.filled_by(stages.size, at => stages[at].rows * at - (at + 1))
+  loop {
+    best = try savings.find_max_by(saves => saves)
+    if savings[best] <= 0 { return none }
+    bundle = stages[..best + 1].map(stage => stage.right)
+    if is_allowed(bundle) { return (bundle, savings[best]) }
+    savings[best] = 0
+  }
+}

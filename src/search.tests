@@ -1,0 +1,42 @@
+// Runs a search to its end. Each word is a row or a bundle, and each letter is a right.
+fn bundles_in(words: Str, refused: [Str] = []) -> List<Text> {
+  var rows = words.words().map(word => word.bytes.map(letter => Size(letter - 'a')))
+  var search = Search(rows, 26), found = List<Text>()
+  while search.next(bundle => not refused.has(spelled(bundle))) is some(bundle) {
+    found.push(spelled(bundle))
+    for at in 0..rows.size {
+      if not bundle.all(right => rows[at].has(right)) { continue }
+      rows[at].retain(right => not bundle.has(right))
+      for right in bundle { search.cover(at, right) }
+    }
+  }
+
+  found
+}
+
+fn spelled(bundle: [Size]) -> Text {
+  bundle.sorted().map(right => "{Char(u8(right) + 'a')}").join("")
+}
+
+test "a bundle is found only if it saves something" {
+  expect bundles_in("").is_empty()
+  expect bundles_in("abcdef").is_empty()
+  expect bundles_in("a a a a a").is_empty()
+  expect bundles_in("ab ab").is_empty()
+  expect bundles_in("ab ab ab") == ["ab"]
+  expect bundles_in("abc abc") == ["abc"]
+}
+
+test "the bundle that saves the most comes first, whatever strays are around it" {
+  expect bundles_in("xyq xyr xys abcdt abcdu abcdv abcdq") == ["abcd", "xy"]
+}
+
+test "a bundle is found even though each of its rights is commoner in another" {
+  expect bundles_in("apq apq apq apq apq brs brs brs brs ab ab ab") == ["apq", "brs", "ab"]
+}
+
+test "a bundle that's refused gives way to a different one" {
+  expect bundles_in("abc abc abc abc ab", ["abc"]) == ["ab"]
+  expect bundles_in("abc abc abc abc ab", ["abc", "ab"]) == ["ac"]
+  expect bundles_in("ab ab ab", ["ab"]).is_empty()
+}
