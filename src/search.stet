@@ -7,7 +7,7 @@
 
 pub type Search {
   rows: List<List<Size>>,     // each row's rights, in order
-  holders: List<List<Size>>,  // each right's rows
+  holders: List<List<Size>>,  // each right's rows, including covered ones until it's next grown
   seeds: Heap<Seed>,
   counts: List<Int>,  // Scratch space for `grow`, which leaves it all zero.
 }
@@ -33,10 +33,7 @@ pub fn Search.new(take rows: List<List<Size>>, right_count: Size) -> Search {
 }
 
 // Takes a right out of a row, once a role accounts for it.
-pub fn Search.cover(edit self, row: Size, right: Size) {
-  @rows[row].retain(each => each != right)
-  @holders[right].retain(each => each != row)
-}
+pub fn Search.cover(edit self, row: Size, right: Size) { @rows[row].retain(each => each != right) }
 
 // Returns the best bundle that it can find among those that `is_allowed`. Before the next call,
 // `cover` that bundle's rights in the rows that have it, or it will be found again.
@@ -55,6 +52,7 @@ pub fn Search.next(edit self, is_allowed: fn([Size]) -> Bool) -> List<Size>? {
 data Stage { right: Size, rows: Int }
 
 fn Search.grow(edit self, seed: Size) -> List<Stage> {
+  @holders[seed].retain(row => has(@rows[row], seed))
   var rows = copy @holders[seed], candidates = List<Size>()
   if rows.size < 2 { return [] }
   for row in rows {

@@ -1,0 +1,50 @@
+import ./rights { no_end }
+import ./samples { bundle, letters, right }
+
+const today = 100
+
+// Each word is a person's rights. A capital ends on day 200, and any other letter never does.
+fn people_with(words: Str) -> Map<Text, Holdings> {
+  var people = Map<Text, Holdings>()
+  for word in words.words() {
+    var holdings = Holdings()
+    for letter in word.bytes {
+      _ = holdings.grant(
+        right("{Char(letter.lower_ascii())}"),
+        if letter < 'a' { 200 } else { no_end },
+      )
+    }
+
+    people["p{people.size}"] = holdings
+  }
+
+  people
+}
+
+// Each proposal's rights, its number of members and what it saves.
+fn proposed(words: Str, choices: Choices = Choices {}, day: End = today) -> List<Text> {
+  plan(people_with(words), choices, day).proposals.map((rights, proposal) => {
+    "{letters(rights.rights)} x{proposal.members.size} saves {proposal.saves}"
+  })
+}
+
+test "people whose rights end on different days can share a role" {
+  expect proposed("abc ABC abc") == ["abc x3 saves 3"]
+  expect proposed("abc abc ABc") == ["abc x3 saves 2"]
+  expect proposed("abc abc Abc") == ["abc x2 saves 1"]
+}
+
+test "grants that have ended aren't made into a role" {
+  expect proposed("ABC ABC", day: 200) == ["abc x2 saves 1"]
+  expect proposed("ABC ABC", day: 201).is_empty()
+}
+
+test "someone can be in two roles that overlap, and the shared grant is counted once" {
+  expect proposed("abcd abcd abcd def def def abcdef") == ["abcd x4 saves 8", "def x4 saves 4"]
+}
+
+test "the remainder is worked out again without a rejected bundle" {
+  words = "abc abc abc abc ab"
+  expect proposed(words) == ["abc x4 saves 5"]
+  expect proposed(words, Choices { rejected: Set.of([bundle("cba")]) }) == ["ab x5 saves 3"]
+}
