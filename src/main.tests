@@ -1,5 +1,5 @@
 import server/scenarios { anonymous, kill, start }
-import ./scenes { add_account, load, log_in, new_user, owner_settings }
+import ./scenes { add_account, load, log_in, new_user, owner_settings, proposal, proposed }
 
 with scenarios
 
@@ -81,5 +81,44 @@ test "a person's rights can be seen and revoked, and their history outlasts them
     expect history.int_at("history.size") == 3 and history.text_at("history.1.by") == "olga"
     expect history.text_at("history.2.cause") == "revoked"
     expect history.text_at("history.2.rights.0.repository") == "web"
+  })
+}
+
+test "a proposal shows who from each company would join, and until when" {
+  with_server(() => {
+    olga = log_in("olga")
+    expect proposed(olga).is_empty()
+    _ = load(olga, "ann bo", "a b c")
+    _ = load(olga, "cy", "a b c d", "2027-06-30", company: "Birch")
+    plan = olga.get("/proposals")
+    expect plan.int_at("assignments") == 10 and plan.int_at("if_all_adopted") == 7
+    expect olga.get(proposal("abc")).json_at("members.2")
+      == `{"person":"cy","company":"Birch","until":"2027-06-30","replaces":3}`
+    expect olga.get(proposal("ab")).status() == 404
+  })
+}
+
+test "a rejected bundle stays rejected after a restart, however many more people have it" {
+  with_server(() => {
+    (olga, lee) = (log_in("olga"), new_user("lee", "lead"))
+    _ = load(olga, "ann bo cy di", "a b c")
+    _ = load(olga, "ed", "a b")
+    expect proposed(lee) == ["abc x4 saves 5"]
+    for _ in 0..2 {
+      expect lee.with_header("idempotency-key", "k").post("{proposal("abc")}/reject", "").status()
+        == 204
+    }
+
+    expect proposed(lee) == ["ab x5 saves 3"]
+    expect lee.get("/decisions").text_at("decisions.0.by") == "lee"
+
+    kill()
+    start([])
+    _ = load(olga, "flo gus", "c b a")
+    expect proposed(lee) == ["ab x7 saves 5"]
+
+    // With one more right it's a different bundle.
+    _ = load(olga, "ann bo cy di flo gus", "d")
+    expect proposed(lee) == ["abcd x6 saves 14"]
   })
 }

@@ -29,6 +29,8 @@ pub fn end_of(last_day: time.Date?) -> End {
   if last_day is some(date) { date.day_number() } else { no_end }
 }
 
+pub fn day_of(moment: Moment) -> End { time.date(moment).day_number() }
+
 pub fn last_day(end: End) -> time.Date? {
   if end == no_end { none } else { time.Date.from_day_number(end) }
 }

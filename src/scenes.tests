@@ -1,6 +1,8 @@
 // Helpers for the tests that run the whole server, on a simulated network, disk and clock.
-import json
+import json { Json }
 import server/scenarios { Reply, TestClient, anonymous, as_user }
+import ./rights { Right }
+import ./samples { bundle, letters }
 
 pub const owner_settings: List<Text> = ["OWNER_NAME=olga", "OWNER_PASSWORD=olga's own password"]
 
@@ -40,4 +42,16 @@ pub fn add_account(client: TestClient, name: Str, rank: Str) -> Reply {
 pub fn new_user(name: Str, rank: Str) -> TestClient {
   expect add_account(log_in("olga"), name, rank).status() == 201
   log_in(name)
+}
+
+// The path of the proposal for a bundle, in which each letter is a repository.
+pub fn proposal(letters: Str) -> Text { "/proposals/{bundle(letters).id()}" }
+
+data Listed { rights: List<Right>, people: Int, saves: Int }
+data Listing is Json { proposals: List<Listed> }
+
+// Each proposal's repositories, its number of people and what it saves.
+pub fn proposed(client: TestClient) -> List<Text> {
+  json.decode<Listing>(client.get("/proposals").body).proposals
+    .map(each => { "{letters(each.rights)} x{each.people} saves {each.saves}" })
 }

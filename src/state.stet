@@ -2,7 +2,7 @@
 import server/saved_state { Tx }
 import server/store
 import ./holdings { Holdings }
-import ./rights { End, Name, Right, Term }
+import ./rights { Bundle, End, Name, Right, Term }
 
 // Someone who holds rights. They needn't have an account here.
 pub data Person { company: Name, holdings: Holdings = Holdings() }
@@ -23,9 +23,15 @@ pub fn signature(tx: Tx) -> Signature {
 pub type Cause = loaded | revoked
 pub data Entry { cause: Cause, terms: List<Term>, signed: Signature }
 
+// What people have decided about a bundle. One that nobody has decided on isn't stored, since
+// proposals are worked out afresh for each request.
+pub type Status = rejected
+pub data Decision { bundle: Bundle, status: Status, signed: Signature }
+
 pub type State {
   pub people: store.Table<Text, Person> = store.Table(),
   pub history: store.Table<(Text, Text), Entry> = store.Table(),  // by person, oldest first
+  pub decisions: store.Table<Text, Decision> = store.Table(),     // by the bundle's id
 }
 
 pub State is store.Tables
@@ -33,6 +39,18 @@ pub State is store.Tables
 // Every change to a person's effective rights has to call this, or the rules refuse it.
 pub fn State.record(edit self, edit tx: Tx, person: Str, cause: Cause, take terms: List<Term>) {
   @history.insert((person, tx.new_id()), Entry { cause, terms, signed: signature(tx) })
+}
+
+pub fn State.status(self, bundle: Bundle) -> Status? { @decisions.get(bundle.id())?.status }
+
+pub fn State.decide(edit self, tx: Tx, bundle: Bundle, take status: Status) {
+  @decisions.put(bundle.id(), Decision { bundle, status, signed: signature(tx) })
+}
+
+pub fn State.assignments(self) -> Int {
+  var total = 0
+  for row in @people.all() { total += row.value().holdings.assignments() }
+  total
 }
 
 pub const database = saved_state.Database<State>.new()
@@ -45,7 +63,7 @@ pub State is saved_state.Stored {
   keeps_members = true
 
   fn rules(before: State, after: State, edit tx: Tx) {
-    State { people, history } = after
+    State { people, history, decisions } = after
 
     tx.guard_rule(
       "only an administrator changes what people hold",
@@ -61,6 +79,11 @@ pub State is saved_state.Stored {
     )
 
     tx.guard_rule("history is only added to", history.all_old_rows(before.history, _ => false))
+
+    tx.guard_rule(
+      "a rejection is final",
+      decisions.all_old_rows(before.decisions, decision => decision.status is not :rejected),
+    )
   }
 }
 

@@ -1,6 +1,6 @@
 // These break each rule in `State.rules` on purpose. The routes never do, so nothing else would
 // notice if a rule were weakened or removed.
-import ./samples { right }
+import ./samples { bundle, right }
 
 const signed = Signature { by: "olga", at: Moment.epoch() }
 
@@ -14,11 +14,17 @@ fn note(edit state: State, name: Str, id: Str) {
   state.history.put((name, id), Entry { cause: :loaded, terms: [], signed })
 }
 
-// Whether the rules let someone of that rank make an edit, when Ann has a, b and c until day 200.
+fn decide(edit state: State, letters: Str, take status: Status) {
+  state.decisions.put(bundle(letters).id(), Decision { bundle: bundle(letters), status, signed })
+}
+
+// Whether the rules let someone of that rank make an edit, when Ann has a, b and c until day 200,
+// and the bundle xy has been rejected.
 fn is_allowed(rank: Int, make_edit: fn(edit State)) -> Bool {
   var before = State {}
   for letter in ["a", "b", "c"] { give(edit before, "ann", letter, 200) }
   note(edit before, "ann", "1")
+  decide(edit before, "xy", :rejected)
   var after = copy before, tx = saved_state.fake_tx("olga", Moment.epoch(), rank)
   make_edit(edit after)
   saved_state.run_rules(before, after, edit tx)
@@ -44,3 +50,8 @@ test "nobody gains or loses a right, or a day of one, unless their own history s
 }
 
 expect not is_allowed(owner_rank, state => state.history.remove(("ann", "1")))
+
+test "a rejection is final" {
+  expect is_allowed(0, state => decide(edit state, "ab", :rejected))
+  expect not is_allowed(owner_rank, state => state.decisions.remove(bundle("xy").id()))
+}
