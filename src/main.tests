@@ -1,5 +1,7 @@
 import server/scenarios { anonymous, kill, start }
-import ./scenes { add_account, load, log_in, new_user, owner_settings, proposal, proposed }
+import ./scenes {
+  add_account, load, log_in, new_user, owner_settings, proposal, proposed, set_name,
+}
 
 with scenarios
 
@@ -120,5 +122,25 @@ test "a rejected bundle stays rejected after a restart, however many more people
     // With one more right it's a different bundle.
     _ = load(olga, "ann bo cy di flo gus", "d")
     expect proposed(lee) == ["abcd x6 saves 14"]
+  })
+}
+
+test "a named proposal stands until its name is withdrawn, and no two share a name" {
+  with_server(() => {
+    (olga, lee) = (log_in("olga"), new_user("lee", "lead"))
+    _ = load(olga, "ann bo cy", "a b c")
+    expect set_name(lee, "abc", "Payments").status() == 204
+    _ = load(olga, "ann bo cy", "d e")
+    expect proposed(lee) == ["abc x3 saves 3", "de x3 saves 1"]
+    expect set_name(lee, "de", "PAYMENTS").text_at("error") == "name_taken"
+    expect set_name(lee, "abc", "Billing").status() == 204
+    expect lee.get(proposal("abc")).text_at("name") == "Billing"
+
+    expect lee.delete("{proposal("abc")}/name").status() == 204
+    expect proposed(lee) == ["abcde x3 saves 7"]
+
+    // Withdrawing a name is no way to undo a rejection.
+    expect lee.post("{proposal("abcde")}/reject", "").status() == 204
+    expect lee.delete("{proposal("abcde")}/name").status() == 409
   })
 }

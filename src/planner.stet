@@ -4,22 +4,63 @@ import ./plan { Plan }
 import ./rights { Bundle, End, Right }
 import ./search { Search }
 
-pub data Choices { rejected: Set<Bundle> = Set() }
+// A proposal that a team lead has named, and the people whom it was for at the time.
+pub data Draft { bundle: Bundle, people: Set<Text> }
+
+pub data Choices {
+  rejected: Set<Bundle> = Set(),
+  drafts: List<Draft> = [],  // in the order that they were named
+}
+
+// The named proposals alone. Each has first call on its own people's grants, but not on anyone
+// else's, or naming a small bundle would break up every larger one that contains it.
+pub fn plan_drafts(take people: Map<Text, Holdings>, choices: Choices, today: End) -> Plan {
+  claim identical(result.rejected, choices.rejected)
+
+  var plan = Plan(people, choices.rejected, today)
+  for draft in choices.drafts { _ = plan.offer(draft.bundle, draft.people) }
+  plan
+}
 
 pub fn plan(take people: Map<Text, Holdings>, choices: Choices, today: End) -> Plan {
   claim every bundle, proposal in result.proposals {
     proposal.saves > 0 and not choices.rejected.has(bundle)
   }
 
-  var plan = Plan(people, choices.rejected, today)
+  var plan = plan_drafts(people, choices, today)
   var pool = Pool(plan.people, today)
-  while pool.next(choices.rejected) is some(bundle) {
-    members = plan.offer(bundle, pool.candidates(bundle))
-      else panic("whoever has a bundle in one row can join it, and saves what the search counted")
+  var chosen = Heap.of(
+    choices.drafts.map(draft => Rival { bundle: draft.bundle, saves: Int.max_value() }),
+    is_better,
+  )
+
+  // A bundle that people have chosen takes in others who fit, unless a new one would save more.
+  loop {
+    found = pool.next(choices.rejected)
+    bundle = take_best(edit chosen, plan, pool, found?.saves else 1) else found?.bundle else break
+    members =
+      plan.offer(bundle, pool.candidates(bundle)) else panic("it was found to save something")
     for name, conversion in members { pool.cover(name, conversion.replaced) }
   }
 
   plan
+}
+
+// A bundle, and the most that it could still save.
+data Rival { bundle: Bundle, saves: Int }
+
+fn is_better(a: Rival, b: Rival) -> Bool { a.saves > b.saves }
+
+// Removes and returns the bundle that would save the most, if that's at least `floor`.
+fn take_best(edit rivals: Heap<Rival>, plan: Plan, pool: Pool, floor: Int) -> Bundle? {
+  while rivals.peek() is some(top) and top.saves >= floor {
+    Rival { bundle, saves: limit } = try rivals.pop(is_better)
+    saves = plan.preview(bundle, pool.candidates(bundle)).saves
+    if saves == limit { return bundle }
+    rivals.push(Rival { bundle, saves }, is_better)
+  }
+
+  none
 }
 
 // The grants that are still in force and that no proposal accounts for, numbered for the search.
@@ -68,11 +109,11 @@ fn bundle_of(rights: Set<Right>, numbers: [Size]) -> Bundle {
   Bundle.of(numbers.map(number => copy rights.key_at(number)))
 }
 
-fn Pool.next(edit self, rejected: Set<Bundle>) -> Bundle? {
-  numbers = try @search.next(
+fn Pool.next(edit self, rejected: Set<Bundle>) -> Rival? {
+  found = try @search.next(
     numbers => rejected.is_empty() or not rejected.has(bundle_of(@rights, numbers))
   )
-  bundle_of(@rights, numbers)
+  Rival { bundle: bundle_of(@rights, found.bundle), saves: found.saves }
 }
 
 // The holders of the bundle's rarest right, who include everyone that could join it.

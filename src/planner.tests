@@ -48,3 +48,24 @@ test "the remainder is worked out again without a rejected bundle" {
   expect proposed(words) == ["abc x4 saves 5"]
   expect proposed(words, Choices { rejected: Set.of([bundle("cba")]) }) == ["ab x5 saves 3"]
 }
+
+fn draft(rights: Str, people: Str) -> Draft {
+  Draft { bundle: bundle(rights), people: Set.of(people.words().map(name => copy name)) }
+}
+
+test "a named proposal keeps its people when a better bundle turns up" {
+  choices = Choices { drafts: [draft("ab", "p0 p1 p2")] }
+  expect proposed("abcde abcde abcde", choices) == ["ab x3 saves 1", "cde x3 saves 3"]
+}
+
+test "a named proposal takes in newcomers, but doesn't break up a larger bundle" {
+  choices = Choices { drafts: [draft("ab", "p0 p1 p2")] }
+  expect proposed("ab ab ab abz abcdef abcdef", choices) == ["ab x4 saves 2", "abcdef x2 saves 4"]
+
+  // Here each would save 3 more, and a tie goes to the one that was chosen.
+  expect proposed("ab ab ab abz abcde abcde", choices) == ["ab x6 saves 4", "cde x2 saves 1"]
+}
+
+test "a named proposal that no longer saves anything isn't proposed" {
+  expect proposed("ab ab a", Choices { drafts: [draft("ab", "p0 p1 p2 gone")] }).is_empty()
+}

@@ -7,9 +7,9 @@ import server/http { Request, Response, SignedIn }
 import server/verbs { Verbs }
 import ./holdings { Holdings }
 import ./plan { Plan, Proposal }
-import ./planner { Choices }
-import ./rights { Bundle, End, Right, day_of, last_day }
-import ./state { State, database }
+import ./planner { Choices, Draft }
+import ./rights { Bundle, End, Name, Right, day_of, last_day }
+import ./state { Decision, Naming, State, database }
 import ./views { Paging }
 
 // For a route that runs the search.
@@ -17,22 +17,28 @@ pub const searches = http.Options { cpu: 20s }
 
 pub fn add_routes(edit router: http.Router<Text>) {
   router.read("GET /decisions", list_decisions)
+  router.write("DELETE /proposals/:id/name", withdraw_name)
   router.with(searches, group => {
     group.read("GET /proposals", list)
     group.read("GET /proposals/:id", show)
+    group.write("PUT /proposals/:id/name", set_name)
     group.write("POST /proposals/:id/reject", reject)
   })
 }
 
 fn choices_in(state: State) -> Choices {
-  var choices = Choices {}
-  for decision in state.decisions.all().values() {
-    match decision.status {
-      :rejected => choices.rejected.add(decision.bundle)
+  var rejected = Set<Bundle>(), drafts = List<(Text, Draft)>()
+  for Decision { bundle, status, .. } in state.decisions.all().values() {
+    match status {
+      :named(naming) => drafts.push((naming.order, Draft { bundle, people: naming.people }))
+      :rejected => rejected.add(bundle)
     }
   }
 
-  choices
+  Choices {
+    rejected,
+    drafts: drafts.sorted_by(((order, _)) => copy order).map(((_, draft)) => copy draft),
+  }
 }
 
 fn plan_for(state: State, today: End) -> Plan {
@@ -59,11 +65,29 @@ pub fn find(request: Request, id: Str) -> Found? {
   database.read(request, state => find_in(state, id, today))
 }
 
-data ProposalView is Json { id: Text, rights: List<Right>, people: Int, saves: Int }
+type Standing = found | named
 
-fn proposal_view(bundle: Bundle, proposal: Proposal) -> ProposalView {
+data ProposalView {
+  id: Text,
+  status: Standing,
+  name: Text?,
+  rights: List<Right>,
+  people: Int,
+  saves: Int,
+}
+
+ProposalView is Json { writes_null = true }
+
+fn proposal_view(state: State, bundle: Bundle, proposal: Proposal) -> ProposalView {
+  status = state.status(bundle)
   ProposalView {
     id: bundle.id(),
+    status: match status {
+      none => :found
+      some(:named(_)) => :named
+      some(:rejected) => panic("a rejected bundle isn't proposed")
+    },
+    name: status?.role_name(),
     rights: bundle.rights,
     people: proposal.members.size,
     saves: proposal.saves,
@@ -75,8 +99,8 @@ data PlanView is Json { assignments: Int, if_all_adopted: Int, proposals: List<P
 fn list(_: SignedIn<Text>, request: Request) -> PlanView {
   today = day_of(Clock.now())
   database.read(request, state => {
-    proposals =
-      plan_for(state, today).proposals.map((bundle, proposal) => proposal_view(bundle, proposal))
+    proposals = plan_for(state, today).proposals
+      .map((bundle, proposal) => proposal_view(state, bundle, proposal))
     assignments = state.assignments()
     PlanView {
       assignments,
@@ -103,16 +127,46 @@ fn show(_: SignedIn<Text>, request: Request, id: Str) -> ProposalDetail {
       replaces: conversion.replaced.size,
     })
 
-    ProposalDetail { proposal: format.Flat { value: proposal_view(bundle, proposal) }, members }
+    ProposalDetail {
+      proposal: format.Flat { value: proposal_view(state, bundle, proposal) },
+      members,
+    }
   })
 }
 
 // Fails if the bundle has been settled, as it may have been since it was found.
 fn check_open(state: State, bundle: Bundle) {
   match state.status(bundle) {
-    none => {}
+    none | some(:named(_)) => {}
     some(:rejected) => fail error.conflict("that bundle was rejected", code: "rejected")
   }
+}
+
+data NewName is Json { name: Name }
+
+fn set_name(caller: SignedIn<Text>, request: Request, id: Str, new: NewName) -> Response {
+  found = find(request, id)
+  database.write(request, caller, (state, tx) => {
+    Found { bundle, proposal } = error.found(found)
+    check_open(state, bundle)
+    naming = if state.status(bundle) is some(:named(earlier)) {
+      Naming { ..earlier, name: new.name }
+    } else {
+      Naming { name: new.name, people: Set.of(proposal.members.keys()), order: tx.new_id() }
+    }
+
+    state.decide(tx, bundle, :named(naming))
+    http.empty(204)
+  })
+}
+
+// This works even on a named bundle that no longer saves anything, and so isn't proposed.
+fn withdraw_name(caller: SignedIn<Text>, request: Request, id: Str) -> Response {
+  database.write(request, caller, (state, _) => {
+    check_open(state, error.found(state.decisions.get(id)).bundle)
+    state.decisions.remove(id)
+    http.empty(204)
+  })
 }
 
 fn reject(caller: SignedIn<Text>, request: Request, id: Str) -> Response {
@@ -125,7 +179,9 @@ fn reject(caller: SignedIn<Text>, request: Request, id: Str) -> Response {
   })
 }
 
-data DecisionView is Json { id: Text, status: Text, rights: List<Right>, by: Text, at: Moment }
+data DecisionView { id: Text, status: Text, name: Text?, rights: List<Right>, by: Text, at: Moment }
+DecisionView is Json { writes_null = true }
+
 data Decisions { decisions: List<DecisionView>, next: Text? }
 Decisions is Json { writes_null = true }
 
@@ -133,7 +189,11 @@ fn list_decisions(_: SignedIn<Text>, request: Request, paging: Paging) -> Decisi
   database.read(request, state => {
     page = state.decisions.all().page(paging.from, paging.limit, (id, decision) => DecisionView {
       id,
-      status: decision.status.name,
+      status: match decision.status {
+        :named(_) => "named"
+        :rejected => "rejected"
+      },
+      name: decision.status.role_name(),
       rights: decision.bundle.rights,
       by: decision.signed.by,
       at: decision.signed.at,

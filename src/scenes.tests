@@ -55,3 +55,7 @@ pub fn proposed(client: TestClient) -> List<Text> {
   json.decode<Listing>(client.get("/proposals").body).proposals
     .map(each => { "{letters(each.rights)} x{each.people} saves {each.saves}" })
 }
+
+pub fn set_name(client: TestClient, letters: Str, name: Str) -> Reply {
+  client.put("{proposal(letters)}/name", json.object().put("name", name).finish())
+}

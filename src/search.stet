@@ -35,16 +35,18 @@ pub fn Search.new(take rows: List<List<Size>>, right_count: Size) -> Search {
 // Takes a right out of a row, once a role accounts for it.
 pub fn Search.cover(edit self, row: Size, right: Size) { @rows[row].retain(each => each != right) }
 
+pub data Suggestion { bundle: List<Size>, saves: Int }
+
 // Returns the best bundle that it can find among those that `is_allowed`. Before the next call,
 // `cover` that bundle's rights in the rows that have it, or it will be found again.
-pub fn Search.next(edit self, is_allowed: fn([Size]) -> Bool) -> List<Size>? {
+pub fn Search.next(edit self, is_allowed: fn([Size]) -> Bool) -> Suggestion? {
   // Covering seldom makes a seed better, so only those that might still be the best are regrown.
   loop {
     right = (try @seeds.pop(is_better)).right
-    (bundle, saves) = best_stage(@grow(right), is_allowed) else continue
+    Suggestion { bundle, saves } = best_stage(@grow(right), is_allowed) else continue
     is_best = @seeds.peek() is not some(rival) or saves >= rival.saves
     @seeds.push(Seed { right, saves }, is_better)
-    if is_best { return bundle }
+    if is_best { return Suggestion { bundle, saves } }
   }
 }
 
@@ -91,15 +93,15 @@ fn has(sorted: [Size], right: Size) -> Bool {
   sorted.get(sorted.partition_point(each => each < right)) == right
 }
 
-// Returns the allowed bundle that saves the most, and what it saves.
-fn best_stage(stages: [Stage], is_allowed: fn([Size]) -> Bool) -> (List<Size>, Int)? {
+// Returns the allowed bundle that saves the most.
+fn best_stage(stages: [Stage], is_allowed: fn([Size]) -> Bool) -> Suggestion? {
   // Each row trades its rights for one membership, and the role itself lists the rights once.
   var savings = List.filled_by(stages.size, at => stages[at].rows * at - (at + 1))
   loop {
     best = try savings.find_max_by(saves => saves)
     if savings[best] <= 0 { return none }
     bundle = stages[..best + 1].map(stage => stage.right)
-    if is_allowed(bundle) { return (bundle, savings[best]) }
+    if is_allowed(bundle) { return Suggestion { bundle, saves: savings[best] } }
     savings[best] = 0
   }
 }

@@ -2,7 +2,7 @@
 fn bundles_in(words: Str, refused: [Str] = []) -> List<Text> {
   var rows = words.words().map(word => word.bytes.map(letter => Size(letter - 'a')))
   var search = Search(rows, 26), found = List<Text>()
-  while search.next(bundle => not refused.has(spelled(bundle))) is some(bundle) {
+  while search.next(bundle => not refused.has(spelled(bundle))) is some(Suggestion { bundle, .. }) {
     found.push(spelled(bundle))
     for at in 0..rows.size {
       if not bundle.all(right => rows[at].has(right)) { continue }

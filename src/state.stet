@@ -1,4 +1,6 @@
 // The stored data, and the rules that every change to it has to pass.
+import error
+import unicode
 import server/saved_state { Tx }
 import server/store
 import ./holdings { Holdings }
@@ -25,13 +27,33 @@ pub data Entry { cause: Cause, terms: List<Term>, signed: Signature }
 
 // What people have decided about a bundle. One that nobody has decided on isn't stored, since
 // proposals are worked out afresh for each request.
-pub type Status = rejected
+pub type Status = named(Naming) | rejected
 pub data Decision { bundle: Bundle, status: Status, signed: Signature }
+
+// `people` is whom the proposal was for when it was first named, and `order` sorts by when that
+// was.
+pub data Naming { name: Name, people: Set<Text>, order: Text }
+
+pub fn Status.role_name(self) -> Text? {
+  match self {
+    :named(naming) => naming.name
+    :rejected => none
+  }
+}
+
+pub data DecisionIndexes { name: store.Index<Text> }
+
+pub DecisionIndexes is store.Indexes<Text, Decision> {
+  fn add_keys(edit self, _id: Text, decision: Decision) {
+    if decision.status.role_name() is some(name) { @name.add_unique(unicode.name_key(name)) }
+  }
+}
 
 pub type State {
   pub people: store.Table<Text, Person> = store.Table(),
   pub history: store.Table<(Text, Text), Entry> = store.Table(),  // by person, oldest first
-  pub decisions: store.Table<Text, Decision> = store.Table(),     // by the bundle's id
+  // by the bundle's id
+  pub decisions: store.Table<Text, Decision, store.InMemory, DecisionIndexes> = store.Table(),
 }
 
 pub State is store.Tables
@@ -44,7 +66,12 @@ pub fn State.record(edit self, edit tx: Tx, person: Str, cause: Cause, take term
 pub fn State.status(self, bundle: Bundle) -> Status? { @decisions.get(bundle.id())?.status }
 
 pub fn State.decide(edit self, tx: Tx, bundle: Bundle, take status: Status) {
-  @decisions.put(bundle.id(), Decision { bundle, status, signed: signature(tx) })
+  (id, decision) = (bundle.id(), Decision { bundle, status, signed: signature(tx) })
+  if @decisions.has_conflict(id, decision) {
+    fail error.conflict("another role or proposal has that name", code: "name_taken")
+  }
+
+  @decisions.put(id, decision)
 }
 
 pub fn State.assignments(self) -> Int {

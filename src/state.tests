@@ -54,4 +54,6 @@ expect not is_allowed(owner_rank, state => state.history.remove(("ann", "1")))
 test "a rejection is final" {
   expect is_allowed(0, state => decide(edit state, "ab", :rejected))
   expect not is_allowed(owner_rank, state => state.decisions.remove(bundle("xy").id()))
+  naming = Naming { name: "Again", people: Set(), order: "1" }
+  expect not is_allowed(owner_rank, state => decide(edit state, "xy", :named(naming)))
 }
