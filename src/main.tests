@@ -1,6 +1,6 @@
 import server/scenarios { anonymous, kill, start }
 import ./scenes {
-  add_account, load, log_in, new_user, owner_settings, proposal, proposed, set_name,
+  add_account, load, log_in, new_user, owner_settings, proposal, proposed, set_name, split,
 }
 
 with scenarios
@@ -142,5 +142,37 @@ test "a named proposal stands until its name is withdrawn, and no two share a na
     // Withdrawing a name is no way to undo a rejection.
     expect lee.post("{proposal("abcde")}/reject", "").status() == 204
     expect lee.delete("{proposal("abcde")}/name").status() == 409
+  })
+}
+
+test "a split's parts are proposed, and what it leaves out goes back to the remainder" {
+  with_server(() => {
+    (olga, lee) = (log_in("olga"), new_user("lee", "lead"))
+    _ = load(olga, "ann bo cy", "a b c d e f g")
+    expect split(lee, "abcdefg", "abc de").int_at("parts.1.saves") == 1
+    expect proposed(lee) == ["abc x3 saves 3", "de x3 saves 1", "fg x3 saves 1"]
+
+    // The whole doesn't come back, even for other people.
+    _ = load(olga, "di ed flo gus hal ivy", "a b c d e f g")
+    expect not proposed(lee).any(each => each.starts_with("abcdefg "))
+  })
+}
+
+test "a split that's refused changes nothing" {
+  with_server(() => {
+    olga = log_in("olga")
+    _ = load(olga, "ann bo cy", "a b")
+    expect olga.post("{proposal("ab")}/reject", "").status() == 204
+    _ = load(olga, "ann bo cy", "c d")
+    expect set_name(olga, "abcd", "bc").status() == 204
+
+    for parts in ["", "abcd", "bc cd", "bc z"] { expect split(olga, "abcd", parts).status() == 400 }
+    expect split(olga, "abcd", "cd ab").text_at("error") == "decided"
+    expect split(olga, "abcd", "abc d").text_at("error") == "no_saving"
+    expect split(olga, "abcd", "abc d").text_at("field") == "parts[1].rights"
+    expect proposed(olga) == ["abcd x3 saves 5"]
+
+    // A part may take over the name of the whole.
+    expect split(olga, "abcd", "bc ad").status() == 200
   })
 }

@@ -12,8 +12,8 @@ import ./rights { Bundle, End, Name, Right, day_of, last_day }
 import ./state { Decision, Naming, State, database }
 import ./views { Paging }
 
-// For a route that runs the search.
-pub const searches = http.Options { cpu: 20s }
+// For a route that runs the search. A split's body may list thousands of rights.
+pub const searches = http.Options { cpu: 20s, max_body: 4 << 20 }
 
 pub fn add_routes(edit router: http.Router<Text>) {
   router.read("GET /decisions", list_decisions)
@@ -22,6 +22,7 @@ pub fn add_routes(edit router: http.Router<Text>) {
     group.read("GET /proposals", list)
     group.read("GET /proposals/:id", show)
     group.write("PUT /proposals/:id/name", set_name)
+    group.write("POST /proposals/:id/split", split)
     group.write("POST /proposals/:id/reject", reject)
   })
 }
@@ -41,10 +42,14 @@ fn choices_in(state: State) -> Choices {
   }
 }
 
-fn plan_for(state: State, today: End) -> Plan {
+fn holdings_in(state: State) -> Map<Text, Holdings> {
   var people = Map<Text, Holdings>()
   for row in state.people.all() { people[row.key()] = row.value().holdings }
-  planner.plan(people, choices_in(state), today)
+  people
+}
+
+fn plan_for(state: State, today: End) -> Plan {
+  planner.plan(holdings_in(state), choices_in(state), today)
 }
 
 pub data Found { bundle: Bundle, proposal: Proposal }
@@ -167,6 +172,76 @@ fn withdraw_name(caller: SignedIn<Text>, request: Request, id: Str) -> Response 
     state.decisions.remove(id)
     http.empty(204)
   })
+}
+
+data Part { name: Name, rights: List<Right> }
+data Split is Json { parts: List<Part> }
+data Parts is Json { parts: List<ProposalView> }
+
+// Each part becomes a named proposal for the same people, and the rights that are in no part go
+// back to the remainder. The whole counts as rejected, so that the search doesn't put it together
+// again.
+fn split(caller: SignedIn<Text>, request: Request, id: Str, split: Split) -> Response {
+  found = find(request, id)
+  database.write(request, caller, (state, tx) => {
+    Found { bundle: whole, proposal } = error.found(found)
+    check_open(state, whole)
+    bundles = divide(whole, split.parts)
+    state.decide(tx, whole, :rejected)
+    for at, bundle in bundles {
+      if state.status(bundle) is not none {
+        fail about_part(
+          at,
+          error.conflict("that bundle has been decided on, so leave it out", code: "decided"),
+        )
+      }
+
+      people = Set.of(proposal.members.keys())
+      naming = Naming { name: split.parts[at].name, people, order: tx.new_id() }
+      state.decide(tx, bundle, :named(naming))
+    }
+
+    drafts = planner.plan_drafts(holdings_in(state), choices_in(state), day_of(tx.now))
+    var parts = List<ProposalView>()
+    for at, bundle in bundles {
+      part = drafts.proposals.get(bundle) else fail about_part(
+        at,
+        error.conflict("that part saves nothing, so leave it out", code: "no_saving"),
+      )
+      parts.push(proposal_view(state, bundle, part))
+    }
+
+    http.json_of(200, Parts { parts })
+  })
+}
+
+// Fails unless the parts are smaller pieces of the whole, with no right in two of them.
+fn divide(whole: Bundle, parts: [Part]) -> List<Bundle> {
+  if parts.is_empty() {
+    fail error.with_field(error.bad_request("a split needs a part"), "parts")
+  }
+
+  var left = Set.of(whole.rights)
+  for at, part in parts {
+    if not 0 < part.rights.size < whole.rights.size {
+      fail about_part(
+        at,
+        error.bad_request("a part has some of the proposal's rights, but not all"),
+      )
+    }
+
+    for right in part.rights {
+      if not left.swap_remove(right) {
+        fail about_part(at, error.bad_request("a right is repeated, or isn't in the proposal"))
+      }
+    }
+  }
+
+  parts.map(part => Bundle.of(part.rights))
+}
+
+fn about_part(at: Int, take failure: error.Error) -> error.Error {
+  error.with_field(failure, "parts[{at}].rights")
 }
 
 fn reject(caller: SignedIn<Text>, request: Request, id: Str) -> Response {

@@ -59,3 +59,10 @@ pub fn proposed(client: TestClient) -> List<Text> {
 pub fn set_name(client: TestClient, letters: Str, name: Str) -> Reply {
   client.put("{proposal(letters)}/name", json.object().put("name", name).finish())
 }
+
+// Each word is a part's repositories, and is also its name.
+pub fn split(client: TestClient, whole: Str, parts: Str) -> Reply {
+  listed = parts.words()
+    .map(part => json.object().put("name", part).put("rights", bundle(part).rights).finish())
+  client.post("{proposal(whole)}/split", "\{\"parts\":[{listed.join(",")}]}")
+}
