@@ -12,12 +12,14 @@ import server/saved_state
 import ./accounts
 import ./people
 import ./proposals
+import ./roles
 import ./state { administrator_rank, database, owner_rank }
 
 fn add_routes(edit router: http.Router<Text>) {
   accounts.add_routes(edit router)
   people.add_routes(edit router)
   proposals.add_routes(edit router)
+  roles.add_routes(edit router)
   router.health("/healthz", () => true)
 }
 

@@ -1,6 +1,7 @@
 import server/scenarios { anonymous, kill, start }
 import ./scenes {
-  add_account, load, log_in, new_user, owner_settings, proposal, proposed, set_name, split,
+  adopt, role, rights_of, add_account, load, log_in, new_user, owner_settings, proposal, proposed,
+  set_name, split,
 }
 
 with scenarios
@@ -174,5 +175,43 @@ test "a split that's refused changes nothing" {
 
     // A part may take over the name of the whole.
     expect split(olga, "abcd", "bc ad").status() == 200
+  })
+}
+
+test "adopting and dissolving a role leave everyone's rights and end dates as they were" {
+  with_server(() => {
+    (olga, lee) = (log_in("olga"), new_user("lee", "lead"))
+    _ = load(olga, "ann", "a b c x")
+    _ = load(olga, "al amy", "a b c")
+    _ = load(olga, "bo cy", "a b c", "2027-06-30")
+    _ = load(olga, "cy", "c", "2027-12-31")
+    _ = load(olga, "di", "a b")
+    (before, cy) = (rights_of(lee, "ann al amy bo cy di"), lee.get("/people/cy").body)
+
+    expect olga.post("{proposal("abc")}/adopt", "").text_at("error") == "unnamed"
+    expect set_name(lee, "abc", "Web").status() == 204
+    expect lee.post("{proposal("abc")}/adopt", "").status() == 403
+    expect olga.post("{proposal("abc")}/adopt", "").body == `{"joined":5,"saved":6}`
+    expect rights_of(lee, "ann al amy bo cy di") == before
+    expect lee.get("/proposals").int_at("assignments") == 12
+    expect lee.get("/people/cy").json_at("grants")
+      == `[{"repository":"c","permission":"write","until":"2027-12-31"}]`
+
+    expect lee.delete(role("abc")).status() == 403
+    expect olga.delete(role("abc")).status() == 204
+    expect rights_of(lee, "ann al amy bo cy di") == before and lee.get("/people/cy").body == cy
+    expect lee.get("/proposals").int_at("assignments") == 18
+  })
+}
+
+test "a role takes in people who are loaded later, and loading its members again adds nothing" {
+  with_server(() => {
+    olga = log_in("olga")
+    _ = load(olga, "ann bo", "a b c")
+    expect adopt(olga, "abc").status() == 200 and proposed(olga).is_empty()
+    expect load(olga, "ann bo cy", "a b c").int_at("added") == 3
+    expect olga.get(proposal("abc")).text_at("status") == "adopted"
+    expect olga.post("{proposal("abc")}/reject", "").text_at("error") == "adopted"
+    expect olga.post("{proposal("abc")}/adopt", "").body == `{"joined":1,"saved":2}`
   })
 }

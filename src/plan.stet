@@ -10,12 +10,19 @@ pub type Plan {
   pub readonly people: Map<Text, Holdings>,  // as they'd be with every proposal adopted
   pub readonly proposals: Map<Bundle, Proposal> = Map(),
   pub readonly rejected: Set<Bundle>,
+  // These are roles already, and can be proposed for more people.
+  pub readonly adopted: Set<Bundle>,
   pub readonly today: End,
 }
   claim every bundle, proposal in @proposals { proposal.saves > 0 and not @rejected.has(bundle) }
 
-pub fn Plan.new(take people: Map<Text, Holdings>, take rejected: Set<Bundle>, today: End) -> Plan {
-  Plan { people, rejected, today }
+pub fn Plan.new(
+  take people: Map<Text, Holdings>,
+  take rejected: Set<Bundle>,
+  take adopted: Set<Bundle>,
+  today: End,
+) -> Plan {
+  Plan { people, rejected, adopted, today }
 }
 
 spec fn held(people: Map<Text, Holdings>) -> Int {
@@ -24,7 +31,7 @@ spec fn held(people: Map<Text, Holdings>) -> Int {
 
 // The assignments that it would take to define a role for this bundle.
 fn Plan.cost(self, bundle: Bundle) -> Int {
-  if @proposals.has(bundle) { 0 } else { bundle.rights.size }
+  if @adopted.has(bundle) or @proposals.has(bundle) { 0 } else { bundle.rights.size }
 }
 
 // What a bundle would save if it were offered to these people next.
@@ -47,7 +54,8 @@ pub fn Plan.preview(self, bundle: Bundle, candidates: Set<Text>) -> Proposal {
 // Proposes a bundle for those of the candidates who could join it, and returns them. If it's
 // already proposed, they're added to it.
 pub fn Plan.offer(edit self, bundle: Bundle, candidates: Set<Text>) -> Map<Text, Conversion>? {
-  spec definition = if (old @proposals).has(bundle) { 0 } else { bundle.rights.size }
+  spec is_defined = (old @adopted).has(bundle) or (old @proposals).has(bundle)
+  spec definition = if is_defined { 0 } else { bundle.rights.size }
 
   // The total falls, even counting the role's own definition, and by just what's reported.
   claim if result is none {

@@ -9,6 +9,7 @@ pub data Draft { bundle: Bundle, people: Set<Text> }
 
 pub data Choices {
   rejected: Set<Bundle> = Set(),
+  adopted: Set<Bundle> = Set(),
   drafts: List<Draft> = [],  // in the order that they were named
 }
 
@@ -17,7 +18,7 @@ pub data Choices {
 pub fn plan_drafts(take people: Map<Text, Holdings>, choices: Choices, today: End) -> Plan {
   claim identical(result.rejected, choices.rejected)
 
-  var plan = Plan(people, choices.rejected, today)
+  var plan = Plan(people, choices.rejected, choices.adopted, today)
   for draft in choices.drafts { _ = plan.offer(draft.bundle, draft.people) }
   plan
 }
@@ -29,10 +30,8 @@ pub fn plan(take people: Map<Text, Holdings>, choices: Choices, today: End) -> P
 
   var plan = plan_drafts(people, choices, today)
   var pool = Pool(plan.people, today)
-  var chosen = Heap.of(
-    choices.drafts.map(draft => Rival { bundle: draft.bundle, saves: Int.max_value() }),
-    is_better,
-  )
+  bundles = choices.adopted.keys() + choices.drafts.map(draft => copy draft.bundle)
+  var chosen = Heap.of(bundles.map(bundle => Rival { bundle, saves: Int.max_value() }), is_better)
 
   // A bundle that people have chosen takes in others who fit, unless a new one would save more.
   loop {

@@ -69,3 +69,9 @@ test "a named proposal takes in newcomers, but doesn't break up a larger bundle"
 test "a named proposal that no longer saves anything isn't proposed" {
   expect proposed("ab ab a", Choices { drafts: [draft("ab", "p0 p1 p2 gone")] }).is_empty()
 }
+
+test "a role that's been adopted is proposed for anyone who fits, ahead of a new one like it" {
+  choices = Choices { adopted: Set.of([bundle("abcd")]) }
+  expect proposed("abcd", choices) == ["abcd x1 saves 3"]
+  expect proposed("abcdx abcdx", choices) == ["abcd x2 saves 6"]
+}

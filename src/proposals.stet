@@ -28,16 +28,18 @@ pub fn add_routes(edit router: http.Router<Text>) {
 }
 
 fn choices_in(state: State) -> Choices {
-  var rejected = Set<Bundle>(), drafts = List<(Text, Draft)>()
+  var rejected = Set<Bundle>(), adopted = Set<Bundle>(), drafts = List<(Text, Draft)>()
   for Decision { bundle, status, .. } in state.decisions.all().values() {
     match status {
       :named(naming) => drafts.push((naming.order, Draft { bundle, people: naming.people }))
+      :adopted(_) => adopted.add(bundle)
       :rejected => rejected.add(bundle)
     }
   }
 
   Choices {
     rejected,
+    adopted,
     drafts: drafts.sorted_by(((order, _)) => copy order).map(((_, draft)) => copy draft),
   }
 }
@@ -70,7 +72,8 @@ pub fn find(request: Request, id: Str) -> Found? {
   database.read(request, state => find_in(state, id, today))
 }
 
-type Standing = found | named
+// A role that's `adopted` is proposed again when more people could join it.
+type Standing = found | named | adopted
 
 data ProposalView {
   id: Text,
@@ -90,6 +93,7 @@ fn proposal_view(state: State, bundle: Bundle, proposal: Proposal) -> ProposalVi
     status: match status {
       none => :found
       some(:named(_)) => :named
+      some(:adopted(_)) => :adopted
       some(:rejected) => panic("a rejected bundle isn't proposed")
     },
     name: status?.role_name(),
@@ -143,6 +147,7 @@ fn show(_: SignedIn<Text>, request: Request, id: Str) -> ProposalDetail {
 fn check_open(state: State, bundle: Bundle) {
   match state.status(bundle) {
     none | some(:named(_)) => {}
+    some(:adopted(_)) => fail error.conflict("that bundle is a role already", code: "adopted")
     some(:rejected) => fail error.conflict("that bundle was rejected", code: "rejected")
   }
 }
@@ -266,6 +271,7 @@ fn list_decisions(_: SignedIn<Text>, request: Request, paging: Paging) -> Decisi
       id,
       status: match decision.status {
         :named(_) => "named"
+        :adopted(_) => "adopted"
         :rejected => "rejected"
       },
       name: decision.status.role_name(),

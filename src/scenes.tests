@@ -66,3 +66,16 @@ pub fn split(client: TestClient, whole: Str, parts: Str) -> Reply {
     .map(part => json.object().put("name", part).put("rights", bundle(part).rights).finish())
   client.post("{proposal(whole)}/split", "\{\"parts\":[{listed.join(",")}]}")
 }
+
+pub fn role(letters: Str) -> Text { "/roles/{bundle(letters).id()}" }
+
+// Names a proposal after its repositories, and adopts it.
+pub fn adopt(client: TestClient, letters: Str) -> Reply {
+  expect set_name(client, letters, letters).status() == 204
+  client.post("{proposal(letters)}/adopt", "")
+}
+
+// The effective rights of each of `people`, which is a list of words.
+pub fn rights_of(client: TestClient, people: Str) -> List<Text> {
+  people.words().map(name => client.get("/people/{name}").json_at("effective"))
+}

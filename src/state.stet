@@ -9,6 +9,14 @@ import ./rights { Bundle, End, Name, Right, Term }
 // Someone who holds rights. They needn't have an account here.
 pub data Person { company: Name, holdings: Holdings = Holdings() }
 
+pub data PersonIndexes { role: store.Index<Text> }
+
+pub PersonIndexes is store.Indexes<Text, Person> {
+  fn add_keys(edit self, _name: Text, person: Person) {
+    for role, _ in person.holdings.memberships { @role.add(role.id()) }
+  }
+}
+
 // A person's name goes in a URL's path.
 pub type PersonName = Name
   where not it.contains("/") and it != "." and it != "..", "can't have a slash, or be . or .."
@@ -27,7 +35,7 @@ pub data Entry { cause: Cause, terms: List<Term>, signed: Signature }
 
 // What people have decided about a bundle. One that nobody has decided on isn't stored, since
 // proposals are worked out afresh for each request.
-pub type Status = named(Naming) | rejected
+pub type Status = named(Naming) | adopted(Name) | rejected
 pub data Decision { bundle: Bundle, status: Status, signed: Signature }
 
 // `people` is whom the proposal was for when it was first named, and `order` sorts by when that
@@ -37,6 +45,7 @@ pub data Naming { name: Name, people: Set<Text>, order: Text }
 pub fn Status.role_name(self) -> Text? {
   match self {
     :named(naming) => naming.name
+    :adopted(name) => name
     :rejected => none
   }
 }
@@ -50,7 +59,7 @@ pub DecisionIndexes is store.Indexes<Text, Decision> {
 }
 
 pub type State {
-  pub people: store.Table<Text, Person> = store.Table(),
+  pub people: store.Table<Text, Person, store.InMemory, PersonIndexes> = store.Table(),
   pub history: store.Table<(Text, Text), Entry> = store.Table(),  // by person, oldest first
   // by the bundle's id
   pub decisions: store.Table<Text, Decision, store.InMemory, DecisionIndexes> = store.Table(),
@@ -74,10 +83,18 @@ pub fn State.decide(edit self, tx: Tx, bundle: Bundle, take status: Status) {
   @decisions.put(id, decision)
 }
 
+pub fn State.members_of(self, role: Bundle) -> List<Text> {
+  @people.all_with_key(it => it.role, role.id()).keys()
+}
+
+// The assignments that define a role.
+fn Decision.assignments(self) -> Int {
+  if @status is :adopted(_) { @bundle.rights.size } else { 0 }
+}
+
 pub fn State.assignments(self) -> Int {
-  var total = 0
-  for row in @people.all() { total += row.value().holdings.assignments() }
-  total
+  @people.all().map(row => row.value().holdings.assignments()).sum()
+    + @decisions.all().map(row => row.value().assignments()).sum()
 }
 
 pub const database = saved_state.Database<State>.new()
@@ -111,9 +128,33 @@ pub State is saved_state.Stored {
       "a rejection is final",
       decisions.all_old_rows(before.decisions, decision => decision.status is not :rejected),
     )
+
+    saved = -people.total_change(before.people, person => person.holdings.assignments())
+      - decisions.total_change(before.decisions, decision => decision.assignments())
+    tx.guard_rule(
+      "a new role reduces the total number of assignments",
+      saved > 0
+        or decisions.all_changes(
+          before.decisions,
+          (_, was, now) => is_role(was) or not is_role(now),
+        ),
+    )
+
+    tx.guard_rule(
+      "people are members only of adopted roles",
+      people.all_changes(before.people, (_, _, now) => {
+        now is not some(person)
+          or person.holdings.memberships.all((role, _) => is_role(decisions.get(role.id())))
+      })
+        and decisions.all_changes(before.decisions, (id, _, now) => {
+          is_role(now) or people.count_by(it => it.role, id) == 0
+        }),
+    )
   }
 }
 
 fn rights_of(person: Person?) -> Map<Right, End> {
   if person is some(found) { found.holdings.effective() } else { Map() }
 }
+
+fn is_role(decision: Decision?) -> Bool { decision?.status is some(:adopted(_)) }

@@ -18,11 +18,17 @@ fn decide(edit state: State, letters: Str, take status: Status) {
   state.decisions.put(bundle(letters).id(), Decision { bundle: bundle(letters), status, signed })
 }
 
-// Whether the rules let someone of that rank make an edit, when Ann has a, b and c until day 200,
-// and the bundle xy has been rejected.
+// Whether the rules let someone of that rank make an edit, when Ann and Bo have a, b and c until
+// day 200, Cy is in the role pq, and the bundle xy has been rejected.
 fn is_allowed(rank: Int, make_edit: fn(edit State)) -> Bool {
   var before = State {}
-  for letter in ["a", "b", "c"] { give(edit before, "ann", letter, 200) }
+  for name in ["ann", "bo"] {
+    for letter in ["a", "b", "c"] { give(edit before, name, letter, 200) }
+  }
+
+  for letter in ["p", "q"] { give(edit before, "cy", letter, 200) }
+  join(edit before, "cy", "pq")
+  decide(edit before, "pq", :adopted("Ops"))
   note(edit before, "ann", "1")
   decide(edit before, "xy", :rejected)
   var after = copy before, tx = saved_state.fake_tx("olga", Moment.epoch(), rank)
@@ -44,7 +50,7 @@ test "nobody gains or loses a right, or a day of one, unless their own history s
   expect not is_allowed(owner_rank, state => give(edit state, "ann", "a", 201))
   expect not is_allowed(owner_rank, state => state.people.remove("ann"))
   expect not is_allowed(owner_rank, state => {
-    give(edit state, "bo", "a", 200)
+    give(edit state, "bo", "d", 200)
     note(edit state, "ann", "2")
   })
 }
@@ -56,4 +62,27 @@ test "a rejection is final" {
   expect not is_allowed(owner_rank, state => state.decisions.remove(bundle("xy").id()))
   naming = Naming { name: "Again", people: Set(), order: "1" }
   expect not is_allowed(owner_rank, state => decide(edit state, "xy", :named(naming)))
+}
+
+fn join(edit state: State, name: Str, letters: Str) {
+  expect state.people.update(name, person => {
+    expect person.holdings.join(bundle(letters), 100) is not none
+  })
+}
+
+test "a new role has to save something, and nobody is a member of anything else" {
+  expect is_allowed(
+    owner_rank,
+    state => for name in ["ann", "bo"] {
+      join(edit state, name, "abc")
+      decide(edit state, "abc", :adopted("Web"))
+    },
+  )
+  expect not is_allowed(owner_rank, state => {
+    join(edit state, "ann", "abc")
+    decide(edit state, "abc", :adopted("Web"))
+  })
+
+  expect not is_allowed(owner_rank, state => join(edit state, "ann", "abc"))
+  expect not is_allowed(owner_rank, state => state.decisions.remove(bundle("pq").id()))
 }

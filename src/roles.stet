@@ -1,0 +1,97 @@
+// The routes that adopt and dissolve roles.
+import error
+import json { Json }
+import server/http { Request, Response, Staff }
+import server/saved_state { Tx }
+import server/verbs { Verbs }
+import ./proposals { Found }
+import ./rights { Bundle, Name, day_of }
+import ./state { Person, State, database }
+
+pub fn add_routes(edit router: http.Router<Text>) {
+  router.with(proposals.searches, group => group.write("POST /proposals/:id/adopt", adopt))
+  router.write("DELETE /roles/:id", dissolve)
+}
+
+spec fn has_same_rights(was: Person?, now: Person?) -> Bool {
+  match (was, now) {
+    (some(before), some(after)) => after.holdings.allows_same_as(before.holdings)
+    (none, none) => true
+    else => false
+  }
+}
+
+data Adoption is Json { joined: Int = 0, saved: Int = 0 }
+
+// Moves those of `people` who still fit into the role. It fails if that would save nothing, as it
+// may if their grants have changed since it was proposed.
+fn adopt_for(edit state: State, tx: Tx, role: Bundle, people: [Text]) -> Adoption {
+  claim every name: Text {
+    has_same_rights((old state).people.row(name), state.people.row(name))
+  }
+
+  var adoption = Adoption {}
+  match state.status(role) {
+    none => fail error.conflict("a proposal has to be named first", code: "unnamed")
+    some(:rejected) => fail error.conflict("that bundle was rejected", code: "rejected")
+    some(:adopted(_)) => {}
+    some(:named(naming)) => {
+      state.decide(tx, role, :adopted(naming.name))
+      adoption.saved -= role.rights.size
+    }
+  }
+
+  today = day_of(tx.now)
+  for name in people {
+    var person = state.people.get(name) else continue
+    conversion = person.holdings.join(role, today) else continue
+    state.people.put(name, person)
+    adoption.joined += 1
+    adoption.saved += conversion.saves
+  }
+
+  if adoption.saved <= 0 {
+    fail error.conflict("it no longer saves anything", code: "no_saving")
+  }
+
+  adoption
+}
+
+fn adopt(caller: Staff<Text>, request: Request, id: Str) -> Response {
+  found = proposals.find(request, id)
+  database.write(request, caller, (state, tx) => {
+    Found { bundle, proposal } = error.found(found)
+    http.json_of(200, adopt_for(edit state, tx, bundle, proposal.members.keys()))
+  })
+}
+
+pub data Role { name: Name, bundle: Bundle }
+
+pub fn find_role(state: State, id: Str) -> Role {
+  decision = error.found(state.decisions.get(id))
+  :adopted(name) = decision.status else fail error.not_found()
+  Role { name, bundle: decision.bundle }
+}
+
+// Gives each member their rights back as grants, and forgets the role.
+fn dissolve_role(edit state: State, role: Bundle) {
+  claim every name: Text {
+    has_same_rights((old state).people.row(name), state.people.row(name))
+  }
+
+  for name in state.members_of(role) {
+    var person = state.people.get(name) else panic("the index lists only people")
+    person.holdings.leave(role)
+    state.people.put(name, person)
+  }
+
+  state.decisions.remove(role.id())
+}
+
+fn dissolve(caller: Staff<Text>, request: Request, id: Str) -> Response {
+  database.write(request, caller, (state, _) => {
+    role = find_role(state, id)
+    dissolve_role(edit state, role.bundle)
+    http.empty(204)
+  })
+}
