@@ -116,7 +116,7 @@ fn Holdings.end_of_all(self, role: Bundle) -> End? {
   earliest
 }
 
-fn Holdings.is_replaced(self, right: Right, membership_end: End) -> Bool {
+pub fn Holdings.is_replaced(self, right: Right, membership_end: End) -> Bool {
   @grants.get(right) is some(end) and end <= membership_end
 }
 

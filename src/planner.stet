@@ -36,13 +36,37 @@ pub fn plan(take people: Map<Text, Holdings>, choices: Choices, today: End) -> P
   // A bundle that people have chosen takes in others who fit, unless a new one would save more.
   loop {
     found = pool.next(choices.rejected)
-    bundle = take_best(edit chosen, plan, pool, found?.saves else 1) else found?.bundle else break
+    bundle = take_best(edit chosen, plan, pool, found?.saves else 1)
+      else found.map(each => widened(plan, pool, each.bundle))
+      else break
     members =
       plan.offer(bundle, pool.candidates(bundle)) else panic("it was found to save something")
     for name, conversion in members { pool.cover(name, conversion.replaced) }
   }
 
   plan
+}
+
+// The search sees only grants that end together, so it misses a right that some of a bundle's
+// members hold for longer, or through another role. This adds each such right that saves more.
+fn widened(plan: Plan, pool: Pool, bundle: Bundle) -> Bundle {
+  members = plan.preview(bundle, pool.candidates(bundle)).members.into_list()
+  (leanest, _) = members.min_by(((name, _)) => plan.people[name].assignments())
+    else panic("it was found to save something")
+
+  shared = plan.people[leanest].effective().keys().filter(right => {
+    not bundle.has(right)
+      and members.all(
+        ((name, conversion)) => plan.people[name].end_of(right) is some(end)
+          and end >= conversion.end
+      )
+      and members.count(
+        ((name, conversion)) => plan.people[name].is_replaced(right, conversion.end)
+      ) > 1
+  })
+
+  wider = Bundle.of(bundle.rights + shared)
+  if plan.rejected.has(wider) { bundle } else { wider }
 }
 
 // A bundle, and the most that it could still save.

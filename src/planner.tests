@@ -75,3 +75,12 @@ test "a role that's been adopted is proposed for anyone who fits, ahead of a new
   expect proposed("abcd", choices) == ["abcd x1 saves 3"]
   expect proposed("abcdx abcdx", choices) == ["abcd x2 saves 6"]
 }
+
+test "a right stays in a role though one member has it for longer, or through another role" {
+  expect proposed("ABCDE ABCDE ABCDe") == ["abcde x3 saves 6"]
+  expect proposed("abcd abcd abcd abcd defg defg abcdefg")
+    == ["abcd x5 saves 11", "defg x3 saves 4"]
+
+  without = Choices { rejected: Set.of([bundle("abcde")]) }
+  expect proposed("ABCDE ABCDE ABCDe", without) == ["abcd x3 saves 5"]
+}
