@@ -215,3 +215,22 @@ test "a role takes in people who are loaded later, and loading its members again
     expect olga.post("{proposal("abc")}/adopt", "").body == `{"joined":1,"saved":2}`
   })
 }
+
+test "a role lists its members, and revoking one of its rights takes just that person out" {
+  with_server(() => {
+    (olga, lee) = (log_in("olga"), new_user("lee", "lead"))
+    _ = load(olga, "ann bo", "a b c", "2027-06-30")
+    _ = load(olga, "cy di", "x y z")
+    expect adopt(olga, "abc").status() == 200 and set_name(lee, "xyz", "Later").status() == 204
+    expect lee.get("/roles").int_at("roles.size") == 1 and lee.get(role("xyz")).status() == 404
+    expect lee.get(role("abc")).json_at("members.1")
+      == `{"person":"bo","company":"Acme","until":"2027-06-30"}`
+    expect lee.get("/people/bo").text_at("roles.0.name") == "abc"
+
+    expect olga.post("/people/bo/revoke", `{"repository":"b","permission":"write"}`).status() == 204
+    bo = lee.get("/people/bo")
+    expect bo.int_at("roles.size") == 0 and bo.int_at("effective.size") == 2
+    expect lee.get("/roles").int_at("roles.0.people") == 1
+    expect lee.get("/people/ann").int_at("effective.size") == 3
+  })
+}

@@ -4,7 +4,7 @@ import json { Json }
 import time
 import server/http { Request, Response, SignedIn, Staff }
 import server/verbs { Verbs }
-import ./rights { Name, Right, Term, end_of, terms }
+import ./rights { Name, Right, Term, end_of, last_day, terms }
 import ./state { Cause, Person, PersonName, State, database }
 import ./views { Paging, TermView, term_views }
 
@@ -86,11 +86,15 @@ fn list(_: SignedIn<Text>, request: Request, paging: Paging) -> People {
   })
 }
 
+data MembershipView { id: Text, name: Text, until: time.Date? }
+MembershipView is Json { writes_null = true }
+
 data PersonView is Json {
   name: Text,
   company: Text,
   effective: List<TermView>,
   grants: List<TermView>,
+  roles: List<MembershipView>,
 }
 
 fn show(_: SignedIn<Text>, request: Request, name: Str) -> PersonView {
@@ -101,6 +105,11 @@ fn show(_: SignedIn<Text>, request: Request, name: Str) -> PersonView {
       company: person.company,
       effective: term_views(terms(person.holdings.effective())),
       grants: term_views(terms(person.holdings.grants)),
+      roles: person.holdings.memberships.map((role, end) => MembershipView {
+        id: role.id(),
+        name: state.status(role)?.role_name() else panic("a membership is of an adopted role"),
+        until: last_day(end),
+      }),
     }
   })
 }

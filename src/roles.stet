@@ -1,15 +1,20 @@
-// The routes that adopt and dissolve roles.
+// The routes that adopt, show and dissolve roles.
 import error
+import format
 import json { Json }
-import server/http { Request, Response, Staff }
+import time
+import server/http { Request, Response, SignedIn, Staff }
 import server/saved_state { Tx }
 import server/verbs { Verbs }
 import ./proposals { Found }
-import ./rights { Bundle, Name, day_of }
+import ./rights { Bundle, Name, Right, day_of, last_day }
 import ./state { Person, State, database }
+import ./views { Paging }
 
 pub fn add_routes(edit router: http.Router<Text>) {
   router.with(proposals.searches, group => group.write("POST /proposals/:id/adopt", adopt))
+  router.read("GET /roles", list)
+  router.read("GET /roles/:id", show)
   router.write("DELETE /roles/:id", dissolve)
 }
 
@@ -71,6 +76,48 @@ pub fn find_role(state: State, id: Str) -> Role {
   decision = error.found(state.decisions.get(id))
   :adopted(name) = decision.status else fail error.not_found()
   Role { name, bundle: decision.bundle }
+}
+
+data RoleView is Json { id: Text, name: Text, rights: List<Right>, people: Int }
+data Roles { roles: List<RoleView>, next: Text? }
+Roles is Json { writes_null = true }
+
+fn role_view(state: State, id: Str, role: Role) -> RoleView {
+  RoleView {
+    id,
+    name: role.name,
+    rights: role.bundle.rights,
+    people: state.people.count_by(it => it.role, id),
+  }
+}
+
+fn list(_: SignedIn<Text>, request: Request, paging: Paging) -> Roles {
+  database.read(request, state => {
+    page = state.decisions.all_by(it => it.name).page(paging.from, paging.limit, (id, decision) => {
+      :adopted(name) = decision.status else return none
+      some(role_view(state, id, Role { name, bundle: decision.bundle }))
+    })
+
+    Roles { roles: page.items, next: page.next }
+  })
+}
+
+data MemberView { person: Text, company: Text, until: time.Date? }
+MemberView is Json { writes_null = true }
+
+data RoleDetail is Json { role: format.Flat<RoleView>, members: List<MemberView> }
+
+fn show(_: SignedIn<Text>, request: Request, id: Str) -> RoleDetail {
+  database.read(request, state => {
+    role = find_role(state, id)
+    members = state.people.all_with_key(it => it.role, id).map(row => MemberView {
+      person: row.key(),
+      company: row.value().company,
+      until: last_day(row.value().holdings.memberships[role.bundle]),
+    })
+
+    RoleDetail { role: format.Flat { value: role_view(state, id, role) }, members }
+  })
 }
 
 // Gives each member their rights back as grants, and forgets the role.
