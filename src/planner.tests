@@ -1,23 +1,11 @@
-import ./rights { no_end }
-import ./samples { bundle, letters, right }
+import ./samples { bundle, holder_of, letters }
 
 const today = 100
 
-// Each word is a person's rights. A capital ends on day 200, and any other letter never does.
+// Each word is what one person holds.
 fn people_with(words: Str) -> Map<Text, Holdings> {
   var people = Map<Text, Holdings>()
-  for word in words.words() {
-    var holdings = Holdings()
-    for letter in word.bytes {
-      _ = holdings.grant(
-        right("{Char(letter.lower_ascii())}"),
-        if letter < 'a' { 200 } else { no_end },
-      )
-    }
-
-    people["p{people.size}"] = holdings
-  }
-
+  for word in words.words() { people["p{people.size}"] = holder_of(word) }
   people
 }
 

@@ -1,5 +1,6 @@
 // Short ways to write rights in tests. Each letter is write access to a repository of that name.
-import ./rights { Bundle, Right }
+import ./holdings { Holdings }
+import ./rights { Bundle, Right, no_end }
 
 pub fn right(repository: Str) -> Right { Right { repository, permission: "write" } }
 
@@ -8,3 +9,16 @@ pub fn bundle(letters: Str) -> Bundle {
 }
 
 pub fn letters(rights: [Right]) -> Text { rights.map(each => copy each.repository).join("") }
+
+// Someone with a grant for each letter. A capital ends on day 200, and any other letter never does.
+pub fn holder_of(word: Str) -> Holdings {
+  var holdings = Holdings()
+  for letter in word.bytes {
+    _ = holdings.grant(
+      right("{Char(letter.lower_ascii())}"),
+      if letter < 'a' { 200 } else { no_end },
+    )
+  }
+
+  holdings
+}
