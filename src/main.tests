@@ -1,7 +1,7 @@
 import server/scenarios { anonymous, kill, start }
 import ./scenes {
-  adopt, role, rights_of, add_account, load, log_in, new_user, owner_settings, proposal, proposed,
-  set_name, split,
+  adopt, first_offer, role, rights_of, add_account, load, log_in, new_user, owner_settings,
+  proposal, proposed, set_name, split,
 }
 
 with scenarios
@@ -232,5 +232,55 @@ test "a role lists its members, and revoking one of its rights takes just that p
     expect bo.int_at("roles.size") == 0 and bo.int_at("effective.size") == 2
     expect lee.get("/roles").int_at("roles.0.people") == 1
     expect lee.get("/people/ann").int_at("effective.size") == 3
+  })
+}
+
+test "near misses change nothing until an administrator approves them" {
+  with_server(() => {
+    (olga, lee) = (log_in("olga"), new_user("lee", "lead"))
+    _ = load(olga, "ann bo cy di ed flo", "a b c d")
+    _ = load(olga, "bo", "x")
+    _ = load(olga, "al", "a b c", "2027-06-30")
+    before = rights_of(lee, "al bo")
+    expect adopt(olga, "abcd").int_at("joined") == 6
+    expect rights_of(lee, "al bo") == before
+
+    offers = lee.get("{role("abcd")}/near-misses")
+    expect offers.int_at("near_misses.size") == 2
+    expect offers.text_at("near_misses.0.kind") == "addition"
+    expect offers.json_at("near_misses.0.rights")
+      == `[{"repository":"d","permission":"write","until":"2027-06-30"}]`
+    expect offers.text_at("near_misses.1.kind") == "removal"
+    expect offers.text_at("near_misses.1.rights.0.repository") == "x"
+
+    expect lee.post("{first_offer(lee, "abcd")}/approve", "").status() == 403
+    for _ in 0..2 {
+      expect olga.post("{first_offer(lee, "abcd")}/approve", "").status() == 204
+    }
+
+    expect lee.get("/people/al").text_at("roles.0.until") == "2027-06-30"
+    expect lee.get("/people/al/history").text_at("history.1.cause") == "addition_approved"
+    expect rights_of(lee, "bo") == rights_of(lee, "ann")
+    expect lee.get("{role("abcd")}/near-misses").int_at("near_misses.size") == 0
+  })
+}
+
+test "a near miss can't be approved once it has changed, or been declined" {
+  with_server(() => {
+    olga = log_in("olga")
+    _ = load(olga, "ann bo", "a b c")
+    expect adopt(olga, "abc").status() == 200
+    _ = load(olga, "cy", "a b", "2027-06-30")
+    seen = first_offer(olga, "abc")
+
+    // The addition would now be for good, and not until June.
+    _ = load(olga, "cy", "a b")
+    expect olga.post("{seen}/approve", "").status() == 404
+
+    offer = first_offer(olga, "abc")
+    expect olga.post("{offer}/decline", "").status() == 204
+    expect olga.post("{offer}/approve", "").status() == 404
+    expect olga.get("{role("abc")}/near-misses").int_at("near_misses.size") == 0
+    expect olga.get("/people/cy").int_at("effective.size") == 2
   })
 }

@@ -79,3 +79,9 @@ pub fn adopt(client: TestClient, letters: Str) -> Reply {
 pub fn rights_of(client: TestClient, people: Str) -> List<Text> {
   people.words().map(name => client.get("/people/{name}").json_at("effective"))
 }
+
+// The path of the first near miss that a role offers.
+pub fn first_offer(client: TestClient, letters: Str) -> Text {
+  offers = "{role(letters)}/near-misses"
+  "{offers}/{client.get(offers).text_at("near_misses.0.id")}"
+}

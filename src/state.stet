@@ -30,7 +30,7 @@ pub fn signature(tx: Tx) -> Signature {
 }
 
 // Why someone gained or lost rights.
-pub type Cause = loaded | revoked
+pub type Cause = loaded | revoked | addition_approved | removal_approved
 pub data Entry { cause: Cause, terms: List<Term>, signed: Signature }
 
 // What people have decided about a bundle. One that nobody has decided on isn't stored, since
@@ -63,6 +63,7 @@ pub type State {
   pub history: store.Table<(Text, Text), Entry> = store.Table(),  // by person, oldest first
   // by the bundle's id
   pub decisions: store.Table<Text, Decision, store.InMemory, DecisionIndexes> = store.Table(),
+  pub declined: store.Table<Text, Signature> = store.Table(),  // near misses, by their ids
 }
 
 pub State is store.Tables
@@ -107,7 +108,7 @@ pub State is saved_state.Stored {
   keeps_members = true
 
   fn rules(before: State, after: State, edit tx: Tx) {
-    State { people, history, decisions } = after
+    State { people, history, decisions, declined: _ } = after
 
     tx.guard_rule(
       "only an administrator changes what people hold",
