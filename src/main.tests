@@ -1,4 +1,5 @@
 import server/scenarios { anonymous, kill, start }
+import ./model
 import ./scenes {
   adopt, first_offer, role, rights_of, add_account, load, log_in, new_user, owner_settings,
   proposal, proposed, set_name, split,
@@ -283,4 +284,15 @@ test "a near miss can't be approved once it has changed, or been declined" {
     expect olga.get("{role("abc")}/near-misses").int_at("near_misses.size") == 0
     expect olga.get("/people/cy").int_at("effective.size") == 2
   })
+}
+
+test "the server agrees with a plain table of rights, whatever is done" (script: model.Script) {
+  set_time_limit(5m)
+  with_server(() => model.run(script.actions))
+}
+
+test "the server agrees with that table through long runs" {
+  set_time_limit(5m)
+  actions = model.long_script(each(0..6))
+  with_server(() => model.run(actions))
 }

@@ -1,4 +1,4 @@
-import ./samples { bundle, holder_of, letters }
+import ./samples { bundle, holder_of, letters, right }
 
 const today = 100
 
@@ -71,4 +71,45 @@ test "a right stays in a role though one member has it for longer, or through an
 
   without = Choices { rejected: Set.of([bundle("abcde")]) }
   expect proposed("ABCDE ABCDE ABCDe", without) == ["abcd x3 saves 5"]
+}
+
+// Each person's grants, for a to f. Two cases mean the same, so that shared bundles are common.
+type Holding = lacks | ended | ends_soon | lasts | lasts_too
+type Crowd = List<[Holding; 6]> where it.size <= 12
+
+fn total(people: Map<Text, Holdings>) -> Int {
+  people.values().sum(holdings => holdings.grants.size + holdings.memberships.size)
+}
+
+test "each proposal saves at least what it says, even if it's the only one adopted" (crowd: Crowd) {
+  var people = Map<Text, Holdings>()
+  for person in crowd {
+    var holdings = Holdings()
+    for at, holding in person {
+      end: End = match holding {
+        :lacks => continue
+        :ended => today - 1
+        :ends_soon => today
+        :lasts | :lasts_too => rights.no_end
+      }
+
+      _ = holdings.grant(right("abcdef"[at..at + 1]), end)
+    }
+
+    people["p{people.size}"] = holdings
+  }
+
+  // Each round rejects the last one's first proposal, to reach the search's later choices.
+  var choices = Choices {}
+  for _ in 0..4 {
+    proposals = plan(people, choices, today).proposals
+    for role, proposal in proposals {
+      var after = copy people
+      for name, _ in proposal.members { expect after[name].join(role, today) is not none }
+      expect total(people) - total(after) - role.rights.size >= proposal.saves > 0
+      expect not choices.rejected.has(role)
+    }
+
+    choices.rejected.add(proposals.keys().first() else break)
+  }
 }
