@@ -1,5 +1,10 @@
-import server/scenarios { anonymous, kill, start }
+import json
+import tasks
+import server/access_test { Customer }
+import server/request_search
+import server/scenarios { Reply, TestClient, anonymous, kill, start }
 import ./model
+import ./samples { right }
 import ./scenes {
   adopt, first_offer, role, rights_of, add_account, load, log_in, new_user, owner_settings,
   proposal, proposed, set_name, split,
@@ -295,4 +300,144 @@ test "the server agrees with that table through long runs" {
   set_time_limit(5m)
   actions = model.long_script(each(0..6))
   with_server(() => model.run(actions))
+}
+
+// With `only: []` there are no faults, and just the order of the server's tasks changes. Each of
+// these routes finds its proposal before its change begins.
+test "when an adoption, a rejection and a split race, just one of them happens" {
+  with_server(() => {
+    (olga, lee) = (log_in("olga"), new_user("lee", "lead"))
+    _ = load(olga, "ann bo cy", "a b c d")
+    expect set_name(lee, "abcd", "Web").status() == 204
+    before = rights_of(lee, "ann bo cy")
+    statuses = simulate(only: [], () => tasks.map_index(4, i => match i {
+      0 | 1 => olga.post("{proposal("abcd")}/adopt", "").status()
+      2 => lee.post("{proposal("abcd")}/reject", "").status()
+      else => split(lee, "abcd", "ab cd").status()
+    }))
+
+    expect statuses.count(status => status < 300) == 1
+    expect statuses.all(status => status is 200 | 204 | 404 | 409)
+    expect (lee.get(role("abcd")).status() == 200) == statuses[..2].has(200)
+    expect rights_of(lee, "ann bo cy") == before
+  })
+}
+
+test "an adoption never gives back a right that's revoked at the same time" {
+  with_server(() => {
+    olga = log_in("olga")
+    _ = load(olga, "ann bo", "a b c")
+    expect set_name(olga, "abc", "Web").status() == 204
+    statuses = simulate(only: [], () => tasks.map_index(2, i => match i {
+      0 => olga.post("{proposal("abc")}/adopt", "").status()
+      else => olga.post("/people/bo/revoke", `{"repository":"c","permission":"write"}`).status()
+    }))
+
+    expect statuses[0] is 200 | 404 | 409 and statuses[1] == 204
+    expect olga.get("/people/bo").int_at("effective.size") == 2
+    expect olga.get("/people/ann").int_at("effective.size") == 3
+  })
+}
+
+fn convert(client: TestClient, i: Int) -> Reply {
+  keyed = client.with_header("idempotency-key", "key-{i}")
+  if i == 0 { keyed.post("{proposal("abc")}/adopt", "") } else { keyed.delete(role("xyz")) }
+}
+
+// This runs many times, with a crash, a power loss, a full disk or a failed sync at each write.
+test "whatever fails, an adoption or a dissolution is whole, and is kept if it was acknowledged" {
+  with_server(() => {
+    olga = log_in("olga")
+    _ = load(olga, "ann bo cy", "a b c", "2027-06-30")
+    _ = load(olga, "cy di ed", "x y z")
+    expect adopt(olga, "xyz").status() == 200 and set_name(olga, "abc", "Web").status() == 204
+    before = rights_of(olga, "ann bo cy di ed")
+    replies = simulate(() => tasks.map_index(2, i => convert(olga, i)))
+
+    expect rights_of(olga, "ann bo cy di ed") == before
+    if replies[0].end is :status(200) { expect olga.get(role("abc")).status() == 200 }
+    if replies[1].end is :status(204) { expect olga.get(role("xyz")).status() == 404 }
+    for letters in ["abc", "xyz"] {
+      shown = olga.get(role(letters))
+      if shown.status() == 200 { expect shown.int_at("people") == 3 }
+    }
+
+    // A client that got no reply can't tell what happened, so it tries again.
+    expect convert(olga, 0).int_at("joined") == 3 and convert(olga, 1).status() == 204
+    expect rights_of(olga, "ann bo cy di ed") == before
+  })
+}
+
+// Sends each kind of decision once, and leaves a role, near misses and a proposal for the next.
+fn set_up_roles(admin: TestClient, name: Str) {
+  repositories = ["a", "b", "c", "d", "e", "f", "g", "h"].map(letter => "{name}-{letter}")
+  _ = load(admin, "{name}-1 {name}-2", repositories.join(" "), company: name)
+  parts = [repositories[..3], repositories[3..6]].map(part => {
+    json.object().put("name", part[0]).put("rights", part.map(each => right(each))).finish()
+  })
+
+  whole_id = admin.get("/proposals").text_at("proposals.0.id")
+  split_up = admin.post("/proposals/{whole_id}/split", "\{\"parts\":[{parts.join(",")}]}")
+  (kept, dissolved) = (split_up.text_at("parts.0.id"), split_up.text_at("parts.1.id"))
+  for id in [kept, dissolved] {
+    expect admin.post("/proposals/{id}/adopt", "").status() == 200
+  }
+
+  expect admin.delete("/roles/{dissolved}").status() == 204
+
+  _ = load(admin, "{name}-3 {name}-4 {name}-5 {name}-6", repositories[..2].join(" "), company: name)
+  for verdict in ["approve", "decline"] {
+    offers = "/roles/{kept}/near-misses"
+    expect admin.post("{offers}/{admin.get(offers).text_at("near_misses.0.id")}/{verdict}", "")
+        .status()
+      == 204
+  }
+}
+
+// Everyone works on the same data, so what's left to test is guests, ranks and those who have left.
+fn set_up_customer(name: Str) -> Customer {
+  (olga, admin, lead) =
+    (log_in("olga"), new_user("{name}-admin", "administrator"), new_user("{name}-lead", "lead"))
+  spare_id = add_account(olga, "{name}-spare", "administrator").text_at("id")
+  set_up_roles(admin, name)
+  Customer {
+    people: [admin, lead],
+    refused: [(lead, "POST DELETE /grants /people/* /roles/* /accounts/* /proposals/:id/adopt")],
+    leavers: [(log_in("{name}-spare"), olga.new_request("DELETE", "/accounts/{spare_id}", ""))],
+  }
+}
+
+test "a guest can read nothing" {
+  with_server(() => {
+    olga = log_in("olga")
+    _ = load(olga, "ann bo", "a b c")
+    _ = load(olga, "cy di", "x y z")
+    expect adopt(olga, "abc").status() == 200
+    paths: List<Text> = [
+      "/accounts",
+      "/people",
+      "/people/ann",
+      "/people/ann/history",
+      "/proposals",
+      proposal("xyz"),
+      "/decisions",
+      "/roles",
+      role("abc"),
+      "{role("abc")}/near-misses",
+    ]
+
+    for path in paths {
+      expect olga.get(path).status() == 200 and anonymous().get(path).status() == 401
+    }
+  })
+}
+
+test "no route lets in a guest, or lets a team lead change who holds what" {
+  set_time_limit(5m)
+  access_test.run(with_server, set_up_customer, [:shared("/*")])
+}
+
+test "no sequence of requests breaks a rule" (seed: request_search.Seed) {
+  set_time_limit(120s)
+  request_search.run(with_server, seed, set_up_customer)
 }
