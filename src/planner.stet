@@ -29,13 +29,13 @@ pub fn plan(take people: Map<Text, Holdings>, choices: Choices, today: End) -> P
   }
 
   var plan = plan_drafts(people, choices, today)
-  var pool = Pool(plan.people, today)
+  var pool = Pool(plan.people, choices.rejected, today)
   bundles = choices.adopted.keys() + choices.drafts.map(draft => copy draft.bundle)
   var chosen = Heap.of(bundles.map(bundle => Rival { bundle, saves: Int.max_value() }), is_better)
 
   // A bundle that people have chosen takes in others who fit, unless a new one would save more.
   loop {
-    found = pool.next(choices.rejected)
+    found = pool.next()
     bundle = take_best(edit chosen, plan, pool, found?.saves else 1)
       else found.map(each => widened(plan, pool, each.bundle))
       else break
@@ -95,7 +95,7 @@ type Pool {
   holders: Map<Right, Set<Text>>,    // by a grant or through a role
 }
 
-fn Pool.new(people: Map<Text, Holdings>, today: End) -> Pool {
+fn Pool.new(people: Map<Text, Holdings>, rejected: Set<Bundle>, today: End) -> Pool {
   var holders = Map<Right, Set<Text>>()
   for name, holdings in people {
     for right, _ in holdings.effective() { holders.get_or_insert(right, Set()).add(name) }
@@ -121,22 +121,24 @@ fn Pool.new(people: Map<Text, Holdings>, today: End) -> Pool {
     rows[name] = row_by_right
   }
 
-  Pool { search: Search(search_rows, rights.size), rights, rows, holders }
+  refused = rejected.filter_map(bundle => {
+    if not bundle.rights.all(right => rights.has(right)) { return none }
+    some(bundle.rights.map(right => number_of(rights, right)))
+  })
+
+  Pool { search: Search(search_rows, rights.size, Set.of(refused)), rights, rows, holders }
 }
 
 fn number_of(rights: Set<Right>, right: Right) -> Size {
   Size(rights.position(right) else panic("every right that's held has a number"))
 }
 
-fn bundle_of(rights: Set<Right>, numbers: [Size]) -> Bundle {
-  Bundle.of(numbers.map(number => copy rights.key_at(number)))
-}
-
-fn Pool.next(edit self, rejected: Set<Bundle>) -> Rival? {
-  found = try @search.next(
-    numbers => rejected.is_empty() or not rejected.has(bundle_of(@rights, numbers))
-  )
-  Rival { bundle: bundle_of(@rights, found.bundle), saves: found.saves }
+fn Pool.next(edit self) -> Rival? {
+  found = try @search.next()
+  Rival {
+    bundle: Bundle.of(found.bundle.map(number => copy @rights.key_at(number))),
+    saves: found.saves,
+  }
 }
 
 // The holders of the bundle's rarest right, who include everyone that could join it.
@@ -146,10 +148,9 @@ fn Pool.candidates(self, bundle: Bundle) -> Set<Text> {
 }
 
 fn Pool.cover(edit self, person: Str, replaced: [Right]) {
-  for right in replaced {
-    number = number_of(@rights, right)
-
+  numbers = replaced.map(right => number_of(@rights, right))
+  for place, in_row in numbers.group_by(number => @rows[person].get(number)) {
     // A grant that has ended is in no row.
-    if @rows[person].get(number) is some(row) { @search.cover(row, number) }
+    if place is some(row) { @search.cover(row, in_row) }
   }
 }

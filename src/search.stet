@@ -8,6 +8,7 @@
 pub type Search {
   rows: List<List<Size>>,     // each row's rights, in order
   holders: List<List<Size>>,  // each right's rows, including covered ones until it's next grown
+  refused: Set<List<Size>>,   // the bundles that it mustn't suggest, each in order
   seeds: Heap<Seed>,
   counts: List<Int>,  // Scratch space for `grow`, which leaves it all zero.
 }
@@ -18,7 +19,11 @@ data Seed { right: Size, saves: Int }
 fn is_better(a: Seed, b: Seed) -> Bool { (-a.saves, a.right) < (-b.saves, b.right) }
 
 // Rights are numbered from 0 up to `right_count`, and no row has one twice.
-pub fn Search.new(take rows: List<List<Size>>, right_count: Size) -> Search {
+pub fn Search.new(
+  take rows: List<List<Size>>,
+  right_count: Size,
+  take refused: Set<List<Size>>,
+) -> Search {
   var holders = List.filled(right_count, List<Size>()), limits = List.filled(right_count, 0)
   for at in 0..rows.size {
     rows[at].sort()
@@ -29,24 +34,60 @@ pub fn Search.new(take rows: List<List<Size>>, right_count: Size) -> Search {
   }
 
   seeds = List.filled_by(right_count, right => Seed { right: Size(right), saves: limits[right] })
-  Search { rows, holders, seeds: Heap.of(seeds, is_better), counts: List.filled(right_count, 0) }
+  Search {
+    rows,
+    holders,
+    refused,
+    seeds: Heap.of(seeds, is_better),
+    counts: List.filled(right_count, 0),
+  }
 }
 
-// Takes a right out of a row, once a role accounts for it.
-pub fn Search.cover(edit self, row: Size, right: Size) { @rows[row].retain(each => each != right) }
+// Takes rights out of a row, once a role accounts for them.
+pub fn Search.cover(edit self, row: Size, rights: [Size]) {
+  covered = rights.sorted()
+  @rows[row].retain(right => not has(covered, right))
+}
 
+// The bundle's rights are in order.
 pub data Suggestion { bundle: List<Size>, saves: Int }
 
-// Returns the best bundle that it can find among those that `is_allowed`. Before the next call,
-// `cover` that bundle's rights in the rows that have it, or it will be found again.
-pub fn Search.next(edit self, is_allowed: fn([Size]) -> Bool) -> Suggestion? {
+// Returns the best bundle that it can find. Before the next call, `cover` that bundle's rights in
+// the rows that have it, or it will be found again.
+pub fn Search.next(edit self) -> Suggestion? {
+  // Rights that are in just the same rows grow alike, so the first stands for the rest. Otherwise
+  // a few people with thousands of rights in common would take time in the square of that number.
+  var grown = Map<List<Size>, Seed>()
+
   // Covering seldom makes a seed better, so only those that might still be the best are regrown.
   loop {
     right = (try @seeds.pop(is_better)).right
-    Suggestion { bundle, saves } = best_stage(@grow(right), is_allowed) else continue
-    is_best = @seeds.peek() is not some(rival) or saves >= rival.saves
-    @seeds.push(Seed { right, saves }, is_better)
-    if is_best { return Suggestion { bundle, saves } }
+    @holders[right].retain(row => has(@rows[row], right))
+    if not grown.has(@holders[right]) {
+      saves = @suggestion(right)?.saves else 0
+      grown[@holders[right]] = Seed { right, saves }
+    }
+
+    seed = grown[@holders[right]]
+    if seed.saves == 0 { continue }
+    is_best = @seeds.peek() is not some(rival) or seed.saves >= rival.saves
+    @seeds.push(Seed { right, saves: seed.saves }, is_better)
+    if is_best { return @suggestion(seed.right) }
+  }
+}
+
+// The stage of a seed's growth that saves the most, of those that aren't refused.
+fn Search.suggestion(edit self, seed: Size) -> Suggestion? {
+  stages = @grow(seed)
+
+  // Each row trades its rights for one membership, and the role itself lists the rights once.
+  var savings = List.filled_by(stages.size, at => stages[at].rows * at - (at + 1))
+  loop {
+    best = try savings.find_max_by(saves => saves)
+    if savings[best] <= 0 { return none }
+    bundle = stages[..best + 1].map(stage => stage.right).sorted()
+    if not @refused.has(bundle) { return Suggestion { bundle, saves: savings[best] } }
+    savings[best] = 0
   }
 }
 
@@ -54,7 +95,6 @@ pub fn Search.next(edit self, is_allowed: fn([Size]) -> Bool) -> Suggestion? {
 data Stage { right: Size, rows: Int }
 
 fn Search.grow(edit self, seed: Size) -> List<Stage> {
-  @holders[seed].retain(row => has(@rows[row], seed))
   var rows = copy @holders[seed], candidates = List<Size>()
   if rows.size < 2 { return [] }
   for row in rows {
@@ -91,17 +131,4 @@ fn Search.grow(edit self, seed: Size) -> List<Stage> {
 
 fn has(sorted: [Size], right: Size) -> Bool {
   sorted.get(sorted.partition_point(each => each < right)) == right
-}
-
-// Returns the allowed bundle that saves the most.
-fn best_stage(stages: [Stage], is_allowed: fn([Size]) -> Bool) -> Suggestion? {
-  // Each row trades its rights for one membership, and the role itself lists the rights once.
-  var savings = List.filled_by(stages.size, at => stages[at].rows * at - (at + 1))
-  loop {
-    best = try savings.find_max_by(saves => saves)
-    if savings[best] <= 0 { return none }
-    bundle = stages[..best + 1].map(stage => stage.right)
-    if is_allowed(bundle) { return Suggestion { bundle, saves: savings[best] } }
-    savings[best] = 0
-  }
 }

@@ -1,22 +1,22 @@
 // Runs a search to its end. Each word is a row or a bundle, and each letter is a right.
 fn bundles_in(words: Str, refused: [Str] = []) -> List<Text> {
-  var rows = words.words().map(word => word.bytes.map(letter => Size(letter - 'a')))
-  var search = Search(rows, 26), found = List<Text>()
-  while search.next(bundle => not refused.has(spelled(bundle))) is some(Suggestion { bundle, .. }) {
+  var rows = words.words().map(word => numbered(word))
+  var search = Search(rows, 26, Set.of(refused.map(word => numbered(word)))), found = List<Text>()
+  while search.next() is some(Suggestion { bundle, .. }) {
     found.push(spelled(bundle))
     for at in 0..rows.size {
       if not bundle.all(right => rows[at].has(right)) { continue }
       rows[at].retain(right => not bundle.has(right))
-      for right in bundle { search.cover(at, right) }
+      search.cover(at, bundle)
     }
   }
 
   found
 }
 
-fn spelled(bundle: [Size]) -> Text {
-  bundle.sorted().map(right => "{Char(u8(right) + 'a')}").join("")
-}
+fn numbered(word: Str) -> List<Size> { word.bytes.map(letter => Size(letter - 'a')) }
+
+fn spelled(bundle: [Size]) -> Text { bundle.map(right => "{Char(u8(right) + 'a')}").join("") }
 
 test "a bundle is found only if it saves something" {
   expect bundles_in("").is_empty()
