@@ -1,20 +1,26 @@
-// Runs the built server, for what a simulation can't show: real sockets and files.
+// Runs the built server with as much data as its quota allows, on real sockets and files.
 import exec
 import json { Json }
+import random
 import settings
 import web
 
 data Session is Json { token: Text }
-data Loaded is Json { added: Int }
+data Grant { person: Text, repository: Text, permission: Text = "write" }
+data Load is Json { company: Text = "Acme", grants: List<Grant> }
+data Proposal { id: Text, people: Int, saves: Int }
+data Plan is Json { assignments: Int, proposals: List<Proposal> }
+data Adoption is Json { joined: Int, saved: Int }
 
 // Starts the server, and waits until it says that it's ready.
-fn start() -> exec.Child {
+fn start(folder: Str) -> exec.Child {
   program = settings.program("PROGRAM") else panic("PROGRAM isn't set")
   options = exec.Start {
     output: :pipe,
     error: :inherit,
     overrides: exec.any_environment(),
     env: [
+      exec.Variable { name: "DATA", value: folder },
       exec.Variable { name: "OWNER_NAME", value: "olga" },
       exec.Variable { name: "OWNER_PASSWORD", value: "a long password" },
     ],
@@ -25,16 +31,100 @@ fn start() -> exec.Child {
   server
 }
 
-fn main() {
+fn stop(server: exec.Child) {
+  if exec.stop(server, :term, 10s) is not :exited(0) { panic("the server didn't stop cleanly") }
+}
+
+fn log_in() -> web.Client {
   url = settings.url("URL") else panic("URL isn't set")
-  var api = web.Client { site: web.site(url) }, server = start()
+  var api = web.Client { site: web.site(url), timeout: 60s }
   token = api.post_json<Session>("/login", `{"name":"olga","password":"a long password"}`).token
   api.auth = web.bearer_from_secret(copy token, url)
-  load = `{"company":"Acme","grants":[{"person":"ann","repository":"api","permission":"write"}]}`
-  if api.post_json<Loaded>("/grants", load).added != 1 { panic("the grant wasn't added") }
+  api
+}
+
+fn with_json(method: Str, body: Str) -> web.Request {
+  web.Request { method, body: :bytes("application/json", body) }
+}
+
+fn send(api: web.Client, method: Str, path: Url, body: Str = "") {
+  _ = api.request(path, with_json(method, body))
+}
+
+// Gives each of `people` the repositories that `holds` returns for their number.
+fn load(api: web.Client, people: Int, holds: fn(Int) -> List<Int>) {
+  var grants = List<Grant>()
+  for person in 0..people {
+    for repository in holds(person) {
+      grants.push(Grant {
+        person: "user{person}@acme.example",
+        repository: "acme/repo-{repository}",
+      })
+    }
+  }
+
+  for batch in grants.chunks(40_000) {
+    send(api, "POST", "/grants", json.encode(Load { grants: copy batch }))
+  }
+}
+
+fn adopt_first(api: web.Client) -> Proposal {
+  first = api.get_json<Plan>("/proposals").proposals[0]
+  send(api, "PUT", "/proposals/{first.id}/name", `{"name":"First"}`)
+  adoption = api.post_json<Adoption>("/proposals/{first.id}/adopt", "\{}")
+  if adoption.joined != first.people or adoption.saved != first.saves {
+    panic("it wasn't as proposed")
+  }
+
+  first
+}
+
+// One role for 10,000 people, who each have three other grants at random.
+fn many_people() {
+  var server = start("many"), rng = random.new(1)
+  api = log_in()
+  load(api, 10_000, _ => [0, 1, 2, 3, 4, 5, 6] + [100, 200, 300].map(at => at + rng.below(100)))
+  one_more = json.encode(Load { grants: [Grant { person: "user0@acme.example", repository: "x" }] })
+  if api.send("/grants", with_json("POST", one_more)).status() != 409 { panic("there's no quota") }
+
+  role = adopt_first(api)
+  if role.people != 10_000 or role.saves != 59_993 { panic("the shared bundle wasn't found") }
+  _ = api.get("/roles/{role.id}")
+  _ = api.get("/roles/{role.id}/near-misses?limit=1000")
 
   _ = exec.stop(server, :kill, 0s)
-  server = start()
-  if api.post_json<Loaded>("/grants", load).added != 0 { panic("the grant is lost") }
-  if exec.stop(server, :term, 10s) is not :exited(0) { panic("the server didn't stop cleanly") }
+  server = start("many")
+  if api.get_json<Plan>("/proposals").assignments != 40_007 { panic("the role is lost") }
+
+  send(api, "DELETE", "/roles/{role.id}")
+  if api.get_json<Plan>("/proposals").assignments != 100_000 { panic("grants are missing") }
+  stop(server)
+}
+
+// Five people with the same 20,000 rights, which once took minutes after a rejection.
+fn many_rights() {
+  server = start("wide")
+  api = log_in()
+  load(api, 5, _ => List.filled_by(20_000, at => at))
+  whole = api.get_json<Plan>("/proposals").proposals[0]
+  send(api, "POST", "/proposals/{whole.id}/reject", "\{}")
+  if adopt_first(api).saves != 79_991 { panic("the next best bundle wasn't found") }
+  stop(server)
+}
+
+// The search's hardest case is a lot of overlap with no pattern to it.
+fn no_pattern() {
+  server = start("dense")
+  api = log_in()
+  var rng = random.new(2)
+  load(api, 2_000, _ => List.filled_by(50, at => at * 2 + rng.below(2)))
+  proposals = api.get_json<Plan>("/proposals").proposals
+  if proposals.is_empty() or proposals.any(each => each.saves <= 0) { panic("the plan is wrong") }
+  stop(server)
+}
+
+fn main() {
+  many_people()
+  many_rights()
+  no_pattern()
 }
