@@ -18,3 +18,31 @@
    near miss.
 5. Only people who were given an account can see who holds what.
 6. A change that was acknowledged survives a crash, and none is left half done.
+
+## Other rules
+- Loading only adds. If a right is loaded twice, the later end date wins, and one that a role already
+  gives for as long isn't added. To shorten a right, revoke it and load it again.
+- A person's name belongs to one company. A load that uses it for another is refused whole.
+- A grant that has ended stays on record and counts as an assignment, but no role is built from it.
+- A membership ends with the first of the role's rights to end for that person. Grants that outlast it
+  stay as they are. Someone joins only if that lowers their own number of assignments.
+- Roles may overlap, and a right held through one counts toward joining another.
+- Proposals are worked out again for each request, so `if_all_adopted` is a forecast: the list may
+  change after each decision.
+- Named proposals come first, in the order that they were named, and keep the people that they had.
+  One that no longer saves anything isn't proposed, but keeps its name until that's withdrawn.
+- No two roles or named proposals share a name, ignoring case.
+- A split counts as rejecting the whole. Rights that are in no part go back to the remainder. It's
+  refused if a part would save nothing, or is already named, adopted or rejected.
+- A rejection can't be undone, and covers only that exact set of rights.
+- Adopting converts the proposal's members, and nobody else. When others come to fit a role, it's
+  listed among the proposals again, and adopting that adds them.
+- A role's rights and name are fixed. It stays until it's dissolved, even with no members, and may
+  then be proposed again.
+- Revoking a right takes the person out of any role that gives it, and they keep its other rights as
+  grants. They may then be offered as a near miss, which an administrator can decline.
+- Near misses are offered for adopted roles only. An addition ends with the first of the role's rights
+  that the person has, and is offered only if joining would replace two of their grants. A removal is
+  all of a member's grants that are in force and in none of their roles.
+- A near miss that was declined isn't offered again unchanged.
+- Whoever adds an account chooses its first password, so its holder should change that.

@@ -1,4 +1,92 @@
 # Roles From Tangled Grants
 
 An HTTP service that finds shared roles in two companies' piles of individual repository grants, and
-converts people to them without changing what anyone can do.
+converts people to them without changing what anyone can do. Administrators load who holds what, team
+leads name, split or reject the proposed roles, and administrators adopt them. Near misses are
+offered separately, and change nothing until they're approved.
+
+## Running it
+
+    stet build
+    OWNER_NAME=olga OWNER_PASSWORD='a long password' tmp/main
+
+It listens on 127.0.0.1:8080 (`HOST`, `PORT`) and keeps its data in `data/` (`DATA`). The owner's
+account is made on the first start. In another shell, with curl and jq:
+
+```sh
+token=$(curl -s 127.0.0.1:8080/login --json '{"name":"olga","password":"a long password"}' | jq -r .token)
+api() { route=$1; shift; curl -s "127.0.0.1:8080$route" -H "Authorization: Bearer $token" "$@"; }
+
+# Five people can write to three repositories. Flo has two of them, until the end of 2030.
+jq -n '{company: "Acme", grants: [
+  {person: ("ann", "bo", "cy", "di", "ed"), repository: ("api", "web", "docs"), permission: "write"},
+  {person: "flo", repository: ("api", "web"), permission: "write", until: "2030-12-31"}
+]}' | api /grants --json @-
+
+api /proposals                                          # 17 assignments, or 10 with one role
+id=$(api /proposals | jq -r '.proposals[0].id')
+api /proposals/$id/name -X PUT --json '{"name":"Web team"}'
+api /proposals/$id/adopt -X POST                        # {"joined":5,"saved":7}
+
+api /roles/$id/near-misses                              # Flo could join, if given docs until 2030
+offer=$(api /roles/$id/near-misses | jq -r '.near_misses[0].id')
+api /roles/$id/near-misses/$offer/approve -X POST
+api /people/flo
+
+api /roles/$id -X DELETE                                # Everyone has their own grants again.
+```
+
+## Routes
+
+A *right* is `{repository, permission}`. `until` is the last day of a grant or a membership, in UTC,
+and null means no end. A bundle of rights has the same id as a proposal and as a role.
+
+| Route | Who | What it does |
+|-|-|-|
+| `POST /grants` | administrator | Adds `{company, grants: [{person, repository, permission, until?}]}`, up to 4 MiB at a time |
+| `GET /people`, `/people/:name` | anyone signed in | Everyone, or one person's effective rights, grants and roles |
+| `GET /people/:name/history` | anyone signed in | What they gained or lost, by whose hand and why |
+| `POST /people/:name/revoke` | administrator | Takes away the right in the body |
+| `DELETE /people/:name` | administrator | Removes someone, with all their rights |
+| `GET /proposals`, `/proposals/:id` | anyone signed in | The proposals and what they save, or one with its members |
+| `PUT /proposals/:id/name` | anyone signed in | Gives it a `{name}`. `DELETE` withdraws the name |
+| `POST /proposals/:id/split` | anyone signed in | Replaces it by `{parts: [{name, rights}]}` |
+| `POST /proposals/:id/reject` | anyone signed in | Rejects that bundle for good |
+| `POST /proposals/:id/adopt` | administrator | Converts a named proposal's members to the role |
+| `GET /decisions` | anyone signed in | Each bundle that's named, adopted or rejected, and by whom |
+| `GET /roles`, `/roles/:id` | anyone signed in | The adopted roles, or one with its members |
+| `DELETE /roles/:id` | administrator | Dissolves it into grants again |
+| `GET /roles/:id/near-misses` | anyone signed in | The additions and removals on offer |
+| `POST /roles/:id/near-misses/:offer/approve`, `/decline` | administrator | Makes that change, or stops offering it |
+| `GET /accounts`, `POST /accounts`, `DELETE /accounts/:id` | administrator | Lists accounts, and adds `{name, password, rank}` or removes one, of a lower rank. The ranks are `lead`, `administrator` and `owner` |
+| `POST /login`, `/logout`, `/password` | | Take `{name, password}`, nothing, and `{old_password, password}` |
+
+A list that has a `next` is paged by `?from=NEXT&limit=N`. An error is `{error, message}`, with a
+`field` if one is at fault. A write can be retried safely with an `idempotency-key` header.
+
+There's room for 10,000 people and 100,000 rights between them. At that size, working out the
+proposals took 0.2 s for people in teams, and up to 6 s for dense random grants.
+
+## What's checked, and how
+
+**Proved**
+- Adopting or dissolving a role leaves every person with the same rights on every day, given that
+  the store's tables work as documented.
+- Each proposal lowers the total number of assignments, counting the role's own definition, when it's
+  added to those before it. That it also saves that much if it's adopted alone is only tested.
+- No bundle on the list of rejected ones is proposed. Reading that list from the store is only tested.
+- Giving a person one right, revoking one or applying a near miss changes just the rights that are
+  named. That the routes name the right ones is only tested.
+- An offered addition has only rights of the role that the person lacks, and outlasts none of the
+  role's rights that they have. An offered removal has no right that's in one of their roles.
+
+**Checked on every change,** which saves nothing if it fails
+- Only an administrator changes what people hold, and anyone who gains or loses a right gets an
+  entry in their history, which is never edited.
+- A new role reduces the total, people are members only of adopted roles, and a rejection is final.
+
+**Only tested**
+- That the search finds good roles. It's greedy, so they needn't be the best possible.
+- Naming, splitting, which near misses are offered, and that one that has changed can't be approved.
+- Who may call each route, and reading and showing dates.
+- That acknowledged changes survive crashes and disk faults, and that racing decisions don't mix.
