@@ -50,7 +50,7 @@ and null means no end. A bundle of rights has the same id as a proposal and as a
 | `DELETE /people/:name` | administrator | Removes someone, with all their rights |
 | `GET /proposals`, `/proposals/:id` | anyone signed in | The proposals and what they save, or one with its members |
 | `PUT /proposals/:id/name` | anyone signed in | Gives it a `{name}`. `DELETE` withdraws the name |
-| `POST /proposals/:id/split` | anyone signed in | Replaces it by `{parts: [{name, rights}]}` |
+| `POST /proposals/:id/split` | anyone signed in | Replaces it by up to 100 `{parts: [{name, rights}]}` |
 | `POST /proposals/:id/reject` | anyone signed in | Rejects that bundle for good |
 | `POST /proposals/:id/adopt` | administrator | Converts a named proposal's members to the role |
 | `GET /decisions` | anyone signed in | Each bundle that's named, adopted or rejected, and by whom |

@@ -174,6 +174,7 @@ test "a split that's refused changes nothing" {
     expect set_name(olga, "abcd", "bc").status() == 204
 
     for parts in ["", "abcd", "bc cd", "bc z"] { expect split(olga, "abcd", parts).status() == 400 }
+    expect split(olga, "abcd", "bc ".repeat(101)).text_at("field") == "parts"
     expect split(olga, "abcd", "cd ab").text_at("error") == "decided"
     expect split(olga, "abcd", "abc d").text_at("error") == "no_saving"
     expect split(olga, "abcd", "abc d").text_at("field") == "parts[1].rights"

@@ -179,6 +179,9 @@ fn withdraw_name(caller: SignedIn<Text>, request: Request, id: Str) -> Response 
   })
 }
 
+// The parts are planned inside the change, where thousands would hold up every other writer.
+const max_parts = 100
+
 data Part { name: Name, rights: List<Right> }
 data Split is Json { parts: List<Part> }
 data Parts is Json { parts: List<ProposalView> }
@@ -222,8 +225,8 @@ fn split(caller: SignedIn<Text>, request: Request, id: Str, split: Split) -> Res
 
 // Fails unless the parts are smaller pieces of the whole, with no right in two of them.
 fn divide(whole: Bundle, parts: [Part]) -> List<Bundle> {
-  if parts.is_empty() {
-    fail error.with_field(error.bad_request("a split needs a part"), "parts")
+  if not 1 <= parts.size <= max_parts {
+    fail error.with_field(error.bad_request("a split has 1 to {max_parts} parts"), "parts")
   }
 
   var left = Set.of(whole.rights)
