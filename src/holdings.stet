@@ -72,14 +72,7 @@ fn extend(edit ends: Map<Right, End>, role: Bundle, end: End) {
       == (lasts(old ends, right, day) or (role.rights.has(right) and day <= end))
   }
 
-  for at, right in role.rights {
-    invariant every other: Right, day: Int {
-      lasts(ends, other, day)
-        == (lasts(old ends, other, day) or (role.rights[..at].has(other) and day <= end))
-    }
-
-    ends[right] = max(ends.get(right) else end, end)
-  }
+  for right in role.rights { ends[right] = max(ends.get(right) else end, end) }
 }
 
 // Gives a right until `end`, and returns whether that's more than the person had.
@@ -171,7 +164,6 @@ pub fn Holdings.leave(edit self, role: Bundle) {
   end = @memberships.swap_remove(role) else return
   spec without = self
   for at, right in role.rights {
-    invariant identical(@memberships, without.memberships)
     invariant every other: Right {
       every day: Int {
         @allows(other, day)
