@@ -7,7 +7,7 @@ import ./model
 import ./samples { right }
 import ./scenes {
   adopt, first_offer, role, rights_of, add_account, load, log_in, new_user, owner_settings,
-  proposal, proposed, set_name, split,
+  proposal, proposed, reject, reject_first, set_name, split, totals,
 }
 
 with scenarios
@@ -129,6 +129,83 @@ test "a rejected bundle stays rejected after a restart, however many more people
     // With one more right it's a different bundle.
     _ = load(olga, "ann bo cy di flo gus", "d")
     expect proposed(lee) == ["abcd x6 saves 14"]
+  })
+}
+
+const six_people = "ann bo cy di ed flo"
+
+test "each bundle of four shared rights has to be rejected by itself, the largest first" {
+  with_server(() => {
+    olga = log_in("olga")
+    _ = load(olga, six_people, "a b d w")
+    var rejected = Set<Text>()
+    for size in [4, 3, 3, 3, 3, 2, 2, 2, 2, 2, 2] {
+      expect totals(olga).1 < 24
+      expect reject_first(olga) is some(letters) and letters.size == size and rejected.add(letters)
+    }
+
+    expect proposed(olga).is_empty() and totals(olga) == (24, 24)
+  })
+}
+
+test "a lead who keeps one right out of a role is offered the others, after a restart too" {
+  with_server(() => {
+    (olga, lee) = (log_in("olga"), new_user("lee", "lead"))
+    _ = load(olga, six_people, "a d w")
+    while reject_first(lee, "a") is not none {}
+    expect proposed(lee) == ["dw x6 saves 4"] and totals(lee) == (18, 14)
+    kill()
+    start([])
+    expect proposed(lee) == ["dw x6 saves 4"] and totals(lee) == (18, 14)
+  })
+}
+
+test "rejections leave another team's proposal alone" {
+  with_server(() => {
+    olga = log_in("olga")
+    _ = load(olga, six_people, "a d w")
+    _ = load(olga, "gus hal ivy", "i o")
+    while reject_first(olga, "a") is not none { expect proposed(olga).has("io x3 saves 1") }
+    expect proposed(olga) == ["dw x6 saves 4", "io x3 saves 1"] and totals(olga) == (24, 19)
+  })
+}
+
+test "what rejections leave can be adopted by people whose rights end on different days" {
+  with_server(() => {
+    olga = log_in("olga")
+    _ = load(olga, "ann", "a d w", "2030-01-31")
+    _ = load(olga, "bo", "a d w", "2030-06-30")
+    _ = load(olga, "cy", "a d w")
+    before = rights_of(olga, "ann bo cy")
+    while reject_first(olga, "a") is not none {}
+    expect proposed(olga) == ["dw x3 saves 1"]
+    expect adopt(olga, "dw").body == `{"joined":3,"saved":1}`
+    expect rights_of(olga, "ann bo cy") == before
+  })
+}
+
+test "a rejection doesn't bring up a bundle that saves nothing" {
+  with_server(() => {
+    olga = log_in("olga")
+    _ = load(olga, "ann bo", "a d w")
+    expect proposed(olga) == ["adw x2 saves 1"]
+    expect reject(olga, "adw").status() == 204 and proposed(olga).is_empty()
+  })
+}
+
+test "a split rules out only the whole, and rejecting its part only that part" {
+  with_server(() => {
+    olga = log_in("olga")
+    _ = load(olga, six_people, "a d w")
+    expect split(olga, "adw", "ad").status() == 200 and reject(olga, "ad").status() == 204
+    var listed = List<Text>()
+    for _ in 0..2 {
+      expect proposed(olga).size == 1
+      listed += proposed(olga)
+      _ = reject_first(olga)
+    }
+
+    expect listed.sorted() == ["aw x6 saves 4", "dw x6 saves 4"] and proposed(olga).is_empty()
   })
 }
 

@@ -37,6 +37,17 @@ test "the remainder is worked out again without a rejected bundle" {
   expect proposed(words, Choices { rejected: Set.of([bundle("cba")]) }) == ["ab x5 saves 3"]
 }
 
+// Each word is a bundle.
+fn rejecting(words: Str) -> Choices {
+  Choices { rejected: Set.of(words.words().map(word => bundle(word))) }
+}
+
+test "after several rejections, the best bundle that's left is proposed" {
+  words = "abdw ".repeat(6)
+  expect proposed(words, rejecting("abdw abd ab")) is [only] and only.ends_with(" x6 saves 9")
+  expect proposed(words, rejecting("abdw abd abw adw ab")) == ["bdw x6 saves 9"]
+}
+
 fn draft(rights: Str, people: Str) -> Draft {
   Draft { bundle: bundle(rights), people: Set.of(people.words().map(name => copy name)) }
 }
@@ -71,6 +82,13 @@ test "a right stays in a role though one member has it for longer, or through an
 
   without = Choices { rejected: Set.of([bundle("abcde")]) }
   expect proposed("ABCDE ABCDE ABCDe", without) == ["abcd x3 saves 5"]
+}
+
+test "rights that one member has for longer don't all go when the whole is rejected" {
+  words = "ABCDEF ABCDEF ABCDef"
+  expect proposed(words) == ["abcdef x3 saves 7"]
+  expect proposed(words, rejecting("abcdef abcde")) == ["abcdf x3 saves 6"]
+  expect proposed(words, rejecting("abcdef abcdf")) == ["abcde x3 saves 6"]
 }
 
 // Each person's grants, for a to f. Two cases mean the same, so that shared bundles are common.

@@ -56,6 +56,24 @@ pub fn proposed(client: TestClient) -> List<Text> {
     .map(each => { "{letters(each.rights)} x{each.people} saves {each.saves}" })
 }
 
+// The total number of assignments, now and if every proposal were adopted.
+pub fn totals(client: TestClient) -> (Int, Int) {
+  plan = client.get("/proposals")
+  (plan.int_at("assignments"), plan.int_at("if_all_adopted"))
+}
+
+pub fn reject(client: TestClient, letters: Str) -> Reply {
+  client.post("{proposal(letters)}/reject", "")
+}
+
+// Rejects the first proposal that has `repository` in its letters, and returns those letters.
+pub fn reject_first(client: TestClient, repository: Str = "") -> Text? {
+  listed = proposed(client).map(each => copy each.cut(' ').0)
+  first = try listed.first_where(each => each.contains(repository))
+  expect reject(client, first).status() == 204
+  first
+}
+
 pub fn set_name(client: TestClient, letters: Str, name: Str) -> Reply {
   client.put("{proposal(letters)}/name", json.object().put("name", name).finish())
 }

@@ -101,14 +101,30 @@ fn many_people() {
   stop(server)
 }
 
-// Five people with the same 20,000 rights, which once took minutes after a rejection.
+fn promptly<T, E>(request: fn() -> T fails E) -> T {
+  started = Clock.monotonic()
+  reply = request()
+  if Clock.monotonic() - started > 10s { panic("a reply took over 10 seconds") }
+  reply
+}
+
+// Five people with the same 20,000 rights, which once took minutes after a rejection. Each
+// rejection leaves other bundles of all the rights but one.
 fn many_rights() {
   server = start("wide")
   api = log_in()
   load(api, 5, _ => List.filled_by(20_000, at => at))
-  whole = api.get_json<Plan>("/proposals").proposals[0]
-  send(api, "POST", "/proposals/{whole.id}/reject", "\{}")
-  if adopt_first(api).saves != 79_991 { panic("the next best bundle wasn't found") }
+  var first = api.get_json<Plan>("/proposals").proposals[0], rejected = Set<Text>()
+  for _ in 0..10 {
+    promptly(() => send(api, "POST", "/proposals/{first.id}/reject", "\{}"))
+    rejected.add(first.id)
+    proposals = promptly(() => api.get_json<Plan>("/proposals")).proposals
+    if proposals.any(each => rejected.has(each.id)) { panic("a rejected bundle was proposed") }
+    first = proposals[0]
+    if first.saves != 79_991 { panic("the next best bundle wasn't found") }
+  }
+
+  _ = adopt_first(api)
   stop(server)
 }
 
