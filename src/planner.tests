@@ -1,3 +1,4 @@
+import random
 import ./samples { bundle, holder_of, letters, right }
 
 const today = 100
@@ -99,7 +100,7 @@ fn total(people: Map<Text, Holdings>) -> Int {
   people.values().sum(holdings => holdings.grants.size + holdings.memberships.size)
 }
 
-test "each proposal saves at least what it says, even if it's the only one adopted" (crowd: Crowd) {
+fn people_in(crowd: Crowd) -> Map<Text, Holdings> {
   var people = Map<Text, Holdings>()
   for person in crowd {
     var holdings = Holdings()
@@ -117,6 +118,12 @@ test "each proposal saves at least what it says, even if it's the only one adopt
     people["p{people.size}"] = holdings
   }
 
+  people
+}
+
+test "each proposal saves at least what it says, even if it's the only one adopted" (crowd: Crowd) {
+  people = people_in(crowd)
+
   // Each round rejects the last one's first proposal, to reach the search's later choices.
   var choices = Choices {}
   for _ in 0..4 {
@@ -129,5 +136,92 @@ test "each proposal saves at least what it says, even if it's the only one adopt
     }
 
     choices.rejected.add(proposals.keys().first() else break)
+  }
+}
+
+// Every bundle of two or more of these rights.
+fn bundles_of(word: Str) -> List<Bundle> {
+  var words: List<Text> = [""]
+  for letter in word.chars { words += words.map(each => "{each}{letter}") }
+  words.filter(each => each.size >= 2).map(each => bundle(each))
+}
+
+fn holds_together(holdings: Holdings, role: Bundle) -> Bool {
+  end = holdings.grants.get(role.rights[0]) else return false
+  end >= today and role.rights.all(each => holdings.grants.get(each) == end)
+}
+
+// Adopts every proposal, and then tries every bundle. It returns those that three people still hold
+// as grants that end together, and that nobody rejected.
+fn overlooked(people: Map<Text, Holdings>, choices: Choices) -> List<Text> {
+  var after = copy people
+  for role, proposal in plan(people, choices, today).proposals {
+    expect proposal.saves > 0 and not choices.rejected.has(role)
+    for name, _ in proposal.members { _ = after[name].join(role, today) }
+  }
+
+  bundles_of("abcdef")
+    .filter(role => not choices.rejected.has(role))
+    .filter(role => after.count((_, holdings) => holds_together(holdings, role)) >= 3)
+    .map(role => letters(role.rights))
+}
+
+type Verdict = undecided | rejected | named | adopted
+type Copies = Int where 1 <= it <= 3
+
+// Few bundles are shared by three people who were drawn one by one.
+fn repeated(crowd: Crowd, copies: Copies) -> Crowd {
+  crowd.first_items(12 / copies).flat_map(person => List.filled(copies, person))
+}
+
+test "whatever was decided, no shared bundle is overlooked" (
+  crowd: Crowd,
+  copies: Copies,
+  verdicts: [Verdict; 57],
+) {
+  people = people_in(repeated(crowd, copies))
+  var choices = Choices {}
+  for at, role in bundles_of("abcdef") {
+    match verdicts[at] {
+      :undecided => {}
+      :rejected => choices.rejected.add(role)
+      :named =>
+        choices.drafts.push(Draft { bundle: role, people: Set.of(people.keys().first_items(3)) })
+      :adopted => choices.adopted.add(role)
+    }
+  }
+
+  expect overlooked(people, choices) == []
+}
+
+test "no shared bundle is overlooked as proposals are rejected until none is left" (
+  crowd: Crowd,
+  copies: Copies,
+  seed: u64,
+) {
+  people = people_in(repeated(crowd, copies))
+  var choices = Choices {}, rng = random.new(seed)
+  loop {
+    expect overlooked(people, choices) == []
+    listed = plan(people, choices, today).proposals.keys()
+    choices.rejected.add(rng.choice(listed) else break)
+  }
+}
+
+// This tries all 2,048 sets of rejections, for teams of two, three and six.
+test "a team with the same rights is first offered the best bundle that wasn't rejected" {
+  (team, bundles) = (each(2, 3, 6), bundles_of("abcd"))
+  people = people_with("abcd ".repeat(team))
+  for subset in 0..(1 << bundles.size) {
+    var choices = Choices {}, best = 0
+    for at, role in bundles {
+      if ((subset >> at) & 1) == 1 {
+        choices.rejected.add(role)
+      } else {
+        best = max(best, team * role.rights.size - (team + role.rights.size))
+      }
+    }
+
+    expect (plan(people, choices, today).proposals.values().first()?.saves else 0) == best
   }
 }
