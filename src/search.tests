@@ -40,3 +40,14 @@ test "a bundle that's refused gives way to a different one" {
   expect bundles_in("abc abc abc abc ab", ["abc", "ab"]) == ["ac"]
   expect bundles_in("ab ab ab", ["ab"]).is_empty()
 }
+
+test "a bundle is found though every seed grows into refused ones" {
+  expect bundles_in("abc abc abc", ["abc", "ab", "ac"]) == ["bc"]
+
+  // Both of its rights are commoner in another pair, and no row has three rights.
+  expect bundles_in("ax ax ax ax by by by by ab ab ab", ["ax", "by"]) == ["ab"]
+}
+
+test "dropping a right from a refused bundle counts the rows that lacked only that right" {
+  expect bundles_in("abcd abcd abcd acd acd bx bx bx", ["abcd"]) == ["acd", "bx"]
+}
