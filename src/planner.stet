@@ -1,5 +1,5 @@
 // Works out the proposals from who holds what, around the choices that people have made.
-import ./holdings { Holdings }
+import ./holdings { Conversion, Holdings }
 import ./plan { Plan }
 import ./rights { Bundle, End, Right }
 import ./search { Search }
@@ -60,13 +60,29 @@ fn widened(plan: Plan, pool: Pool, bundle: Bundle) -> Bundle {
         ((name, conversion)) => plan.people[name].end_of(right) is some(end)
           and end >= conversion.end
       )
-      and members.count(
-        ((name, conversion)) => plan.people[name].is_replaced(right, conversion.end)
-      ) > 1
+      and grants_replaced(plan, members, right) > 1
   })
 
-  wider = Bundle.of(bundle.rights + shared)
-  if plan.rejected.has(wider) { bundle } else { wider }
+  extras = shared.map(right => (grants_replaced(plan, members, right), copy right)).sorted()
+  with_extras(bundle, extras.map(((_, right)) => copy right), plan.rejected)
+}
+
+fn grants_replaced(plan: Plan, members: [(Text, Conversion)], right: Right) -> Int {
+  members.count(((name, conversion)) => plan.people[name].is_replaced(right, conversion.end))
+}
+
+// Adds rights to a bundle that wasn't rejected. While the result is one that was, it leaves out a
+// right: the first that gets it clear of the rejections, or else just the first.
+fn with_extras(bundle: Bundle, take extras: List<Right>, rejected: Set<Bundle>) -> Bundle {
+  loop {
+    wider = Bundle.of(copy bundle.rights + copy extras)
+    if not rejected.has(wider) { return wider }
+    clearing = extras.find_where(right => {
+      not rejected.has(Bundle.of(wider.rights.filter(each => each != right)))
+    })
+
+    _ = extras.remove(clearing else 0)
+  }
 }
 
 // A bundle, and the most that it could still save.

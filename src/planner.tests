@@ -90,6 +90,16 @@ test "rights that one member has for longer don't all go when the whole is rejec
   expect proposed(words) == ["abcdef x3 saves 7"]
   expect proposed(words, rejecting("abcdef abcde")) == ["abcdf x3 saves 6"]
   expect proposed(words, rejecting("abcdef abcdf")) == ["abcde x3 saves 6"]
+  expect proposed(words, rejecting("abcdef abcde abcdf")) == ["abcd x3 saves 5", "ef x3 saves 1"]
+
+  // Of the two, it gives up the right that replaces fewer grants.
+  expect proposed("ABCDEF ABCDEF ABCDEf ABCDEf ABCDef", rejecting("abcdef"))
+    == ["abcde x5 saves 14"]
+}
+
+test "two added rights are left out if each bundle without just one was rejected" {
+  words = "ABCDEFGH ABCDEFGH ABCDEfgh"
+  expect proposed(words, rejecting("abcdefgh abcdefg abcdefh abcdegh"))[0] == "abcdeh x3 saves 8"
 }
 
 // Each person's grants, for a to f. Two cases mean the same, so that shared bundles are common.
