@@ -3,6 +3,7 @@
 // alone.
 import json { Json }
 import random
+import time
 import server/scenarios { TestClient, kill, start, wait }
 import ./scenes { load, log_in }
 
@@ -40,6 +41,8 @@ data Named { name: Text }
 data Person is Json { effective: List<Held>, grants: List<Held>, roles: List<Named> }
 data Bundle { id: Text, rights: List<Held>, saves: Int = 0 }
 data Plan is Json { assignments: Int, proposals: List<Bundle> }
+data Joiner { person: Text, until: Text? }
+data Detail is Json { members: List<Joiner> }
 data Roles is Json { roles: List<Bundle> }
 data Offer { id: Text, person: Text, kind: Text, rights: List<Held> }
 data Offers is Json { near_misses: List<Offer> }
@@ -175,6 +178,7 @@ fn Model.act(edit self, action: Action) {
 
 fn Model.compare(self) {
   var ends = Map<(Text, Text), Text>(), assignments = @roles().sum(role => role.rights.size)
+  var grants = Map<(Text, Text), Text>()
   for name in people {
     reply = @client.get("/people/{name}")
     if reply.status() == 404 { continue }
@@ -183,11 +187,41 @@ fn Model.compare(self) {
     for held in person.effective {
       ends[(name, held.repository)] = held.until else Until.no_end.date
     }
+
+    for held in person.grants {
+      grants[(name, held.repository)] = held.until else Until.no_end.date
+    }
   }
 
   plan = @plan()
   expect ends == @ends and plan.assignments == assignments
   expect plan.proposals.all(each => each.saves > 0 and not @rejected.has(each.repositories()))
+  expect @overlooked(grants, plan) == []
+}
+
+// The bundles that nobody rejected, and that three people would still hold as grants that end
+// together if every proposal were adopted.
+fn Model.overlooked(self, take grants: Map<(Text, Text), Text>, plan: Plan) -> List<List<Text>> {
+  today = "{time.date(Clock.now())}"
+  grants.retain((_, end) => end >= today)
+  for proposal in plan.proposals {
+    for member in json.decode<Detail>(@client.get("/proposals/{proposal.id}").body).members {
+      grants.retain(((name, repository), end) => {
+        name != member.person
+          or not proposal.repositories().has(repository)
+          or end > (member.until else Until.no_end.date)
+      })
+    }
+  }
+
+  List.filled_by(64, subset => among(repositories, subset)).filter(bundle => {
+    holders = people.count(name => {
+      ends = Set.of(bundle.map(repository => grants.get((name, repository)) else "missing"))
+      ends.size == 1 and not ends.has("missing")
+    })
+
+    bundle.size >= 2 and holders >= 3 and not @rejected.has(Set.of(bundle))
+  })
 }
 
 // Generated scripts are too short to reach many near misses, so this one takes every kind of action
