@@ -1,14 +1,8 @@
 # Notes
 
 ## Open questions
-- **What counts as an assignment?** Here it's a direct grant, a membership of a role, or a right in
-  a role's definition. So three people who share two rights are worth a role (6 become 5), and two
-  people are not (4 stay 4).
-- **Does one permission imply another?** Not here. The two companies may use different words, so
-  `write` doesn't include `read`, and names are compared exactly as they were loaded.
-- **Who approves a near miss, and who adopts?** An administrator does both. Any team lead may name,
-  split or reject any proposal, since a bundle can cut across teams and companies.
-- **How near is a near miss?** It's off by one right, or by up to a fifth of the role if that's more.
+- **Do a dated grant and one with no end count as ending together?** Not for rule 7. A membership
+  can't replace the grant that outlasts it, so a role of those two would save nothing and break rule 2.
 
 ## Rules that must always hold
 1. Adopting or dissolving a role never changes what anyone can do, or until when.
@@ -18,8 +12,18 @@
    near miss.
 5. Only people who were given an account can see who holds what.
 6. A change that was acknowledged survives a crash, and none is left half done.
+7. A rejection, or a split, rules out that exact bundle and no other. If every listed proposal were
+   adopted, no other bundle of two or more rights would still be held by three or more people as direct
+   grants in force, with each person's all ending on the same day or all having no end.
 
 ## Other rules
+- An assignment is a direct grant, a membership of a role, or a right in a role's definition. So three
+  people who share two rights are worth a role (6 become 5), and two people are not (4 stay 4).
+- No permission implies another, so `write` doesn't include `read`. Names are compared exactly as they
+  were loaded.
+- Only an administrator adopts a role or approves a near miss. Any team lead may name, split or reject
+  any proposal.
+- A near miss is off by one right, or by up to a fifth of the role if that's more.
 - Loading only adds. If a right is loaded twice, the later end date wins, and one that a role already
   gives for as long isn't added. To shorten a right, revoke it and load it again.
 - A person's name belongs to one company. A load that uses it for another is refused whole.
@@ -34,7 +38,8 @@
 - No two roles or named proposals share a name, ignoring case.
 - A split counts as rejecting the whole. Rights that are in no part go back to the remainder. It's
   refused if a part would save nothing, or is already named, adopted or rejected.
-- A rejection can't be undone, and covers only that exact set of rights.
+- A rejection can't be undone. The search prefers what saves more, so the next proposal is often the
+  rejected bundle less one right.
 - Adopting converts the proposal's members, and nobody else. When others come to fit a role, it's
   listed among the proposals again, and adopting that adds them.
 - A role's rights and name are fixed. It stays until it's dissolved, even with no members, and may

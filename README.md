@@ -87,6 +87,8 @@ proposals took 0.2 s for people in teams, and up to 6 s for dense random grants.
 
 **Only tested**
 - That the search finds good roles. It's greedy, so they needn't be the best possible.
+- That a rejection hides no other bundle that three people share. Tests adopt every proposal, and then
+  try every bundle of up to six rights.
 - Naming, splitting, which near misses are offered, and that one that has changed can't be approved.
 - Who may call each route, and reading and showing dates.
 - That acknowledged changes survive crashes and disk faults, and that racing decisions don't mix.
