@@ -1,7 +1,7 @@
 import random
+import ./histories { today, worlds }
+import ./plan { Proposal }
 import ./samples { bundle, holder_of, letters, right }
-
-const today = 100
 
 // Each word is what one person holds.
 fn people_with(words: Str) -> Map<Text, Holdings> {
@@ -170,10 +170,37 @@ fn overlooked(people: Map<Text, Holdings>, choices: Choices) -> List<Text> {
     for name, _ in proposal.members { _ = after[name].join(role, today) }
   }
 
-  bundles_of("abcdef")
-    .filter(role => not choices.rejected.has(role))
-    .filter(role => after.count((_, holdings) => holds_together(holdings, role)) >= 3)
-    .map(role => letters(role.rights))
+  rights = Bundle.of(after.values().flat_map(holdings => holdings.grants.keys())).rights
+  shared_bundles(after, choices.rejected, [], rights)
+}
+
+// Tries the bundles that are `start` plus some of `rest`. Every part of a shared bundle is shared
+// too, so this finds one of any size, though it stops at a part that's too rare or is reported.
+fn shared_bundles(
+  people: Map<Text, Holdings>,
+  rejected: Set<Bundle>,
+  start: [Right],
+  rest: [Right],
+) -> List<Text> {
+  var found = List<Text>()
+  for at, next in rest {
+    role = Bundle.of(start + [next])
+    if people.count((_, holdings) => holds_together(holdings, role)) < 3 { continue }
+    if start.is_empty() or rejected.has(role) {
+      found += shared_bundles(people, rejected, role.rights, rest[at + 1..])
+    } else {
+      found.push(letters(role.rights))
+    }
+  }
+
+  found
+}
+
+test "a large bundle is proposed when every other was rejected" {
+  (people, spared) = (people_with("abcdefghi ".repeat(3)), each("abcdefghi", "acdefghi", "bcdeghi"))
+  rejected = Set.of(bundles_of("abcdefghi").filter(role => role != bundle(spared)))
+  expect shared_bundles(people, rejected, [], bundle("abcdefghi").rights) == [spared]
+  expect overlooked(people, Choices { rejected }) == []
 }
 
 type Verdict = undecided | rejected | named | adopted
@@ -233,5 +260,30 @@ test "a team with the same rights is first offered the best bundle that wasn't r
     }
 
     expect (plan(people, choices, today).proposals.values().first()?.saves else 0) == best
+  }
+}
+
+// Converts a proposal's members, and returns how far the total falls, counting a new role's own
+// definition.
+fn adopt(
+  edit people: Map<Text, Holdings>,
+  choices: Choices,
+  role: Bundle,
+  proposal: Proposal,
+) -> Int {
+  before = total(people)
+  for name, conversion in proposal.members {
+    expect people[name].join(role, today)?.end == conversion.end
+  }
+
+  before - total(people) - if choices.adopted.has(role) { 0 } else { role.rights.size }
+}
+
+test "after any history, a proposal that's adopted alone saves at least what it says" (seed: u64) {
+  for world in worlds(seed) {
+    for role, proposal in world.proposals() {
+      var people = copy world.people
+      expect adopt(edit people, world.choices, role, proposal) >= proposal.saves > 0
+    }
   }
 }
