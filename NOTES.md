@@ -35,6 +35,8 @@
   change after each decision.
 - Named proposals come first, in the order that they were named, and keep the people that they had.
   One that no longer saves anything isn't proposed, but keeps its name until that's withdrawn.
+- A named proposal takes in others who fit, unless a later proposal could then save nothing, in all or
+  for that person. A grant that two proposals could replace counts for the one that's listed first.
 - No two roles or named proposals share a name, ignoring case.
 - A split counts as rejecting the whole. Rights that are in no part go back to the remainder. It's
   refused if a part would save nothing, or is already named, adopted or rejected.

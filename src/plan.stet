@@ -51,9 +51,9 @@ pub fn Plan.preview(self, bundle: Bundle, candidates: Set<Text>) -> Proposal {
   Proposal { saves: members.values().sum(each => each.saves) - @cost(bundle), members }
 }
 
-// Proposes a bundle for those of the candidates who could join it, and returns them. If it's
-// already proposed, they're added to it.
-pub fn Plan.offer(edit self, bundle: Bundle, candidates: Set<Text>) -> Map<Text, Conversion>? {
+// Proposes a bundle for those of the candidates who could join it, and returns them and what that
+// saves. If it's already proposed, they're added to it.
+pub fn Plan.offer(edit self, bundle: Bundle, candidates: Set<Text>) -> Proposal? {
   spec is_defined = (old @adopted).has(bundle) or (old @proposals).has(bundle)
   spec definition = if is_defined { 0 } else { bundle.rights.size }
 
@@ -76,7 +76,7 @@ pub fn Plan.offer(edit self, bundle: Bundle, candidates: Set<Text>) -> Map<Text,
   edit proposal = @proposals.get_or_insert(bundle, Proposal {})
   for name, conversion in members { proposal.members[name] = conversion }
   proposal.saves += saves
-  members
+  Proposal { members, saves }
 }
 
 spec fn Plan.saved_by(self, bundle: Bundle) -> Int { @proposals.get(bundle)?.saves else 0 }

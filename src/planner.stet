@@ -1,5 +1,6 @@
 // Works out the proposals from who holds what, around the choices that people have made.
 import ./holdings { Conversion, Holdings }
+import ./margins { Margins }
 import ./plan { Plan }
 import ./rights { Bundle, End, Right }
 import ./search { Search }
@@ -13,6 +14,8 @@ pub data Choices {
   drafts: List<Draft> = [],  // in the order that they were named
 }
 
+fn Choices.named(self) -> List<Bundle> { @drafts.map(draft => copy draft.bundle) }
+
 // The named proposals alone. Each has first call on its own people's grants, but not on anyone
 // else's, or naming a small bundle would break up every larger one that contains it.
 pub fn plan_drafts(take people: Map<Text, Holdings>, choices: Choices, today: End) -> Plan {
@@ -23,33 +26,63 @@ pub fn plan_drafts(take people: Map<Text, Holdings>, choices: Choices, today: En
   plan
 }
 
+// The proposals in the order that they're listed, each worked out on top of those before it.
 pub fn plan(take people: Map<Text, Holdings>, choices: Choices, today: End) -> Plan {
   claim every bundle, proposal in result.proposals {
     proposal.saves > 0 and not choices.rejected.has(bundle)
   }
 
-  var plan = plan_drafts(people, choices, today)
-  var pool = Pool(plan.people, choices.rejected, today)
-  bundles = choices.adopted.keys() + choices.drafts.map(draft => copy draft.bundle)
-  var chosen = Heap.of(bundles.map(bundle => Rival { bundle, saves: Int.max_value() }), is_better)
+  if choices.drafts.is_empty() { return plan_greedily(people, choices, today) }
 
-  // A bundle that people have chosen takes in others who fit, unless a new one would save more.
-  loop {
-    found = pool.next()
-    bundle = take_best(edit chosen, plan, pool, found?.saves else 1)
-      else found.map(each => widened(plan, pool, each.bundle))
-      else break
-    members =
-      plan.offer(bundle, pool.candidates(bundle)) else panic("it was found to save something")
-    for name, conversion in members { pool.cover(name, conversion.replaced) }
+  // A named proposal may have taken in people out of its turn.
+  found = plan_greedily(people, choices, today).proposals
+  var plan = Plan(people, choices.rejected, choices.adopted, today)
+  for bundle in Set.of(choices.named() + found.keys()) {
+    if found.get(bundle) is some(proposal) {
+      _ = plan.offer(bundle, Set.of(proposal.members.keys()))
+    }
   }
 
   plan
 }
 
+fn plan_greedily(take people: Map<Text, Holdings>, choices: Choices, today: End) -> Plan {
+  claim identical(result.rejected, choices.rejected)
+
+  var plan = plan_drafts(people, choices, today)
+  var pool = Pool(plan.people, choices.rejected, today), margins = Margins(choices.named())
+  for bundle, proposal in plan.proposals { margins.record(bundle, proposal) }
+  bundles = choices.adopted.keys() + choices.named()
+  var chosen = Heap.of(bundles.map(bundle => Rival { bundle, saves: Int.max_value() }), is_better)
+
+  // A bundle isn't widened into a named one, which may have had to turn its people away.
+  off_limits = choices.rejected.union(Set.of(choices.named()))
+
+  // A bundle that people have chosen takes in others who fit, unless a new one would save more.
+  loop {
+    found = pool.next()
+    best = take_best(edit chosen, found?.saves else 1, rival => {
+      plan.preview(rival, candidates(plan, pool, margins, rival)).saves
+    })
+
+    bundle = best else found.map(each => widened(plan, pool, each.bundle, off_limits)) else break
+    added = plan.offer(bundle, candidates(plan, pool, margins, bundle))
+      else panic("it was found to save something")
+    margins.record(bundle, added)
+    for name, conversion in added.members { pool.cover(name, conversion.replaced) }
+  }
+
+  plan
+}
+
+fn candidates(plan: Plan, pool: Pool, margins: Margins, bundle: Bundle) -> Set<Text> {
+  if not margins.order.has(bundle) { return pool.candidates(bundle) }
+  margins.admitted(bundle, plan.preview(bundle, pool.candidates(bundle)).members)
+}
+
 // The search sees only grants that end together, so it misses a right that some of a bundle's
 // members hold for longer, or through another role. This adds each such right that saves more.
-fn widened(plan: Plan, pool: Pool, bundle: Bundle) -> Bundle {
+fn widened(plan: Plan, pool: Pool, bundle: Bundle, off_limits: Set<Bundle>) -> Bundle {
   members = plan.preview(bundle, pool.candidates(bundle)).members.into_list()
   (leanest, _) = members.min_by(((name, _)) => plan.people[name].assignments())
     else panic("it was found to save something")
@@ -64,21 +97,21 @@ fn widened(plan: Plan, pool: Pool, bundle: Bundle) -> Bundle {
   })
 
   extras = shared.map(right => (grants_replaced(plan, members, right), copy right)).sorted()
-  with_extras(bundle, extras.map(((_, right)) => copy right), plan.rejected)
+  with_extras(bundle, extras.map(((_, right)) => copy right), off_limits)
 }
 
 fn grants_replaced(plan: Plan, members: [(Text, Conversion)], right: Right) -> Int {
   members.count(((name, conversion)) => plan.people[name].is_replaced(right, conversion.end))
 }
 
-// Adds rights to a bundle that wasn't rejected. While the result is one that was, it leaves out a
-// right: the first that gets it clear of the rejections, or else just the first.
-fn with_extras(bundle: Bundle, take extras: List<Right>, rejected: Set<Bundle>) -> Bundle {
+// Adds rights to a bundle that's allowed. While the result is off limits, it leaves out a right:
+// the first that makes it allowed, or else just the first.
+fn with_extras(bundle: Bundle, take extras: List<Right>, off_limits: Set<Bundle>) -> Bundle {
   loop {
     wider = Bundle.of(copy bundle.rights + copy extras)
-    if not rejected.has(wider) { return wider }
+    if not off_limits.has(wider) { return wider }
     clearing = extras.find_where(right => {
-      not rejected.has(Bundle.of(wider.rights.filter(each => each != right)))
+      not off_limits.has(Bundle.of(wider.rights.filter(each => each != right)))
     })
 
     _ = extras.remove(clearing else 0)
@@ -91,10 +124,10 @@ data Rival { bundle: Bundle, saves: Int }
 fn is_better(a: Rival, b: Rival) -> Bool { a.saves > b.saves }
 
 // Removes and returns the bundle that would save the most, if that's at least `floor`.
-fn take_best(edit rivals: Heap<Rival>, plan: Plan, pool: Pool, floor: Int) -> Bundle? {
+fn take_best(edit rivals: Heap<Rival>, floor: Int, saving: fn(Bundle) -> Int) -> Bundle? {
   while rivals.peek() is some(top) and top.saves >= floor {
     Rival { bundle, saves: limit } = try rivals.pop(is_better)
-    saves = plan.preview(bundle, pool.candidates(bundle)).saves
+    saves = saving(bundle)
     if saves == limit { return bundle }
     rivals.push(Rival { bundle, saves }, is_better)
   }

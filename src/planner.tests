@@ -70,6 +70,32 @@ test "a named proposal that no longer saves anything isn't proposed" {
   expect proposed("ab ab a", Choices { drafts: [draft("ab", "p0 p1 p2 gone")] }).is_empty()
 }
 
+test "a named proposal keeps its place, though it saves something only with newcomers" {
+  choices = Choices { drafts: [draft("ab", "p0"), draft("cd", "p3 p4 p5")] }
+  expect proposed("ab ab ab cd cd cd wxyz wxyz wxyz", choices)
+    == ["ab x3 saves 1", "cd x3 saves 1", "wxyz x3 saves 5"]
+}
+
+// Adopted first, bdef would leave ab and cd just one grant to replace, and three people with ac.
+test "a named proposal doesn't take in people who would then drop out of a later one" {
+  choices = Choices {
+    drafts: [draft("bdef", "p0 p1"), draft("ab", "p2 p3 p4"), draft("cd", "p2 p3 p4")],
+  }
+
+  expect proposed("bdef bdef abcdef abcdef abcdef", choices)
+    == ["bdef x2 saves 2", "ab x3 saves 1", "cd x3 saves 1", "ef x3 saves 1"]
+}
+
+test "a named proposal takes in only as many people as leave a later one a saving" {
+  choices = Choices { drafts: [draft("cde", "p0 p1"), draft("abc", "p2 p3 p4")] }
+  expect proposed("cde cde abcde abcde abcde", choices) == ["cde x4 saves 5", "abc x3 saves 1"]
+}
+
+test "a grant that two proposals could replace is counted for the one that's listed first" {
+  expect proposed("defg defg abcd abcd abcd abcdefg", Choices { drafts: [draft("defg", "p0 p1")] })
+    == ["defg x3 saves 5", "abcd x4 saves 7"]
+}
+
 test "a role that's been adopted is proposed for anyone who fits, ahead of a new one like it" {
   choices = Choices { adopted: Set.of([bundle("abcd")]) }
   expect proposed("abcd", choices) == ["abcd x1 saves 3"]
@@ -284,6 +310,37 @@ test "after any history, a proposal that's adopted alone saves at least what it 
     for role, proposal in world.proposals() {
       var people = copy world.people
       expect adopt(edit people, world.choices, role, proposal) >= proposal.saves > 0
+    }
+  }
+}
+
+test "after any history, proposals that are adopted in order save just what they say" (seed: u64) {
+  for world in worlds(seed) {
+    var people = copy world.people
+    for role, proposal in world.proposals() {
+      expect adopt(edit people, world.choices, role, proposal) == proposal.saves
+    }
+  }
+}
+
+test "after any history, no shared bundle is overlooked" (seed: u64) {
+  for world in worlds(seed) { expect overlooked(world.people, world.choices) == [] }
+}
+
+test "after any history, named proposals come first, in order, and keep their people" (seed: u64) {
+  for world in worlds(seed) {
+    proposals = world.proposals()
+    named = world.choices.drafts.map(each => copy each.bundle).filter(role => proposals.has(role))
+    expect proposals.keys()[..named.size] == named
+
+    // Each has first call on its own people, after those that were named before it.
+    var people = copy world.people
+    for Draft { bundle: role, people: own } in world.choices.drafts {
+      var after = copy people
+      kept = own.keys().filter(name => after[name].join(role, today) is not none)
+      if total(people) - total(after) <= role.rights.size { continue }
+      expect proposals.get(role) is some(listed) and kept.all(name => listed.members.has(name))
+      people = after
     }
   }
 }
