@@ -113,17 +113,51 @@ pub fn Holdings.is_replaced(self, right: Right, membership_end: End) -> Bool {
   @grants.get(right) is some(end) and end <= membership_end
 }
 
+// The person has all of the role's rights until the promised day, and a membership that ends then
+// would save at least what's promised.
+pub spec fn Holdings.can_meet(self, role: Bundle, promised: Conversion, today: End) -> Bool {
+  promised.end >= today
+    and (every right in role.rights { @allows(right, promised.end) })
+    and 0 < promised.saves <= @saving(role, promised.end)
+}
+
+pub spec fn Holdings.saving(self, role: Bundle, until: End) -> Int {
+  role.rights.count(right => @is_replaced(right, until))
+    - if @memberships.has(role) { 0 } else { 1 }
+}
+
+// The person has the rights that they had at `start`, and no grant that they didn't have then.
+pub spec fn Holdings.is_converted_from(self, start: Holdings) -> Bool {
+  @allows_same_as(start) and every right: Right {
+    @grants.get(right) is none or @grants.get(right) == start.grants.get(right)
+  }
+}
+
 // Returns none if the person lacks one of the role's rights today, or joining would save nothing.
 pub fn Holdings.conversion(self, role: Bundle, today: End) -> Conversion? {
+  claim if result is some(conversion) { @can_meet(role, conversion, today) }
+
+  // Nobody who could join is turned away, and no other end date would save more.
+  claim every promised: Conversion {
+    if @can_meet(role, promised, today) { result is some(best) and best.saves >= promised.saves }
+  }
+
   end = try @end_of_all(role)
   if end < today { return none }
   replaced = role.rights.filter(right => @is_replaced(right, end))
   saves = if @memberships.has(role) { replaced.size } else { replaced.size - 1 }
+  prove saves == @saving(role, end)
+  prove every earlier: End {
+    if earlier <= end { @saving(role, earlier) <= saves }
+  }
+
   if saves > 0 { Conversion { end, replaced, saves } } else { none }
 }
 
 pub fn Holdings.join(edit self, role: Bundle, today: End) -> Conversion? {
   claim @allows_same_as(old self)
+  claim @is_converted_from(old self)
+  claim every other, _ in @memberships { other == role or (old @memberships).has(other) }
   claim result == (old self).conversion(role, today)
   claim if result is some(conversion) {
     conversion.saves > 0 and @assignments() == (old self).assignments() - conversion.saves

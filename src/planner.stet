@@ -19,7 +19,7 @@ fn Choices.named(self) -> List<Bundle> { @drafts.map(draft => copy draft.bundle)
 // The named proposals alone. Each has first call on its own people's grants, but not on anyone
 // else's, or naming a small bundle would break up every larger one that contains it.
 pub fn plan_drafts(take people: Map<Text, Holdings>, choices: Choices, today: End) -> Plan {
-  claim identical(result.rejected, choices.rejected)
+  claim result.is_for(old people, choices.rejected, choices.adopted, today)
 
   var plan = Plan(people, choices.rejected, choices.adopted, today)
   for draft in choices.drafts { _ = plan.offer(draft.bundle, draft.people) }
@@ -30,6 +30,10 @@ pub fn plan_drafts(take people: Map<Text, Holdings>, choices: Choices, today: En
 pub fn plan(take people: Map<Text, Holdings>, choices: Choices, today: End) -> Plan {
   claim every bundle, proposal in result.proposals {
     proposal.saves > 0 and not choices.rejected.has(bundle)
+  }
+
+  claim every bundle, proposal in result.proposals {
+    proposal.stands_alone(bundle, old people, choices.adopted.has(bundle), today)
   }
 
   if choices.drafts.is_empty() { return plan_greedily(people, choices, today) }
@@ -47,7 +51,7 @@ pub fn plan(take people: Map<Text, Holdings>, choices: Choices, today: End) -> P
 }
 
 fn plan_greedily(take people: Map<Text, Holdings>, choices: Choices, today: End) -> Plan {
-  claim identical(result.rejected, choices.rejected)
+  claim result.is_for(old people, choices.rejected, choices.adopted, today)
 
   var plan = plan_drafts(people, choices, today)
   var pool = Pool(plan.people, choices.rejected, today), margins = Margins(choices.named())
