@@ -28,8 +28,22 @@ pub fn add_routes(edit router: http.Router<Text>) {
 }
 
 fn choices_in(state: State) -> Choices {
+  claim every bundle: Bundle { result.rejected.has(bundle) == state.rejects(bundle) }
+  claim every bundle: Bundle { result.adopted.has(bundle) == state.has_role(bundle) }
+
   var rejected = Set<Bundle>(), adopted = Set<Bundle>(), drafts = List<(Text, Draft)>()
-  for Decision { bundle, status, .. } in state.decisions.all().values() {
+  decisions = state.decisions.all().values()
+  for at, Decision { bundle, status, .. } in decisions {
+    invariant every other: Bundle {
+      rejected.has(other)
+        == decisions[..at].any(each => each.bundle == other and each.status is :rejected)
+    }
+
+    invariant every other: Bundle {
+      adopted.has(other)
+        == decisions[..at].any(each => each.bundle == other and each.status is :adopted(_))
+    }
+
     match status {
       :named(naming) => drafts.push((naming.order, Draft { bundle, people: naming.people }))
       :adopted(_) => adopted.add(bundle)
@@ -45,18 +59,36 @@ fn choices_in(state: State) -> Choices {
 }
 
 fn holdings_in(state: State) -> Map<Text, Holdings> {
+  claim every name: Text {
+    identical(result.get(name), state.people.row(name)?.holdings)
+  }
+
   var people = Map<Text, Holdings>()
   for row in state.people.all() { people[row.key()] = row.value().holdings }
   people
 }
 
+// Nobody has rejected the bundle, and the stored people would save at least what the proposal says.
+pub spec fn is_sound(state: State, bundle: Bundle, proposal: Proposal, today: End) -> Bool {
+  definition = if state.has_role(bundle) { 0 } else { bundle.rights.size }
+  not state.rejects(bundle)
+    and 0 < proposal.saves == proposal.members.values().sum(each => each.saves) - definition
+    and every name, conversion in proposal.members {
+      state.people.row(name) is some(person) and person.holdings.can_meet(bundle, conversion, today)
+    }
+}
+
 fn plan_for(state: State, today: End) -> Plan {
+  claim every bundle, proposal in result.proposals { is_sound(state, bundle, proposal, today) }
+
   planner.plan(holdings_in(state), choices_in(state), today)
 }
 
 pub data Found { bundle: Bundle, proposal: Proposal }
 
 fn find_in(state: State, id: Str, today: End) -> Found? {
+  claim if result is some(found) { is_sound(state, found.bundle, found.proposal, today) }
+
   for bundle, proposal in plan_for(state, today).proposals {
     if bundle.id() == id { return Found { bundle, proposal } }
   }
@@ -86,6 +118,15 @@ data ProposalView {
 
 ProposalView is Json { writes_null = true }
 
+spec fn ProposalView.is_sound(self, state: State, today: End) -> Bool {
+  any bundle: Bundle, proposal: Proposal {
+    is_sound(state, bundle, proposal, today)
+      and @rights == bundle.rights
+      and @people == proposal.members.size
+      and @saves == proposal.saves
+  }
+}
+
 fn proposal_view(state: State, bundle: Bundle, proposal: Proposal) -> ProposalView {
   status = state.status(bundle)
   ProposalView {
@@ -107,16 +148,20 @@ data PlanView is Json { assignments: Int, if_all_adopted: Int, proposals: List<P
 
 fn list(_: SignedIn<Text>, request: Request) -> PlanView {
   today = day_of(Clock.now())
-  database.read(request, state => {
-    proposals = plan_for(state, today).proposals
-      .map((bundle, proposal) => proposal_view(state, bundle, proposal))
-    assignments = state.assignments()
-    PlanView {
-      assignments,
-      if_all_adopted: assignments - proposals.sum(each => each.saves),
-      proposals,
-    }
-  })
+  database.read(request, state => plan_view(state, today))
+}
+
+fn plan_view(state: State, today: End) -> PlanView {
+  claim every view in result.proposals { view.is_sound(state, today) }
+
+  proposals = plan_for(state, today).proposals
+    .map((bundle, proposal) => proposal_view(state, bundle, proposal))
+  assignments = state.assignments()
+  PlanView {
+    assignments,
+    if_all_adopted: assignments - proposals.sum(each => each.saves),
+    proposals,
+  }
 }
 
 data JoinerView { person: Text, company: Text, until: time.Date?, replaces: Int }
@@ -126,21 +171,25 @@ data ProposalDetail is Json { proposal: format.Flat<ProposalView>, members: List
 
 fn show(_: SignedIn<Text>, request: Request, id: Str) -> ProposalDetail {
   today = day_of(Clock.now())
-  database.read(request, state => {
-    Found { bundle, proposal } = error.found(find_in(state, id, today))
-    members = proposal.members.map((person, conversion) => JoinerView {
-      person,
-      company: state.people.read(person, each => copy each.company)
-        else panic("a member is a person"),
-      until: last_day(conversion.end),
-      replaces: conversion.replaced.size,
-    })
+  database.read(request, state => detail_view(state, id, today))
+}
 
-    ProposalDetail {
-      proposal: format.Flat { value: proposal_view(state, bundle, proposal) },
-      members,
-    }
+fn detail_view(state: State, id: Str, today: End) -> ProposalDetail {
+  claim if succeeds { result.proposal.value.is_sound(state, today) }
+
+  Found { bundle, proposal } = error.found(find_in(state, id, today))
+  members = proposal.members.map((person, conversion) => JoinerView {
+    person,
+    company: state.people.read(person, each => copy each.company)
+      else panic("a member is a person"),
+    until: last_day(conversion.end),
+    replaces: conversion.replaced.size,
   })
+
+  ProposalDetail {
+    proposal: format.Flat { value: proposal_view(state, bundle, proposal) },
+    members,
+  }
 }
 
 // Fails if the bundle has been settled, as it may have been since it was found.

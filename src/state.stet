@@ -75,6 +75,19 @@ pub fn State.record(edit self, edit tx: Tx, person: Str, cause: Cause, take term
 
 pub fn State.status(self, bundle: Bundle) -> Status? { @decisions.get(bundle.id())?.status }
 
+// Whether any stored decision, under whatever id, rejects this bundle.
+pub spec fn State.rejects(self, bundle: Bundle) -> Bool {
+  any id: Text {
+    @decisions.row(id) is some(each) and each.bundle == bundle and each.status is :rejected
+  }
+}
+
+pub spec fn State.has_role(self, bundle: Bundle) -> Bool {
+  any id: Text {
+    @decisions.row(id) is some(each) and each.bundle == bundle and each.status is :adopted(_)
+  }
+}
+
 pub fn State.decide(edit self, tx: Tx, bundle: Bundle, take status: Status) {
   (id, decision) = (bundle.id(), Decision { bundle, status, signed: signature(tx) })
   if @decisions.has_conflict(id, decision) {
