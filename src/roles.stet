@@ -6,8 +6,10 @@ import time
 import server/http { Request, Response, SignedIn, Staff }
 import server/saved_state { Tx }
 import server/verbs { Verbs }
-import ./proposals { Found }
-import ./rights { Bundle, Name, Right, day_of, last_day }
+import ./holdings { Conversion }
+import ./plan { Proposal }
+import ./proposals { Found, is_sound }
+import ./rights { Bundle, End, Name, Right, day_of, last_day }
 import ./state { Person, State, database }
 import ./views { Paging }
 
@@ -28,35 +30,96 @@ spec fn has_same_rights(was: Person?, now: Person?) -> Bool {
 
 data Adoption is Json { joined: Int = 0, saved: Int = 0 }
 
-// Moves those of `people` who still fit into the role. It fails if that would save nothing, as it
-// may if their grants have changed since it was proposed.
-fn adopt_for(edit state: State, tx: Tx, role: Bundle, people: [Text]) -> Adoption {
+// Moves the proposal's members who still fit into the role. It fails if that would save nothing, as
+// it may if their grants have changed since it was proposed.
+fn adopt_for(edit state: State, tx: Tx, role: Bundle, proposal: Proposal) -> Adoption {
   claim every name: Text {
     has_same_rights((old state).people.row(name), state.people.row(name))
   }
 
-  var adoption = Adoption {}
+  // The stored total falls, by just what's reported.
+  claim if succeeds {
+    state.people.sum_change((old state).people, person => person.holdings.assignments())
+        is some(held)
+      and state.decisions.sum_change((old state).decisions, each => each.assignments())
+        is some(defined)
+      and 0 < result.saved == -(held + defined)
+  }
+
+  // If nothing has changed since it was proposed, everyone joins and it saves at least what it
+  // said. It's then refused only for having no name, or one that's taken.
+  spec is_current = (old state).is_valid() and is_sound(old state, role, proposal, day_of(tx.now))
+  claim if is_current and succeeds {
+    result.joined == proposal.members.size and result.saved >= proposal.saves
+  }
+
+  claim if is_current and (old state).status(role) is some(:named(_) | :adopted(_)) {
+    succeeds or State.decide failed _
+  }
+
+  var definition = 0
   match state.status(role) {
     none => fail error.conflict("a proposal has to be named first", code: "unnamed")
     some(:rejected) => fail error.conflict("that bundle was rejected", code: "rejected")
     some(:adopted(_)) => {}
     some(:named(naming)) => {
       state.decide(tx, role, :adopted(naming.name))
-      adoption.saved -= role.rights.size
+      definition = role.rights.size
     }
   }
 
-  today = day_of(tx.now)
-  for name in people {
+  var adoption = join_all(edit state, role, proposal.members, day_of(tx.now))
+  adoption.saved -= definition
+  if adoption.saved <= 0 {
+    fail error.conflict("it no longer saves anything", code: "no_saving")
+  }
+
+  adoption
+}
+
+spec fn all_fit(state: State, role: Bundle, members: Map<Text, Conversion>, today: End) -> Bool {
+  every name, promised in members {
+    state.people.row(name) is some(person) and person.holdings.can_meet(role, promised, today)
+  }
+}
+
+fn join_all(
+  edit state: State,
+  role: Bundle,
+  members: Map<Text, Conversion>,
+  today: End,
+) -> Adoption {
+  claim every name: Text {
+    has_same_rights((old state).people.row(name), state.people.row(name))
+  }
+
+  claim state.people.sum_change((old state).people, person => person.holdings.assignments())
+    == -result.saved
+  claim if all_fit(old state, role, members, today) {
+    result.joined == members.size and result.saved >= members.values().sum(each => each.saves)
+  }
+
+  var adoption = Adoption {}
+  for at, name in members.keys() {
+    invariant state.people.sum_change((old state).people, person => person.holdings.assignments())
+      == -adoption.saved
+    invariant every later in at..members.size {
+      identical(
+        state.people.row(members.keys()[later]),
+        (old state).people.row(members.keys()[later]),
+      )
+    }
+
+    invariant if all_fit(old state, role, members, today) {
+      adoption.joined == at and adoption.saved >= members.values()[..at].sum(each => each.saves)
+    }
+
+    prove members.get(name) == members.values()[at]
     var person = state.people.get(name) else continue
     conversion = person.holdings.join(role, today) else continue
     state.people.put(name, person)
     adoption.joined += 1
     adoption.saved += conversion.saves
-  }
-
-  if adoption.saved <= 0 {
-    fail error.conflict("it no longer saves anything", code: "no_saving")
   }
 
   adoption
@@ -66,7 +129,7 @@ fn adopt(caller: Staff<Text>, request: Request, id: Str) -> Response {
   found = proposals.find(request, id)
   database.write(request, caller, (state, tx) => {
     Found { bundle, proposal } = error.found(found)
-    http.json_of(200, adopt_for(edit state, tx, bundle, proposal.members.keys()))
+    http.json_of(200, adopt_for(edit state, tx, bundle, proposal))
   })
 }
 

@@ -88,6 +88,15 @@ pub spec fn State.has_role(self, bundle: Bundle) -> Bool {
   }
 }
 
+// Every change keeps this true, as `State.rules` requires.
+pub spec fn State.is_valid(self) -> Bool {
+  every id: Text {
+    if @decisions.row(id) is some(decision) and decision.bundle.id() returns own { own == id }
+  }
+}
+
+pub proof fn new_state_is_valid() { claim State {}.is_valid() }
+
 pub fn State.decide(edit self, tx: Tx, bundle: Bundle, take status: Status) {
   (id, decision) = (bundle.id(), Decision { bundle, status, signed: signature(tx) })
   if @decisions.has_conflict(id, decision) {
@@ -102,7 +111,7 @@ pub fn State.members_of(self, role: Bundle) -> List<Text> {
 }
 
 // The assignments that define a role.
-fn Decision.assignments(self) -> Int {
+pub fn Decision.assignments(self) -> Int {
   if @status is :adopted(_) { @bundle.rights.size } else { 0 }
 }
 
@@ -164,6 +173,10 @@ pub State is saved_state.Stored {
           is_role(now) or people.count_by(it => it.role, id) == 0
         }),
     )
+
+    if not tx.skips_proof {
+      proved require if before.is_valid() { after.is_valid() }
+    }
   }
 }
 
