@@ -9,7 +9,7 @@ import ./holdings { Holdings }
 import ./plan { Plan, Proposal }
 import ./planner { Choices, Draft }
 import ./rights { Bundle, End, Name, Right, day_of, last_day }
-import ./state { Decision, Naming, State, database }
+import ./state { Decision, Naming, State, Status, database }
 import ./views { Paging }
 
 // For a route that runs the search. A split's body may list thousands of rights.
@@ -192,9 +192,9 @@ fn detail_view(state: State, id: Str, today: End) -> ProposalDetail {
   }
 }
 
-// Fails if the bundle has been settled, as it may have been since it was found.
-fn check_open(state: State, bundle: Bundle) {
-  match state.status(bundle) {
+// Fails if a bundle has been settled, as it may have been since it was found.
+fn check_open(status: Status?) {
+  match status {
     none | some(:named(_)) => {}
     some(:adopted(_)) => fail error.conflict("that bundle is a role already", code: "adopted")
     some(:rejected) => fail error.conflict("that bundle was rejected", code: "rejected")
@@ -207,7 +207,7 @@ fn set_name(caller: SignedIn<Text>, request: Request, id: Str, new: NewName) -> 
   found = find(request, id)
   database.write(request, caller, (state, tx) => {
     Found { bundle, proposal } = error.found(found)
-    check_open(state, bundle)
+    check_open(state.status(bundle))
     naming = if state.status(bundle) is some(:named(earlier)) {
       Naming { ..earlier, name: new.name }
     } else {
@@ -222,7 +222,7 @@ fn set_name(caller: SignedIn<Text>, request: Request, id: Str, new: NewName) -> 
 // This works even on a named bundle that no longer saves anything, and so isn't proposed.
 fn withdraw_name(caller: SignedIn<Text>, request: Request, id: Str) -> Response {
   database.write(request, caller, (state, _) => {
-    check_open(state, error.found(state.decisions.get(id)).bundle)
+    check_open(error.found(state.decisions.get(id)).status)
     state.decisions.remove(id)
     http.empty(204)
   })
@@ -242,7 +242,7 @@ fn split(caller: SignedIn<Text>, request: Request, id: Str, split: Split) -> Res
   found = find(request, id)
   database.write(request, caller, (state, tx) => {
     Found { bundle: whole, proposal } = error.found(found)
-    check_open(state, whole)
+    check_open(state.status(whole))
     bundles = divide(whole, split.parts)
     state.decide(tx, whole, :rejected)
     for at, bundle in bundles {
@@ -305,7 +305,7 @@ fn reject(caller: SignedIn<Text>, request: Request, id: Str) -> Response {
   found = find(request, id)
   database.write(request, caller, (state, tx) => {
     bundle = error.found(found).bundle
-    check_open(state, bundle)
+    check_open(state.status(bundle))
     state.decide(tx, bundle, :rejected)
     http.empty(204)
   })

@@ -184,24 +184,24 @@ fn show(_: SignedIn<Text>, request: Request, id: Str) -> RoleDetail {
 }
 
 // Gives each member their rights back as grants, and forgets the role.
-fn dissolve_role(edit state: State, role: Bundle) {
+fn dissolve_role(edit state: State, id: Str) {
   claim every name: Text {
     has_same_rights((old state).people.row(name), state.people.row(name))
   }
 
+  role = find_role(state, id).bundle
   for name in state.members_of(role) {
     var person = state.people.get(name) else panic("the index lists only people")
     person.holdings.leave(role)
     state.people.put(name, person)
   }
 
-  state.decisions.remove(role.id())
+  state.decisions.remove(id)
 }
 
 fn dissolve(caller: Staff<Text>, request: Request, id: Str) -> Response {
   database.write(request, caller, (state, _) => {
-    role = find_role(state, id)
-    dissolve_role(edit state, role.bundle)
+    dissolve_role(edit state, id)
     http.empty(204)
   })
 }

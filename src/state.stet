@@ -98,6 +98,8 @@ pub spec fn State.is_valid(self) -> Bool {
 pub proof fn new_state_is_valid() { claim State {}.is_valid() }
 
 pub fn State.decide(edit self, tx: Tx, bundle: Bundle, take status: Status) {
+  claim if succeeds and old status is :rejected { @rejects(bundle) }
+
   (id, decision) = (bundle.id(), Decision { bundle, status, signed: signature(tx) })
   if @decisions.has_conflict(id, decision) {
     fail error.conflict("another role or proposal has that name", code: "name_taken")
@@ -132,10 +134,11 @@ pub State is saved_state.Stored {
   fn rules(before: State, after: State, edit tx: Tx) {
     State { people, history, decisions, declined: _ } = after
 
-    tx.guard_rule(
+    is_by_administrator = tx.keeps_rule(
       "only an administrator changes what people hold",
       tx.role >= administrator_rank or people.all_changes(before.people, (_, _, _) => false),
     )
+    proved require is_by_administrator
 
     tx.guard_rule(
       "nobody gains or loses a right unless their history says why",
@@ -145,16 +148,19 @@ pub State is saved_state.Stored {
       }),
     )
 
-    tx.guard_rule("history is only added to", history.all_old_rows(before.history, _ => false))
+    history_is_kept =
+      tx.keeps_rule("history is only added to", history.all_old_rows(before.history, _ => false))
+    proved require history_is_kept
 
-    tx.guard_rule(
+    rejections_are_kept = tx.keeps_rule(
       "a rejection is final",
       decisions.all_old_rows(before.decisions, decision => decision.status is not :rejected),
     )
+    proved require rejections_are_kept
 
     saved = -people.total_change(before.people, person => person.holdings.assignments())
       - decisions.total_change(before.decisions, decision => decision.assignments())
-    tx.guard_rule(
+    new_role_saves = tx.keeps_rule(
       "a new role reduces the total number of assignments",
       saved > 0
         or decisions.all_changes(
@@ -162,6 +168,7 @@ pub State is saved_state.Stored {
           (_, was, now) => is_role(was) or not is_role(now),
         ),
     )
+    proved require new_role_saves
 
     tx.guard_rule(
       "people are members only of adopted roles",
