@@ -68,7 +68,7 @@ pub type State {
 
 pub State is store.Tables
 
-// Every change to a person's effective rights has to call this, or the rules refuse it.
+// Every change to a person's effective rights has to list them here, or the rules refuse it.
 pub fn State.record(edit self, edit tx: Tx, person: Str, cause: Cause, take terms: List<Term>) {
   @history.insert((person, tx.new_id()), Entry { cause, terms, signed: signature(tx) })
 }
@@ -141,11 +141,8 @@ pub State is saved_state.Stored {
     proved require is_by_administrator
 
     tx.guard_rule(
-      "nobody gains or loses a right unless their history says why",
-      people.all_changes(before.people, (name, was, now) => {
-        history.count_under(name) > before.history.count_under(name)
-          or rights_of(was) == rights_of(now)
-      }),
+      "a person's history says just what they gain or lose",
+      history_matches(before, after),
     )
 
     history_is_kept =
@@ -185,6 +182,44 @@ pub State is saved_state.Stored {
       proved require if before.is_valid() { after.is_valid() }
     }
   }
+}
+
+// For everyone whose row or history has changed, the new entries lead from the rights that they had
+// to those that they have.
+fn history_matches(before: State, after: State) -> Bool {
+  var new_entries = Map<Text, List<(Text, Entry)>>()
+  _ = after.people.all_changes(before.people, (name, _, _) => {
+    new_entries[name] = []
+    true
+  })
+
+  _ = after.history.all_changes(before.history, ((name, id), _, now) => {
+    if now is some(entry) { new_entries.get_or_insert(name, []).push((id, entry)) }
+    true
+  })
+
+  new_entries.all((name, entries) => {
+    var held = rights_of(before.people.get(name))
+    for (_, entry) in entries.sorted_by(((id, _)) => copy id) {
+      held = entry.applied_to(held) else return false
+    }
+
+    held == rights_of(after.people.get(name))
+  })
+}
+
+// Returns none if the entry lists a gain that adds nothing, or a loss of what wasn't held.
+fn Entry.applied_to(self, take held: Map<Right, End>) -> Map<Right, End>? {
+  for Term { right, end } in @terms {
+    match @cause {
+      :loaded | :addition_approved => if held.put(right, end) is some(was) and was >= end {
+        return none
+      }
+      :revoked | :removal_approved => if held.swap_remove(right) != end { return none }
+    }
+  }
+
+  held
 }
 
 fn rights_of(person: Person?) -> Map<Right, End> {

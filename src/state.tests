@@ -10,8 +10,13 @@ fn give(edit state: State, name: Str, letter: Str, end: End) {
   state.people.put(name, person)
 }
 
-fn note(edit state: State, name: Str, id: Str) {
-  state.history.put((name, id), Entry { cause: :loaded, terms: [], signed })
+fn revoke(edit state: State, name: Str, letter: Str) {
+  expect state.people.update(name, person => person.holdings.revoke(right(letter)))
+}
+
+fn note(edit state: State, name: Str, cause: Cause, letters: Str, end: End = 200) {
+  terms = bundle(letters).rights.map(each => Term { right: each, end })
+  state.history.put((name, "{state.history.size() + 1}"), Entry { cause, terms, signed })
 }
 
 fn decide(edit state: State, letters: Str, take status: Status) {
@@ -29,7 +34,7 @@ fn is_allowed(rank: Int, make_edit: fn(edit State)) -> Bool {
   for letter in ["p", "q"] { give(edit before, "cy", letter, 200) }
   join(edit before, "cy", "pq")
   decide(edit before, "pq", :adopted("Ops"))
-  note(edit before, "ann", "1")
+  note(edit before, "ann", :loaded, "abc")
   decide(edit before, "xy", :rejected)
   var after = copy before, tx = saved_state.fake_tx("olga", Moment.epoch(), rank)
   make_edit(edit after)
@@ -41,7 +46,7 @@ test "only an administrator changes what people hold" {
   rank = each(0, administrator_rank)
   expect is_allowed(rank, state => {
     give(edit state, "ann", "d", 200)
-    note(edit state, "ann", "2")
+    note(edit state, "ann", :loaded, "d")
   }) == (rank == administrator_rank)
 }
 
@@ -51,7 +56,37 @@ test "nobody gains or loses a right, or a day of one, unless their own history s
   expect not is_allowed(owner_rank, state => state.people.remove("ann"))
   expect not is_allowed(owner_rank, state => {
     give(edit state, "bo", "d", 200)
-    note(edit state, "ann", "2")
+    note(edit state, "ann", :loaded, "d")
+  })
+}
+
+test "an entry for a gain has just the rights and the end that were given" {
+  (cause, letters, end) = (each(Cause.all), each("d", "", "e", "de", "cd"), each(199, 200, 201))
+  expect is_allowed(owner_rank, state => {
+    give(edit state, "ann", "d", 200)
+    note(edit state, "ann", cause, letters, End(end))
+  }) == (cause is :loaded | :addition_approved and letters == "d" and end == 200)
+}
+
+test "an entry for a loss has just the rights that were taken, and the end that they had" {
+  (cause, letters, end) = (each(Cause.all), each("a", "", "b", "ab", "ad"), each(199, 200, 201))
+  expect is_allowed(owner_rank, state => {
+    revoke(edit state, "ann", "a")
+    note(edit state, "ann", cause, letters, End(end))
+  }) == (cause is :revoked | :removal_approved and letters == "a" and end == 200)
+}
+
+test "history doesn't tell of a change that wasn't made" {
+  expect not is_allowed(owner_rank, state => note(edit state, "ann", :revoked, "a"))
+  expect not is_allowed(owner_rank, state => note(edit state, "nobody", :loaded, "a"))
+}
+
+test "one change may add several entries, which are read in order" {
+  expect is_allowed(owner_rank, state => {
+    revoke(edit state, "cy", "p")
+    note(edit state, "cy", :revoked, "p")
+    give(edit state, "cy", "p", 150)
+    note(edit state, "cy", :loaded, "p", 150)
   })
 }
 
