@@ -3,12 +3,13 @@ import error
 import format
 import json { Json }
 import server/http { Request, Response, SignedIn, Staff }
+import server/saved_state { Tx }
 import server/verbs { Verbs }
 import ./near_miss { Kind, NearMiss }
-import ./rights { Bundle, End, day_of, fingerprint }
+import ./rights { Bundle, End, Right, day_of, end_of, fingerprint }
 import ./roles { find_role }
 import ./state { Cause, Person, State, database, signature }
-import ./views { Paging, TermView, term_views }
+import ./views { Paging, TermView, shows, term_views }
 
 pub fn add_routes(edit router: http.Router<Text>) {
   router.read("GET /roles/:id/near-misses", list)
@@ -18,9 +19,28 @@ pub fn add_routes(edit router: http.Router<Text>) {
 
 // All that an approver is shown of a near miss.
 data Change is Json { person: Text, company: Text, kind: Kind, rights: List<TermView> }
-data Offer { id: Text, change: Change, miss: NearMiss }
 
 // The id covers the whole change, so an approval can't apply to anything but what the approver saw.
+fn Change.id(self) -> Text { fingerprint(json.encode(self)) }
+
+// Its person gains or loses just the rights that it lists, and nobody else is touched.
+spec fn Change.is_made(self, before: State, after: State) -> Bool {
+  after.people.differs_only_at(before.people, @person)
+    and before.people.row(@person) is some(was)
+    and after.people.row(@person) is some(now)
+    and every right: Right, day: Int {
+      now.holdings.allows(right, day) == match @kind {
+        :addition => was.holdings.allows(right, day)
+          or @rights.any(shown => shown.is_of(right) and day <= end_of(shown.until))
+        :removal => was.holdings.allows(right, day) and not @rights.any(shown => shown.is_of(right))
+      }
+    }
+}
+
+type Offer { id: Text, change: Change, miss: NearMiss }
+  claim @id == @change.id()
+  claim @change.kind == @miss.kind and shows(@change.rights, @miss.terms)
+
 fn offer_to(state: State, name: Str, person: Person, role: Bundle, today: End) -> Offer? {
   miss = try near_miss.find(person.holdings, role, today)
   change = Change {
@@ -30,11 +50,13 @@ fn offer_to(state: State, name: Str, person: Person, role: Bundle, today: End) -
     rights: term_views(miss.terms),
   }
 
-  id = fingerprint(json.encode(change))
+  id = change.id()
   if state.declined.has(id) { none } else { Offer { id, change, miss } }
 }
 
 fn find_offer(state: State, role: Bundle, id: Str, today: End) -> Offer {
+  claim if succeeds { result.id == id }
+
   for row in state.people.all() {
     if offer_to(state, row.key(), row.value(), role, today) is some(offer) and offer.id == id {
       return offer
@@ -44,7 +66,11 @@ fn find_offer(state: State, role: Bundle, id: Str, today: End) -> Offer {
   fail error.not_found("that isn't on offer, perhaps because the person's rights have changed")
 }
 
-data OfferView { id: Text, change: format.Flat<Change> }
+type OfferView { id: Text, change: format.Flat<Change> }
+  claim @id == @change.value.id()
+
+OfferView is Json
+
 data Offers { near_misses: List<OfferView>, next: Text? }
 Offers is Json { writes_null = true }
 
@@ -66,15 +92,25 @@ table cause_of(kind: Kind) -> Cause {
   :removal  => :removal_approved
 }
 
+fn apply_offer(edit state: State, edit tx: Tx, role: Bundle, id: Str) {
+  claim if succeeds {
+    any change: Change { change.id() == id and change.is_made(old state, state) }
+  }
+
+  today = day_of(tx.now)
+  Offer { change, miss, .. } = find_offer(state, role, id, today)
+  name = change.person
+  var person = state.people.get(name) else panic("an offer is made to a person")
+  near_miss.apply(edit person.holdings, miss, role, today)
+  state.people.put(name, person)
+  state.record(edit tx, name, cause_of(miss.kind), miss.terms)
+  prove change.id() == id and change.is_made(old state, state)
+}
+
 fn approve(caller: Staff<Text>, request: Request, id: Str, offer_id: Str) -> Response {
   database.write(request, caller, (state, tx) => {
-    (role, today) = (find_role(state, id).bundle, day_of(tx.now))
-    offer = find_offer(state, role, offer_id, today)
-    name = offer.change.person
-    var person = state.people.get(name) else panic("an offer is made to a person")
-    near_miss.apply(edit person.holdings, offer.miss, role, today)
-    state.people.put(name, person)
-    state.record(edit tx, name, cause_of(offer.miss.kind), offer.miss.terms)
+    role = find_role(state, id).bundle
+    apply_offer(edit state, edit tx, role, offer_id)
     http.empty(204)
   })
 }

@@ -32,6 +32,8 @@ pub fn end_of(last_day: time.Date?) -> End {
 pub fn day_of(moment: Moment) -> End { time.date(moment).day_number() }
 
 pub fn last_day(end: End) -> time.Date? {
+  claim end_of(result) == end
+
   if end == no_end { none } else { time.Date.from_day_number(end) }
 }
 
