@@ -3,7 +3,9 @@ import error
 import json { Json }
 import time
 import server/http { Request, Response, SignedIn, Staff }
+import server/saved_state { Tx }
 import server/verbs { Verbs }
+import ./holdings { Holdings }
 import ./rights { Name, Right, Term, end_of, last_day, terms }
 import ./state { Cause, Person, PersonName, State, database }
 import ./views { Paging, TermView, term_views }
@@ -26,28 +28,80 @@ data Load is Json { company: Name, grants: List<NewGrant> }
 data Loaded is Json { added: Int, already_held: Int }
 
 fn load(caller: Staff<Text>, request: Request, load: Load) -> Response {
-  by_person = load.grants.group_by(grant => copy grant.person)
+  by_person = load.by_person()
   database.write(request, caller, (state, tx) => {
     refuse_namesakes(state, load)
-    var added = 0
-    for name, grants in by_person {
-      var person = state.people.get(name) else Person { company: load.company }
-      var gained = List<Term>()
-      for grant in grants {
-        right = Right { repository: grant.repository, permission: grant.permission }
-        end = end_of(grant.until)
-        if person.holdings.grant(right, end) { gained.push(Term { right, end }) }
-      }
-
-      if gained.is_empty() { continue }
-      added += gained.size
-      state.people.put(name, person)
-      state.record(edit tx, name, :loaded, gained)
-    }
-
+    added = add_grants(edit state, edit tx, load.company, by_person)
     check_quota(state)
     http.json_of(200, Loaded { added, already_held: load.grants.size - added })
   })
+}
+
+spec fn gives(grants: [NewGrant], right: Right, day: Int) -> Bool {
+  any grant in grants {
+    grant.repository == right.repository
+      and grant.permission == right.permission
+      and day <= end_of(grant.until)
+  }
+}
+
+fn Load.by_person(self) -> Map<PersonName, List<NewGrant>> {
+  claim every name: PersonName {
+    (result.get(name) else []) == @grants.filter(grant => grant.person == name)
+  }
+
+  @grants.group_by(grant => copy grant.person)
+}
+
+// Returns how many of the grants gave someone more than they had.
+fn add_grants(
+  edit state: State,
+  edit tx: Tx,
+  company: Name,
+  by_person: Map<PersonName, List<NewGrant>>,
+) -> Int {
+  claim every name: PersonName, right: Right, day: Int {
+    state.allows(name, right, day)
+      == ((old state).allows(name, right, day)
+        or (by_person.get(name) is some(grants) and gives(grants, right, day)))
+  }
+
+  var added = 0
+  for name, grants in by_person {
+    invariant every who: PersonName, right: Right, day: Int {
+      state.allows(who, right, day)
+        == ((old state).allows(who, right, day)
+          or (not _rest.has(who)
+            and by_person.get(who) is some(given)
+            and gives(given, right, day)))
+    }
+
+    var person = state.people.get(name) else Person { company }
+    gained = grant_all(edit person.holdings, grants)
+    if gained.is_empty() { continue }
+    added += gained.size
+    state.people.put(name, person)
+    state.record(edit tx, name, :loaded, gained)
+  }
+
+  added
+}
+
+fn grant_all(edit holdings: Holdings, grants: [NewGrant]) -> List<Term> {
+  claim every right: Right, day: Int {
+    holdings.allows(right, day) == ((old holdings).allows(right, day) or gives(grants, right, day))
+  }
+
+  claim if result.is_empty() { identical(holdings, old holdings) }
+
+  var gained = List<Term>()
+  for grant in grants {
+    right = Right { repository: grant.repository, permission: grant.permission }
+    end = end_of(grant.until)
+    if holdings.grant(right, end) { gained.push(Term { right, end }) }
+  }
+
+  gained
 }
 
 // Both companies may have an "alex", and merging the two would give each the other's rights.
@@ -134,22 +188,47 @@ fn show_history(_: SignedIn<Text>, request: Request, name: Str, paging: Paging) 
   })
 }
 
+fn revoke_right(edit state: State, edit tx: Tx, name: Str, right: Right) {
+  claim if (old state).people.row(name) is some(person)
+      and (any day: Int { person.holdings.allows(right, day) }) {
+    succeeds
+  }
+
+  claim if succeeds {
+    every who: Text, other: Right, day: Int {
+      state.allows(who, other, day)
+        == ((old state).allows(who, other, day) and not (who == name and other == right))
+    }
+  }
+
+  var person = error.found(state.people.get(name))
+  end = error.found(person.holdings.end_of(right))
+  person.holdings.revoke(right)
+  state.people.put(name, person)
+  state.record(edit tx, name, :revoked, [Term { right, end }])
+}
+
 fn revoke(caller: Staff<Text>, request: Request, name: Str, right: Right) -> Response {
   database.write(request, caller, (state, tx) => {
-    var person = error.found(state.people.get(name))
-    end = error.found(person.holdings.end_of(right))
-    person.holdings.revoke(right)
-    state.people.put(name, person)
-    state.record(edit tx, name, :revoked, [Term { right, end }])
+    revoke_right(edit state, edit tx, name, right)
     http.empty(204)
   })
 }
 
+fn remove_person(edit state: State, edit tx: Tx, name: Str) {
+  claim succeeds == ((old state).people.row(name) is not none)
+  claim if succeeds {
+    state.people.row(name) is none and state.people.differs_only_at((old state).people, name)
+  }
+
+  person = error.found(state.people.get(name))
+  state.record(edit tx, name, :revoked, terms(person.holdings.effective()))
+  state.people.remove(name)
+}
+
 fn remove(caller: Staff<Text>, request: Request, name: Str) -> Response {
   database.write(request, caller, (state, tx) => {
-    person = error.found(state.people.get(name))
-    state.record(edit tx, name, :revoked, terms(person.holdings.effective()))
-    state.people.remove(name)
+    remove_person(edit state, edit tx, name)
     http.empty(204)
   })
 }

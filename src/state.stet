@@ -68,6 +68,10 @@ pub type State {
 
 pub State is store.Tables
 
+pub spec fn State.allows(self, name: Str, right: Right, day: Int) -> Bool {
+  @people.row(name) is some(person) and person.holdings.allows(right, day)
+}
+
 // Every change to a person's effective rights has to list them here, or the rules refuse it.
 pub fn State.record(edit self, edit tx: Tx, person: Str, cause: Cause, take terms: List<Term>) {
   @history.insert((person, tx.new_id()), Entry { cause, terms, signed: signature(tx) })
