@@ -17,6 +17,13 @@ import ./roles
 import ./state { administrator_rank, database, owner_rank }
 
 fn add_routes(edit router: http.Router<Text>) {
+  // Every route needs an account, apart from logging in and the health check.
+  claim before http.Router.adds(_, route, _) {
+    route.entry is :credential | :staff
+      or route.text == "POST /login"
+      or route.text == "GET /healthz"
+  }
+
   accounts.add_routes(edit router)
   people.add_routes(edit router)
   proposals.add_routes(edit router)

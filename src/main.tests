@@ -3,6 +3,7 @@ import tasks
 import server/access_test { Customer }
 import server/request_search
 import server/scenarios { Reply, TestClient, anonymous, kill, start }
+import server/two_worlds
 import ./model
 import ./samples { right }
 import ./scenes {
@@ -507,6 +508,15 @@ test "a guest can read nothing" {
     for path in paths {
       expect olga.get(path).status() == 200 and anonymous().get(path).status() == 401
     }
+  })
+}
+
+test "a guest can't tell whether anyone holds anything, even from a refusal" {
+  two_worlds.run(with_server, worlds => {
+    olga = log_in("olga")
+    _ = worlds.secretly(owner: olga, outsiders: [anonymous()], () => load(olga, "ann bo", "a b c"))
+    _ = anonymous().post("/login", `{"name":"ann","password":"a guess at hers"}`)
+    worlds.also_get(["/people/ann", "/people/ann/history", proposal("abc"), "/healthz"])
   })
 }
 
