@@ -2,7 +2,7 @@ import json
 import tasks
 import server/access_test { Customer }
 import server/request_search
-import server/scenarios { Reply, TestClient, anonymous, kill, start }
+import server/scenarios { Reply, TestClient, anonymous, kill, start, wait }
 import server/two_worlds
 import ./model
 import ./samples { right }
@@ -105,6 +105,32 @@ test "a proposal shows who from each company would join, and until when" {
     expect olga.get(proposal("abc")).json_at("members.2")
       == `{"person":"cy","company":"Birch","until":"2027-06-30","replaces":3}`
     expect olga.get(proposal("ab")).status() == 404
+  })
+}
+
+test "a grant counts through its last day in UTC, and no longer" {
+  with_server(() => {
+    olga = log_in("olga")
+    _ = load(olga, "ann bo", "a b c", "2027-03-01")
+    wait(14h + 58m)  // A scene begins just after 09:00 on that day.
+    expect proposed(olga) == ["abc x2 saves 1"]
+    wait(2m)
+    expect proposed(olga).is_empty() and totals(olga) == (6, 6)
+  })
+}
+
+test "reading a repository and writing to it are different rights" {
+  with_server(() => {
+    olga = log_in("olga")
+    _ = load(olga, "ann bo", "a b c")
+    expect reject(olga, "abc").status() == 204
+    _ = load(olga, "cy di", "a b c", permission: "read")
+    expect proposed(olga) == ["abc x2 saves 1"] and olga.get(proposal("abc")).status() == 404
+
+    expect load(olga, "cy", "a").int_at("added") == 1
+    expect olga.post("/people/cy/revoke", json.encode(right("a"))).status() == 204
+    expect rights_of(olga, "cy") == rights_of(olga, "di")
+    expect olga.get("/people/cy").text_at("effective.0.permission") == "read"
   })
 }
 
@@ -418,6 +444,34 @@ test "an adoption never gives back a right that's revoked at the same time" {
   })
 }
 
+// Leaves Cy one right short of the role abc, and returns the path of that near miss.
+fn set_up_near_miss(admin: TestClient) -> Text {
+  _ = load(admin, "ann bo", "a b c")
+  expect adopt(admin, "abc").status() == 200
+  _ = load(admin, "cy", "a b", "2027-06-30")
+  first_offer(admin, "abc")
+}
+
+test "when approvals race a refusal and a renewal, only the change that was shown can be made" {
+  with_server(() => {
+    olga = log_in("olga")
+    offer = set_up_near_miss(olga)
+    statuses = simulate(only: [], () => tasks.map_index(4, i => match i {
+      0 | 1 => olga.post("{offer}/approve", "").status()
+      2 => olga.post("{offer}/decline", "").status()
+      else => load(olga, "cy", "a b").status()
+    }))
+
+    expect statuses[..3].sorted() is [204 | 404, 404, 404] and statuses[3] == 200
+    cy = olga.get("/people/cy")
+    if statuses[..2].has(204) {
+      expect cy.int_at("effective.size") == 3 and cy.text_at("effective.2.until") == "2027-06-30"
+    } else {
+      expect cy.int_at("effective.size") == 2
+    }
+  })
+}
+
 fn convert(client: TestClient, i: Int) -> Reply {
   keyed = client.with_header("idempotency-key", "key-{i}")
   if i == 0 { keyed.post("{proposal("abc")}/adopt", "") } else { keyed.delete(role("xyz")) }
@@ -444,6 +498,50 @@ test "whatever fails, an adoption or a dissolution is whole, and is kept if it w
     // A client that got no reply can't tell what happened, so it tries again.
     expect convert(olga, 0).int_at("joined") == 3 and convert(olga, 1).status() == 204
     expect rights_of(olga, "ann bo cy di ed") == before
+  })
+}
+
+type Write = load | revoke | remove | approve | decline | name | reject | split
+
+fn send(client: TestClient, write: Write, offer: Str) -> Reply {
+  match write {
+    :load => load(client, "bo cy", "p q")
+    :revoke => client.post("/people/bo/revoke", json.encode(right("a")))
+    :remove => client.delete("/people/bo")
+    :approve => client.post("{offer}/approve", "")
+    :decline => client.post("{offer}/decline", "")
+    :name => set_name(client, "wxyz", "Data")
+    :reject => reject(client, "wxyz")
+    :split => split(client, "wxyz", "wx yz")
+  }
+}
+
+// Something of each row that one of those writes changes.
+fn outline(client: TestClient) -> List<Text> {
+  counts = ["bo", "cy"].map(name => client.get("/people/{name}/history").int_at("history.size"))
+  proposed(client) + [
+    client.get("/people").body,
+    client.get("{role("abc")}/near-misses").body,
+    "{counts} {client.get("/decisions").int_at("decisions.size")}",
+  ]
+}
+
+test "whatever fails, any other write is whole, and is kept if it was acknowledged" {
+  set_time_limit(5m)
+  write = each(Write.all)
+  with_server(() => {
+    olga = log_in("olga")
+    (offer, keyed) = (set_up_near_miss(olga), olga.with_header("idempotency-key", "key"))
+    _ = load(olga, "di ed flo", "w x y z")
+    before = outline(olga)
+    reply = simulate(() => send(keyed, write, offer))
+    seen = outline(olga)
+
+    // Sending it again finishes the job, if it wasn't done.
+    expect send(keyed, write, offer).status() == if write is :load | :split { 200 } else { 204 }
+    done = outline(olga)
+    expect done != before
+    expect seen == done or (seen == before and reply.end is not :status(200 | 204))
   })
 }
 

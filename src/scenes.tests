@@ -11,19 +11,22 @@ pub fn log_in(name: Str) -> TestClient {
   as_user(name).with_login(anonymous().post("/login", login))
 }
 
-// Gives each of `people` write access to each of `repositories`. Both are lists of words.
+// Gives each of `people` a permission on each of `repositories`. Both are lists of words.
 pub fn load(
   client: TestClient,
   people: Str,
   repositories: Str,
   until: Str? = none,
   company: Str = "Acme",
+  permission: Str = "write",
 ) -> Reply {
   var grants = List<Text>()
   for person in people.words() {
     for repository in repositories.words() {
-      grant =
-        json.object().put("person", person).put("repository", repository).put("permission", "write")
+      grant = json.object()
+        .put("person", person)
+        .put("repository", repository)
+        .put("permission", permission)
       grants.push(
         if until is some(date) { grant.put("until", date).finish() } else { grant.finish() }
       )
