@@ -139,8 +139,25 @@ fn no_pattern() {
   stop(server)
 }
 
+// It's slowest when a few people have thousands of rights each. Twenty people take twice as long as
+// these, which is too near the route's limit to test on a slow machine.
+fn few_people_and_no_pattern() {
+  server = start("few")
+  api = log_in()
+  var rng = random.new(3)
+  load(api, 14, _ => rng.sample(List.filled_by(10_000, at => at), 7_000))
+  second = api.get_json<Plan>("/proposals").proposals[1]
+  send(api, "PUT", "/proposals/{second.id}/name", `{"name":"Second"}`)
+  if api.get_json<Plan>("/proposals").proposals[0].id != second.id {
+    panic("the named proposal isn't first")
+  }
+
+  stop(server)
+}
+
 fn main() {
   many_people()
   many_rights()
   no_pattern()
+  few_people_and_no_pattern()
 }
