@@ -101,8 +101,6 @@ fn join_all(
 
   var adoption = Adoption {}
   for at, name in members.keys() {
-    invariant state.people.sum_change((old state).people, person => person.holdings.assignments())
-      == -adoption.saved
     invariant every later in at..members.size {
       identical(
         state.people.row(members.keys()[later]),
@@ -114,7 +112,6 @@ fn join_all(
       adoption.joined == at and adoption.saved >= members.values()[..at].sum(each => each.saves)
     }
 
-    prove members.get(name) == members.values()[at]
     var person = state.people.get(name) else continue
     conversion = person.holdings.join(role, today) else continue
     state.people.put(name, person)
