@@ -3,6 +3,9 @@
 ## Open questions
 - **Do a dated grant and one with no end count as ending together?** Not for rule 7. A membership
   can't replace the grant that outlasts it, so a role of those two would save nothing and break rule 2.
+- **In what order does rule 7 adopt the proposals?** In the list's. In another order, an overlapping
+  role may no longer be worth joining, and leave a few shared grants. The list is worked out again
+  after each adoption, so the rule then holds of the new list.
 
 ## Rules that must always hold
 1. Adopting or dissolving a role never changes what anyone can do, or until when.

@@ -65,30 +65,48 @@ A list that has a `next` is paged by `?from=NEXT&limit=N`. An error is `{error, 
 `field` if one is at fault. A write can be retried safely with an `idempotency-key` header.
 
 There's room for 10,000 people and 100,000 rights between them. At that size, working out the
-proposals took 0.2 s for people in teams, and up to 6 s for dense random grants.
+proposals took 0.2 s for people in teams, and 1 to 10 s for random grants. It's slowest when a few
+people have thousands of rights each, and the longest seen was 13 s. A request fails after 20 s of CPU.
 
 ## What's checked, and how
 
-**Proved**
-- Adopting or dissolving a role leaves every person with the same rights on every day, given that
-  the store's tables work as documented.
-- Each proposal lowers the total number of assignments, counting the role's own definition, when it's
-  added to those before it. That it also saves that much if it's adopted alone is only tested.
-- No bundle on the list of rejected ones is proposed. Reading that list from the store is only tested.
-- Giving a person one right, revoking one or applying a near miss changes just the rights that are
-  named. That the routes name the right ones is only tested.
+**Proved for every route.** All but the first are also checked at each change.
+- Every route requires signing in, apart from `/login` and the health check.
+- Only an administrator changes what people hold.
+- A new role reduces the total number of assignments, counting its own definition.
+- A rejection, or an entry in someone's history, is never edited or removed.
+
+**Proved of the functions that the routes call**
+- Adopting or dissolving a role leaves every person with the same rights on every day.
+- No bundle whose rejection is in the store is listed or shown as a proposal.
+- Each proposal saves something. If it's adopted alone, on the same day and with nothing changed, all
+  its members join and the total falls by at least what it said. Once it's named, it can then be
+  refused only for a name that's taken. An adoption reports just how far the total fell.
+- A load gives just its grants to just its people. Revoking takes just that right from just that
+  person, and works whenever they have it. Removing someone touches nobody else.
+- Approving a near miss gives or takes just the rights that were shown under its id, with the end dates
+  shown for an addition, and touches nobody else. That relies on two changes never having the same id,
+  which is 128 bits of SHA-256.
 - An offered addition has only rights of the role that the person lacks, and outlasts none of the
   role's rights that they have. An offered removal has no right that's in one of their roles.
 
+The proofs assume that the server library and its tables work as documented. That a handler passes its
+request to these functions and sends back their answer is only tested, as are reading and writing JSON,
+and working out today's date and a bundle's id.
+
 **Checked on every change,** which saves nothing if it fails
-- Only an administrator changes what people hold, and anyone who gains or loses a right gets an
-  entry in their history, which is never edited.
-- A new role reduces the total, people are members only of adopted roles, and a rejection is final.
+- Each person's new history entries list just the rights that they gained or lost, with their end dates.
+- People are members only of adopted roles.
 
 **Only tested**
 - That the search finds good roles. It's greedy, so they needn't be the best possible.
-- That a rejection hides no other bundle that three people share. Tests adopt every proposal, and then
-  try every bundle of up to six rights.
-- Naming, splitting, which near misses are offered, and that one that has changed can't be approved.
-- Who may call each route, and reading and showing dates.
-- That acknowledged changes survive crashes and disk faults, and that racing decisions don't mix.
+- That proposals adopted in the list's order each save just what they say, and then leave no bundle
+  that three people share and nobody rejected. Tests look for one of any size, in drawn histories of
+  up to 16 rights.
+- That named proposals come first, in the order that they were named, and keep their people.
+- Naming, splitting, which near misses are offered, and that one can be approved until it has changed
+  or been declined.
+- Passwords and sessions, which other routes a team lead may call, and that a guest learns nothing of
+  who holds what, even from a refusal.
+- That acknowledged changes to people, roles and decisions survive crashes and disk faults, that none
+  is left half done, and that racing decisions don't mix.
