@@ -3,10 +3,11 @@ import exec
 import json { Json }
 import random
 import settings
+import time
 import web
 
 data Session is Json { token: Text }
-data Grant { person: Text, repository: Text, permission: Text = "write" }
+data Grant { person: Text, repository: Text, permission: Text = "write", until: time.Date? = none }
 data Load is Json { company: Text = "Acme", grants: List<Grant> }
 data Proposal { id: Text, people: Int, saves: Int }
 data Plan is Json { assignments: Int, proposals: List<Proposal> }
@@ -51,19 +52,22 @@ fn send(api: web.Client, method: Str, path: Url, body: Str = "") {
   _ = api.request(path, with_json(method, body))
 }
 
-// Gives each of `people` the repositories that `holds` returns for their number.
-fn load(api: web.Client, people: Int, holds: fn(Int) -> List<Int>) {
-  var grants = List<Grant>()
+// Gives each of `people` the repositories that `holds` returns for their number. Each grant has one
+// of `ends` end dates at random, of which the first is no end.
+fn load(api: web.Client, people: Int, holds: fn(Int) -> List<Int>, ends: Int = 1) {
+  var grants = List<Grant>(), rng = random.new(0)
   for person in 0..people {
     for repository in holds(person) {
+      end = rng.below(ends)
       grants.push(Grant {
         person: "user{person}@acme.example",
         repository: "acme/repo-{repository}",
+        until: if end == 0 { none } else { time.Date.of(2100 + end, 12, 31) },
       })
     }
   }
 
-  for batch in grants.chunks(40_000) {
+  for batch in grants.chunks(30_000) {
     send(api, "POST", "/grants", json.encode(Load { grants: copy batch }))
   }
 }
@@ -155,9 +159,19 @@ fn few_people_and_no_pattern() {
   stop(server)
 }
 
+// Grants that were given one at a time end on different days, so each person fits many small roles.
+fn many_end_dates() {
+  server = start("dates")
+  api = log_in()
+  load(api, 10, _ => List.filled_by(3_000, at => at), ends: 12)
+  _ = promptly(() => adopt_first(api))
+  stop(server)
+}
+
 fn main() {
   many_people()
   many_rights()
   no_pattern()
   few_people_and_no_pattern()
+  many_end_dates()
 }
