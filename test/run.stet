@@ -168,10 +168,33 @@ fn many_end_dates() {
   stop(server)
 }
 
+// Spreads half of the quota over a team of any size, whose rights overlap a little or wholly, and
+// end on one day or on many.
+fn any_shape() {
+  for people in [10, 100, 1_000, 10_000] {
+    for spread in [1, 3] {
+      for ends in [1, 4, 24] {
+        server = start("shape-{people}-{spread}-{ends}")
+        api = log_in()
+        var rng = random.new(4)
+        per_person = Size(50_000 / people)
+        repositories = List.filled_by(per_person * spread, at => at)
+        load(api, people, _ => rng.sample(repositories, per_person), ends)
+        if promptly(() => api.get_json<Plan>("/proposals")).proposals.is_empty() {
+          panic("nothing was proposed")
+        }
+
+        stop(server)
+      }
+    }
+  }
+}
+
 fn main() {
   many_people()
   many_rights()
   no_pattern()
   few_people_and_no_pattern()
   many_end_dates()
+  any_shape()
 }
