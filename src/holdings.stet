@@ -25,7 +25,8 @@ pub spec fn Holdings.allows_same_as(self, other: Holdings) -> Bool {
 
 pub fn Holdings.assignments(self) -> Int { @grants.size + @memberships.size }
 
-// When the person loses a right, counting their grants and their roles.
+// When the person loses a right, counting their grants and their roles. It searches every role that
+// they're in, so to ask about many rights, use `effective`.
 pub fn Holdings.end_of(self, right: Right) -> End? {
   claim every day: Int { @allows(right, day) == (result is some(end) and day <= end) }
 
@@ -39,13 +40,13 @@ pub fn Holdings.end_of(self, right: Right) -> End? {
   latest
 }
 
-// All of the person's rights, each with the day that they lose it.
+// `ends` has all of the person's rights, each with the day that they lose it.
+pub spec fn Holdings.has_ends(self, ends: Map<Right, End>) -> Bool {
+  every right: Right, day: Int { @allows(right, day) == lasts(ends, right, day) }
+}
+
 pub fn Holdings.effective(self) -> Map<Right, End> {
-  claim every right: Right {
-    every day: Int {
-      @allows(right, day) == (result.get(right) is some(end) and day <= end)
-    }
-  }
+  claim @has_ends(result)
 
   var ends = copy @grants
   for role, end in @memberships {
@@ -95,17 +96,17 @@ pub fn Holdings.grant(edit self, right: Right, end: End) -> Bool {
 pub data Conversion { end: End, replaced: List<Right>, saves: Int }
 
 // The last day on which the person has all of a role's rights.
-fn Holdings.end_of_all(self, role: Bundle) -> End? {
+fn end_of_all(ends: Map<Right, End>, role: Bundle) -> End? {
   claim if result is some(end) {
-    every right in role.rights { @allows(right, end) }
+    every right in role.rights { lasts(ends, right, end) }
   }
 
   claim every day: End {
-    if every right in role.rights { @allows(right, day) } { result is some(end) and day <= end }
+    if every right in role.rights { lasts(ends, right, day) } { result is some(end) and day <= end }
   }
 
   var earliest: End = rights.no_end
-  for right in role.rights { earliest = min(earliest, try @end_of(right)) }
+  for right in role.rights { earliest = min(earliest, try ends.get(right)) }
   earliest
 }
 
@@ -134,7 +135,9 @@ pub spec fn Holdings.is_converted_from(self, start: Holdings) -> Bool {
 }
 
 // Returns none if the person lacks one of the role's rights today, or joining would save nothing.
-pub fn Holdings.conversion(self, role: Bundle, today: End) -> Conversion? {
+// Joining leaves `ends` as it was, so a caller that tries many roles works it out just once.
+pub fn Holdings.conversion(self, ends: Map<Right, End>, role: Bundle, today: End) -> Conversion? {
+  proved require @has_ends(ends)
   claim if result is some(conversion) { @can_meet(role, conversion, today) }
 
   // Nobody who could join is turned away, and no other end date would save more.
@@ -142,7 +145,7 @@ pub fn Holdings.conversion(self, role: Bundle, today: End) -> Conversion? {
     if @can_meet(role, promised, today) { result is some(best) and best.saves >= promised.saves }
   }
 
-  end = try @end_of_all(role)
+  end = try end_of_all(ends, role)
   if end < today { return none }
   replaced = role.rights.filter(right => @is_replaced(right, end))
   saves = if @memberships.has(role) { replaced.size } else { replaced.size - 1 }
@@ -154,18 +157,29 @@ pub fn Holdings.conversion(self, role: Bundle, today: End) -> Conversion? {
   if saves > 0 { Conversion { end, replaced, saves } } else { none }
 }
 
-pub fn Holdings.join(edit self, role: Bundle, today: End) -> Conversion? {
+pub inline fn Holdings.join(edit self, role: Bundle, today: End) -> Conversion? {
+  @join_with(@effective(), role, today)
+}
+
+// `join`, for a caller that has the person's effective rights already.
+pub fn Holdings.join_with(
+  edit self,
+  ends: Map<Right, End>,
+  role: Bundle,
+  today: End,
+) -> Conversion? {
+  proved require @has_ends(ends)
   claim @allows_same_as(old self)
   claim @is_converted_from(old self)
   claim every other, _ in @memberships { other == role or (old @memberships).has(other) }
-  claim result == (old self).conversion(role, today)
+  claim result == (old self).conversion(ends, role, today)
   claim if result is some(conversion) {
     conversion.saves > 0 and @assignments() == (old self).assignments() - conversion.saves
   } else {
     identical(self, old self)
   }
 
-  conversion = try @conversion(role, today)
+  conversion = try @conversion(ends, role, today)
   prove if @memberships.get(role) is some(end) {
     every right in role.rights { @allows(right, end) }
   }

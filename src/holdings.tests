@@ -21,10 +21,10 @@ test "a membership ends with its first right, and grants that outlast it are kep
 }
 
 test "nobody joins if they lack a right, if one has ended, or if it would save nothing" {
-  expect holding([("a", 200), ("b", 200)]).conversion(bundle("abc"), today) is none
-  expect holding([("a", 99), ("b", 99)]).conversion(bundle("ab"), today) is none
-  expect holding([("a", 100), ("b", 100)]).conversion(bundle("ab"), today) is not none
-  expect holding([("a", 200), ("b", 201)]).conversion(bundle("ab"), today) is none
+  expect holding([("a", 200), ("b", 200)]).join(bundle("abc"), today) is none
+  expect holding([("a", 99), ("b", 99)]).join(bundle("ab"), today) is none
+  expect holding([("a", 100), ("b", 100)]).join(bundle("ab"), today) is not none
+  expect holding([("a", 200), ("b", 201)]).join(bundle("ab"), today) is none
 }
 
 test "roles can overlap, and leaving one restores only what the other doesn't give" {

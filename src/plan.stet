@@ -1,7 +1,7 @@
 // A list of proposed roles, which takes only those that save assignments and weren't rejected.
 // Whatever the search suggests has to get past `Plan.offer`.
 import ./holdings { Conversion, Holdings }
-import ./rights { Bundle, End }
+import ./rights { Bundle, End, Right }
 
 // `saves` counts on the proposals before this one, so that no grant is counted twice.
 pub data Proposal { members: Map<Text, Conversion> = Map(), saves: Int = 0 }
@@ -25,6 +25,7 @@ pub spec fn Proposal.stands_alone(
 pub type Plan {
   pub readonly start: ProofOnly<Map<Text, Holdings>>,  // the people as they really are
   pub readonly people: Map<Text, Holdings>,            // as they'd be with every proposal adopted
+  pub readonly ends: Map<Text, Map<Right, End>>,       // their effective rights, either way
   pub readonly proposals: Map<Bundle, Proposal> = Map(),
   pub readonly rejected: Set<Bundle>,
   // These are roles already, and can be proposed for more people.
@@ -35,6 +36,7 @@ pub type Plan {
   claim every bundle, proposal in @proposals {
     proposal.stands_alone(bundle, @start, @adopted.has(bundle), @today)
   }
+  claim are_effective(@ends, @people)
   // People have changed only by joining the proposals that list them.
   claim every name, now in @people {
     @start.get(name) is some(was)
@@ -43,6 +45,10 @@ pub type Plan {
         was.memberships.has(role) or is_listed(@proposals, role, name)
       }
   }
+
+spec fn are_effective(ends: Map<Text, Map<Right, End>>, people: Map<Text, Holdings>) -> Bool {
+  every name, holdings in people { ends.get(name) is some(own) and holdings.has_ends(own) }
+}
 
 spec fn is_listed(proposals: Map<Bundle, Proposal>, bundle: Bundle, name: Str) -> Bool {
   proposals.get(bundle) is some(proposal) and proposal.members.has(name)
@@ -54,7 +60,9 @@ pub fn Plan.new(
   take adopted: Set<Bundle>,
   today: End,
 ) -> Plan {
-  Plan { start: proof_only(people), people, rejected, adopted, today }
+  var ends = Map<Text, Map<Right, End>>()
+  for name, holdings in people { ends[name] = holdings.effective() }
+  Plan { start: proof_only(people), people, ends, rejected, adopted, today }
 }
 
 // Whether this is a plan that was begun with these arguments to `Plan.new`.
@@ -96,7 +104,8 @@ proof fn could_have_met(
 // What a bundle would save if it were offered to these people next.
 pub fn Plan.preview(self, bundle: Bundle, candidates: Set<Text>) -> Proposal {
   claim every name, conversion in result.members {
-    @people.get(name) is some(holdings) and holdings.conversion(bundle, @today) == conversion
+    @people.get(name) is some(holdings)
+      and holdings.conversion(@ends[name], bundle, @today) == conversion
   }
 
   claim every name, _ in result.members { not is_listed(@proposals, bundle, name) }
@@ -111,7 +120,7 @@ pub fn Plan.preview(self, bundle: Bundle, candidates: Set<Text>) -> Proposal {
   for name in candidates {
     if listed is some(proposal) and proposal.members.has(name) { continue }
     holdings = @people.get(name) else continue
-    conversion = holdings.conversion(bundle, @today) else continue
+    conversion = holdings.conversion(@ends[name], bundle, @today) else continue
     proof could_have_met(holdings, @start[name], bundle, conversion, @today)
     members[name] = conversion
   }
@@ -139,7 +148,7 @@ pub fn Plan.offer(edit self, bundle: Bundle, candidates: Set<Text>) -> Proposal?
   if @rejected.has(bundle) { return none }
   added = @preview(bundle, candidates)
   if added.saves <= 0 { return none }
-  convert(edit @people, added.members, bundle, @today)
+  convert(edit @people, @ends, added.members, bundle, @today)
   @proposals.get_or_insert(bundle, Proposal {}).add(added)
   added
 }
@@ -181,12 +190,15 @@ spec fn only_joined(
 
 fn convert(
   edit people: Map<Text, Holdings>,
+  ends: Map<Text, Map<Right, End>>,
   members: Map<Text, Conversion>,
   bundle: Bundle,
   today: End,
 ) {
+  proved require are_effective(ends, people)
   proved require every name, conversion in members {
-    people.get(name) is some(holdings) and holdings.conversion(bundle, today) == conversion
+    people.get(name) is some(holdings)
+      and holdings.conversion(ends[name], bundle, today) == conversion
   }
 
   claim held(people) == held(old people) - members.values().sum(each => each.saves)
@@ -200,6 +212,6 @@ fn convert(
     }
 
     prove members.get(name) == members.values()[at]
-    _ = people[name].join(bundle, today)
+    _ = people[name].join_with(ends[name], bundle, today)
   }
 }

@@ -54,7 +54,7 @@ fn plan_greedily(take people: Map<Text, Holdings>, choices: Choices, today: End)
   claim result.is_for(old people, choices.rejected, choices.adopted, today)
 
   var plan = plan_drafts(people, choices, today)
-  var pool = Pool(plan.people, choices.rejected, today), margins = Margins(choices.named())
+  var pool = Pool(plan), margins = Margins(choices.named())
   for bundle, proposal in plan.proposals { margins.record(bundle, proposal) }
   bundles = choices.adopted.keys() + choices.named()
   var chosen = Heap.of(bundles.map(bundle => Rival { bundle, saves: Int.max_value() }), is_better)
@@ -88,20 +88,21 @@ fn candidates(plan: Plan, pool: Pool, margins: Margins, bundle: Bundle) -> Set<T
 // members hold for longer, or through another role. This adds each such right that saves more.
 fn widened(plan: Plan, pool: Pool, bundle: Bundle, off_limits: Set<Bundle>) -> Bundle {
   members = plan.preview(bundle, pool.candidates(bundle)).members.into_list()
-  (leanest, _) = members.min_by(((name, _)) => plan.people[name].assignments())
-    else panic("it was found to save something")
+  (leanest, _) =
+    members.min_by(((name, _)) => plan.ends[name].size) else panic("it was found to save something")
 
-  shared = plan.people[leanest].effective().keys().filter(right => {
-    not bundle.has(right)
-      and members.all(
-        ((name, conversion)) => plan.people[name].end_of(right) is some(end)
-          and end >= conversion.end
-      )
-      and grants_replaced(plan, members, right) > 1
-  })
+  var extras = List<(Int, Right)>()
+  for right, _ in plan.ends[leanest] {
+    is_shared = members.all(((name, conversion)) => {
+      plan.ends[name].get(right) is some(end) and end >= conversion.end
+    })
 
-  extras = shared.map(right => (grants_replaced(plan, members, right), copy right)).sorted()
-  with_extras(bundle, extras.map(((_, right)) => copy right), off_limits)
+    if not is_shared or bundle.has(right) { continue }
+    replaced = grants_replaced(plan, members, right)
+    if replaced > 1 { extras.push((replaced, right)) }
+  }
+
+  with_extras(bundle, extras.sorted().map(((_, right)) => copy right), off_limits)
 }
 
 fn grants_replaced(plan: Plan, members: [(Text, Conversion)], right: Right) -> Int {
@@ -148,19 +149,19 @@ type Pool {
   holders: Map<Right, Set<Text>>,    // by a grant or through a role
 }
 
-fn Pool.new(people: Map<Text, Holdings>, rejected: Set<Bundle>, today: End) -> Pool {
+fn Pool.new(plan: Plan) -> Pool {
   var holders = Map<Right, Set<Text>>()
-  for name, holdings in people {
-    for right, _ in holdings.effective() { holders.get_or_insert(right, Set()).add(name) }
+  for name, ends in plan.ends {
+    for right, _ in ends { holders.get_or_insert(right, Set()).add(name) }
   }
 
   // Sorted, so that ties in the search don't depend on the order in which grants were loaded.
   rights = Set.of(holders.keys().sorted())
   var search_rows = List<List<Size>>(), rows = Map<Text, Map<Size, Size>>()
-  for name, holdings in people {
+  for name, holdings in plan.people {
     var row_by_end = Map<End, Size>(), row_by_right = Map<Size, Size>()
     for right, end in holdings.grants {
-      if end < today { continue }
+      if end < plan.today { continue }
       if not row_by_end.has(end) {
         row_by_end[end] = search_rows.size
         search_rows.push([])
@@ -174,7 +175,7 @@ fn Pool.new(people: Map<Text, Holdings>, rejected: Set<Bundle>, today: End) -> P
     rows[name] = row_by_right
   }
 
-  refused = rejected.filter_map(bundle => {
+  refused = plan.rejected.filter_map(bundle => {
     if not bundle.rights.all(right => rights.has(right)) { return none }
     some(bundle.rights.map(right => number_of(rights, right)))
   })
