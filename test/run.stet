@@ -113,13 +113,13 @@ fn promptly<T, E>(request: fn() -> T fails E) -> T {
 }
 
 // Five people with the same 20,000 rights, which once took minutes after a rejection. Each
-// rejection leaves other bundles of all the rights but one.
+// rejection leaves other bundles of all the rights but one, so a lead may well reject dozens.
 fn many_rights() {
   server = start("wide")
   api = log_in()
   load(api, 5, _ => List.filled_by(20_000, at => at))
   var first = api.get_json<Plan>("/proposals").proposals[0], rejected = Set<Text>()
-  for _ in 0..10 {
+  for _ in 0..40 {
     promptly(() => send(api, "POST", "/proposals/{first.id}/reject", "\{}"))
     rejected.add(first.id)
     proposals = promptly(() => api.get_json<Plan>("/proposals")).proposals
