@@ -7,7 +7,14 @@ import time
 import web
 
 data Session is Json { token: Text }
-data Grant { person: Text, repository: Text, permission: Text = "write", until: time.Date? = none }
+
+data Grant is Json {
+  person: Text,
+  repository: Text,
+  permission: Text = "write",
+  until: time.Date? = none,
+}
+
 data Load is Json { company: Text = "Acme", grants: List<Grant> }
 data Proposal { id: Text, people: Int, saves: Int }
 data Plan is Json { assignments: Int, proposals: List<Proposal> }
@@ -67,7 +74,16 @@ fn load(api: web.Client, people: Int, holds: fn(Int) -> List<Int>, ends: Int = 1
     }
   }
 
-  for batch in grants.chunks(30_000) {
+  send_grants(api, grants)
+}
+
+// Sends them in loads that are about as large as a body may be.
+fn send_grants(api: web.Client, grants: [Grant]) {
+  longest = grants.max_by(grant => {
+    grant.person.size + grant.repository.size + if grant.until is none { 0 } else { 21 }
+  }) else return
+
+  for batch in grants.chunks(4_190_000 / (json.encode(longest).size + 1)) {
     send(api, "POST", "/grants", json.encode(Load { grants: copy batch }))
   }
 }
@@ -190,6 +206,30 @@ fn any_shape() {
   }
 }
 
+// The most bytes that the quota lets in, shared by a few people or by many. Whatever is decided
+// about them, the next decision can still be made.
+fn longest_names() {
+  for people in [5, 10_000] {
+    server = start("long-{people}")
+    api = log_in()
+    send_grants(api, List.filled_by(100_000, at => Grant {
+      person: (at % people).zero_pad(200),
+      repository: (at / people).zero_pad(200),
+      permission: "w".repeat(200),
+    }))
+
+    for _ in 0..5 {
+      first = api.get_json<Plan>("/proposals").proposals[0]
+      send(api, "POST", "/proposals/{first.id}/reject", "\{}")
+    }
+
+    role = adopt_first(api)
+    _ = api.get("/roles/{role.id}/near-misses")
+    send(api, "DELETE", "/roles/{role.id}")
+    stop(server)
+  }
+}
+
 fn main() {
   many_people()
   many_rights()
@@ -197,4 +237,5 @@ fn main() {
   few_people_and_no_pattern()
   many_end_dates()
   any_shape()
+  longest_names()
 }
