@@ -113,7 +113,7 @@ fn grants_replaced(plan: Plan, members: [(Text, Conversion)], right: Right) -> I
 // the first that makes it allowed, or else just the first.
 fn with_extras(bundle: Bundle, take extras: List<Right>, off_limits: Set<Bundle>) -> Bundle {
   loop {
-    wider = Bundle.of(copy bundle.rights + copy extras)
+    wider = Bundle.of(copy bundle.rights.value + copy extras)
     if not off_limits.has(wider) { return wider }
     clearing = extras.find_where(right => {
       not off_limits.has(Bundle.of(wider.rights.filter(each => each != right)))

@@ -12,8 +12,9 @@ import ./rights { Bundle, End, Name, Right, day_of, last_day }
 import ./state { Decision, Naming, State, Status, database }
 import ./views { Paging }
 
-// For a route that runs the search. A split's body may list thousands of rights.
-pub const searches = http.Options { cpu: 20s, max_body: 4 << 20 }
+// For a route that runs the search. A plan has several copies of each right, of which the quota
+// allows 40 MB, and a split's body may list thousands.
+pub const searches = http.Options { cpu: 20s, memory: 1 << 30, max_body: 4 << 20 }
 
 pub fn add_routes(edit router: http.Router<Text>) {
   router.read("GET /decisions", list_decisions)

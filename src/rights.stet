@@ -51,8 +51,9 @@ test "an end date reads back as it was given" (date: time.Date?) {
 expect end_of(time.Date.of(9999, 12, 31)) < no_end
 
 // A set of rights, which is all that a role is apart from its name. The rights are kept in order,
-// so two bundles of the same rights are equal.
-pub type Bundle { pub readonly rights: List<Right> }
+// so two bundles of the same rights are equal. Its copies share them, since each plan holds every
+// bundle that was ever rejected.
+pub type Bundle { pub readonly rights: Frozen<List<Right>> }
   claim every i in 1..@rights.size { @rights[i - 1] < @rights[i] }
 
 pub Bundle is store.Row
@@ -62,7 +63,7 @@ pub fn Bundle.of(rights: [Right]) -> Bundle {
 
   var sorted = rights.sorted()
   sorted.dedup()
-  Bundle { rights: sorted }
+  Bundle { rights: Frozen.of(sorted) }
 }
 
 pub fn Bundle.has(self, right: Right) -> Bool {
