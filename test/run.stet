@@ -18,6 +18,8 @@ data Grant is Json {
 data Load is Json { company: Text = "Acme", grants: List<Grant> }
 data Proposal { id: Text, people: Int, saves: Int }
 data Plan is Json { assignments: Int, proposals: List<Proposal> }
+data Offer { id: Text }
+data Offers is Json { near_misses: List<Offer> }
 data Adoption is Json { joined: Int, saved: Int }
 
 // Starts the server, and waits until it says that it's ready.
@@ -68,7 +70,7 @@ fn load(api: web.Client, people: Int, holds: fn(Int) -> List<Int>, ends: Int = 1
       end = rng.below(ends)
       grants.push(Grant {
         person: "user{person}@acme.example",
-        repository: "acme/repo-{repository}",
+        repository: "acme/platform/services/repository-{repository}",
         until: if end == 0 { none } else { time.Date.of(2100 + end, 12, 31) },
       })
     }
@@ -90,7 +92,7 @@ fn send_grants(api: web.Client, grants: [Grant]) {
 
 fn adopt_first(api: web.Client) -> Proposal {
   first = api.get_json<Plan>("/proposals").proposals[0]
-  send(api, "PUT", "/proposals/{first.id}/name", `{"name":"First"}`)
+  send(api, "PUT", "/proposals/{first.id}/name", json.object().put("name", first.id).finish())
   adoption = api.post_json<Adoption>("/proposals/{first.id}/adopt", "\{}")
   if adoption.joined != first.people or adoption.saved != first.saves {
     panic("it wasn't as proposed")
@@ -230,6 +232,27 @@ fn longest_names() {
   }
 }
 
+// Two people are in a large role, and a third is one right short of it. Everyone else is in a small
+// one, and comes before the third by name.
+fn near_miss_in_a_crowd() {
+  server = start("crowd")
+  api = log_in()
+  load(api, 2, _ => List.filled_by(23_000, at => at))
+  role = adopt_first(api)
+  load(api, 10_000, person => match person {
+    0 | 1 => []
+    9_999 => List.filled_by(23_000 - 1, at => at)
+    else => [-1, -2, -3]
+  })
+
+  _ = adopt_first(api)
+  offers: Url = "/roles/{role.id}/near-misses"
+  offer = api.get_json<Offers>(offers).near_misses[0]
+  send(api, "POST", "/roles/{role.id}/near-misses/{offer.id}/approve", "\{}")
+  if not api.get_json<Offers>(offers).near_misses.is_empty() { panic("it's still on offer") }
+  stop(server)
+}
+
 fn main() {
   many_people()
   many_rights()
@@ -238,4 +261,5 @@ fn main() {
   many_end_dates()
   any_shape()
   longest_names()
+  near_miss_in_a_crowd()
 }
