@@ -232,23 +232,23 @@ fn longest_names() {
   }
 }
 
-// Two people are in a large role, and a third is one right short of it. Everyone else is in a small
-// one, and comes before the third by name.
-fn near_miss_in_a_crowd() {
-  server = start("crowd")
+// Two people are in a role, and the last by name is one right short of it. The rest of the quota
+// goes to people in another role, who are all passed over on the way to that near miss.
+fn near_miss_in_a_crowd(role_size: Size, verdict: Str) {
+  server = start("crowd-{role_size}-{verdict}")
   api = log_in()
-  load(api, 2, _ => List.filled_by(23_000, at => at))
+  load(api, 2, _ => List.filled_by(role_size, at => at))
   role = adopt_first(api)
   load(api, 10_000, person => match person {
     0 | 1 => []
-    9_999 => List.filled_by(23_000 - 1, at => at)
-    else => [-1, -2, -3]
+    9_999 => List.filled_by(role_size - 1, at => at)
+    else => List.filled_by((100_000 - 3 * role_size) / 10_000, at => role_size + at)
   })
 
   _ = adopt_first(api)
   offers: Url = "/roles/{role.id}/near-misses"
   offer = api.get_json<Offers>(offers).near_misses[0]
-  send(api, "POST", "/roles/{role.id}/near-misses/{offer.id}/approve", "\{}")
+  send(api, "POST", "/roles/{role.id}/near-misses/{offer.id}/{verdict}", "\{}")
   if not api.get_json<Offers>(offers).near_misses.is_empty() { panic("it's still on offer") }
   stop(server)
 }
@@ -261,5 +261,7 @@ fn main() {
   many_end_dates()
   any_shape()
   longest_names()
-  near_miss_in_a_crowd()
+  for role_size in [10, 1_000, 23_000] {
+    for verdict in ["approve", "decline"] { near_miss_in_a_crowd(Size(role_size), verdict) }
+  }
 }
