@@ -34,6 +34,10 @@ pub fn find(holdings: Holdings, role: Bundle, today: End) -> NearMiss? {
     }
   }
 
+  // This is asked of everyone, so the time that it takes has to go by the person's size and not by
+  // the role's.
+  if holdings.effective().size < role.rights.size - tolerance(role) { return none }
+
   if holdings.memberships.get(role) is some(end) and end >= today {
     NearMiss { kind: :removal, terms: try strays(holdings, tolerance(role), today) }
   } else {
