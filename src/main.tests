@@ -41,6 +41,15 @@ test "a load with a bad grant, or a namesake from the other company, saves nothi
   })
 }
 
+test "a local Windows account's name, which no path may hold, isn't loaded" {
+  with_server(() => {
+    olga = log_in("olga")
+    expect olga.delete("/people/.%5Cadmin").text_at("error") == "odd_path"
+    expect load(olga, `.\admin`, "api").status() == 400
+    expect load(olga, `ACME\admin`, "api").status() == 200
+  })
+}
+
 test "accounts are added and removed only by someone of a higher rank" {
   with_server(() => {
     (ada, lee) = (new_user("ada", "administrator"), new_user("lee", "lead"))
