@@ -50,6 +50,41 @@ test "a local Windows account's name, which no path may hold, isn't loaded" {
   })
 }
 
+// Every text that's made of one to three of these pieces.
+fn texts_of(pieces: [Str]) -> List<Text> {
+  var texts: List<Text> = [""]
+  for _ in 0..3 {
+    texts += texts.flat_map(text => pieces.map(piece => "{text}{piece}"))
+  }
+
+  Set.of(texts[1..]).keys()
+}
+
+fn load_one(client: TestClient, person: Str, repository: Str = "api") -> Reply {
+  grant =
+    json.object().put("person", person).put("repository", repository).put("permission", "write")
+  client.post("/grants", "\{\"company\":\"Acme\",\"grants\":[{grant.finish()}]}")
+}
+
+test "whoever can be loaded can be looked up, lose a right and be removed" {
+  set_time_limit(120s)
+  with_server(() => {
+    olga = log_in("olga")
+    for name in texts_of([".", "/", `\`, ";", "?", "%2e", " ", "é"]) {
+      status = load_one(olga, name).status()
+      if status == 400 and (name.contains(".") or name.contains("/") or name.trim() != name) {
+        continue
+      }
+
+      path = "/people/{name.percent_encode()}"
+      expect status == 200 and olga.get(path).text_at("name") == name
+      expect olga.post("{path}/revoke", json.encode(right("api"))).status() == 204
+      expect olga.delete(path).status() == 204
+      expect olga.get("{path}/history").int_at("history.size") == 3
+    }
+  })
+}
+
 test "accounts are added and removed only by someone of a higher rank" {
   with_server(() => {
     (ada, lee) = (new_user("ada", "administrator"), new_user("lee", "lead"))
