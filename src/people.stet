@@ -45,8 +45,8 @@ spec fn gives(grants: [NewGrant], right: Right, day: Int) -> Bool {
   }
 }
 
-fn Load.by_person(self) -> Map<PersonName, List<NewGrant>> {
-  claim every name: PersonName {
+fn Load.by_person(self) -> Map<Text, List<NewGrant>> {
+  claim every name: Text {
     (result.get(name) else []) == @grants.filter(grant => grant.person == name)
   }
 
@@ -58,9 +58,9 @@ fn add_grants(
   edit state: State,
   edit tx: Tx,
   company: Name,
-  by_person: Map<PersonName, List<NewGrant>>,
+  by_person: Map<Text, List<NewGrant>>,
 ) -> Int {
-  claim every name: PersonName, right: Right, day: Int {
+  claim every name: Text, right: Right, day: Int {
     state.allows(name, right, day)
       == ((old state).allows(name, right, day)
         or (by_person.get(name) is some(grants) and gives(grants, right, day)))
@@ -68,7 +68,7 @@ fn add_grants(
 
   var added = 0
   for name, grants in by_person {
-    invariant every who: PersonName, right: Right, day: Int {
+    invariant every who: Text, right: Right, day: Int {
       state.allows(who, right, day)
         == ((old state).allows(who, right, day)
           or (not _rest.has(who)

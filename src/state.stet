@@ -17,9 +17,17 @@ pub PersonIndexes is store.Indexes<Text, Person> {
   }
 }
 
-// A person's name goes in a URL's path.
+// A person's name goes in a URL's path. The server refuses one with a dot segment, and takes \ and
+// ; to end a segment too, as some proxies do.
 pub type PersonName = Name
-  where not it.contains("/") and it != "." and it != "..", "can't have a slash, or be . or .."
+  where fits_a_path(it), "can't have a slash, or be . or .., even between backslashes or semicolons"
+
+fn fits_a_path(name: Str) -> Bool {
+  not name.contains("/")
+    and name.split_in(segment_ends).all(segment => segment != "." and segment != "..")
+}
+
+const segment_ends = ascii_set(`\;`)
 
 // Who made a change, by their account's name, and when.
 pub data Signature { by: Text, at: Moment }
