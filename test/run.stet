@@ -253,6 +253,22 @@ fn near_miss_in_a_crowd(role_size: Size, verdict: Str) {
   stop(server)
 }
 
+// The quota is full, and one person is a right short of a role.
+fn approval_at_the_quota() {
+  server = start("full")
+  api = log_in()
+  load(api, 99, _ => List.filled_by(1_000, at => at))
+  role = adopt_first(api)
+  load(api, 100, person => if person == 99 { List.filled_by(1_000, at => at + 1) } else { [] })
+
+  offer = api.get_json<Offers>("/roles/{role.id}/near-misses").near_misses[0]
+  approval: Url = "/roles/{role.id}/near-misses/{offer.id}/approve"
+  if api.send(approval, with_json("POST", "\{}")).status() != 409 { panic("there's no quota") }
+  send(api, "DELETE", "/people/user0@acme.example")
+  send(api, "POST", approval, "\{}")
+  stop(server)
+}
+
 fn main() {
   many_people()
   many_rights()
@@ -261,6 +277,7 @@ fn main() {
   many_end_dates()
   any_shape()
   longest_names()
+  approval_at_the_quota()
   for role_size in [10, 1_000, 23_000] {
     for verdict in ["approve", "decline"] { near_miss_in_a_crowd(Size(role_size), verdict) }
   }
