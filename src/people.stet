@@ -19,10 +19,6 @@ pub fn add_routes(edit router: http.Router<Text>) {
   router.with(http.Options { max_body: 4 << 20 }, group => group.write("POST /grants", load))
 }
 
-// Generous for two companies, and small enough that a search for roles takes seconds at most.
-const max_people = 10_000
-const max_rights = 100_000
-
 data NewGrant { person: PersonName, repository: Name, permission: Name, until: time.Date? }
 data Load is Json { company: Name, grants: List<NewGrant> }
 data Loaded is Json { added: Int, already_held: Int }
@@ -32,7 +28,7 @@ fn load(caller: Staff<Text>, request: Request, load: Load) -> Response {
   database.write(request, caller, (state, tx) => {
     refuse_namesakes(state, load)
     added = add_grants(edit state, edit tx, load.company, by_person)
-    check_quota(state)
+    state.check_quota()
     http.json_of(200, Loaded { added, already_held: load.grants.size - added })
   })
 }
@@ -111,18 +107,6 @@ fn refuse_namesakes(state: State, load: Load) {
       conflict = error.conflict("someone at another company has that name", code: "other_company")
       fail error.with_field(conflict, "grants[{at}].person")
     }
-  }
-}
-
-// This counts effective rights, so that dissolving a role can't take the service over its quota.
-fn check_quota(state: State) {
-  var held = 0
-  for row in state.people.all() { held += row.value().holdings.effective().size }
-  if state.people.size() > max_people or held > max_rights {
-    fail error.conflict(
-      "there's room for {max_people} people and {max_rights} rights",
-      code: "over_quota",
-    )
   }
 }
 

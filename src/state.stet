@@ -134,6 +134,27 @@ pub fn State.assignments(self) -> Int {
     + @decisions.all().map(row => row.value().assignments()).sum()
 }
 
+// Generous for two companies, and small enough that a search for roles takes seconds at most.
+const max_people = 10_000
+const max_rights = 100_000
+
+// This counts effective rights, so that dissolving a role can't take the service over its quota.
+fn Person.rights(self) -> Int { @holdings.effective().size }
+
+fn State.is_within_quota(self) -> Bool {
+  @people.size() <= max_people
+    and @people.all().map(row => row.read(person => person.rights())).sum() <= max_rights
+}
+
+pub fn State.check_quota(self) {
+  if not @is_within_quota() {
+    fail error.conflict(
+      "there's room for {max_people} people and {max_rights} rights",
+      code: "over_quota",
+    )
+  }
+}
+
 pub const database = saved_state.Database<State>.new()
 
 // An account's rank. Each may do all that the lower ones may, and a team lead's is 0.
@@ -189,6 +210,10 @@ pub State is saved_state.Stored {
           is_role(now) or people.count_by(it => it.role, id) == 0
         }),
     )
+
+    grows = people.size() > before.people.size()
+      or people.total_change(before.people, person => person.rights()) > 0
+    tx.guard_rule("nothing is added beyond the quota", not grows or after.is_within_quota())
 
     if not tx.skips_proof {
       proved require if before.is_valid() { after.is_valid() }

@@ -36,8 +36,13 @@ fn is_allowed(rank: Int, make_edit: fn(edit State)) -> Bool {
   decide(edit before, "pq", :adopted("Ops"))
   note(edit before, "ann", :loaded, "abc")
   decide(edit before, "xy", :rejected)
-  var after = copy before, tx = saved_state.fake_tx("olga", Moment.epoch(), rank)
+  var after = copy before
   make_edit(edit after)
+  passes(before, after, rank)
+}
+
+fn passes(before: State, after: State, rank: Int) -> Bool {
+  var tx = saved_state.fake_tx("olga", Moment.epoch(), rank)
   saved_state.run_rules(before, after, edit tx)
   tx.broken_rule is none
 }
@@ -91,6 +96,35 @@ test "one change may add several entries, which are read in order" {
 }
 
 expect not is_allowed(owner_rank, state => state.history.remove(("ann", "1")))
+
+// Whether the rules let someone gain a right when `people` have `rights_each`, but for one who has
+// `spare` fewer. They always let it be taken away again.
+fn has_room(people: Int, rights_each: Int, spare: Int, name: Str) -> Bool {
+  var before = State {}
+  for at in 0..people {
+    var person = Person { company: "Acme" }
+    for number in 0..(if at == 0 { rights_each - spare } else { rights_each }) {
+      _ = person.holdings.grant(right("{number}"), 200)
+    }
+
+    before.people.put("p{at}", person)
+  }
+
+  var after = copy before
+  give(edit after, name, "a", 200)
+  note(edit after, name, :addition_approved, "a")
+  var undone = copy after
+  revoke(edit undone, name, "a")
+  note(edit undone, name, :revoked, "a")
+  expect passes(after, undone, owner_rank)
+  passes(before, after, owner_rank)
+}
+
+test "nothing is added beyond the quota" {
+  set_time_limit(120s)
+  expect has_room(100, 1_000, 1, "p0") and not has_room(100, 1_000, 0, "p0")
+  expect has_room(9_999, 1, 0, "new") and not has_room(10_000, 1, 0, "new")
+}
 
 test "a rejection is final" {
   expect is_allowed(0, state => decide(edit state, "ab", :rejected))
