@@ -104,6 +104,7 @@ fn apply_offer(edit state: State, edit tx: Tx, role: Bundle, id: Str) {
   near_miss.apply(edit person.holdings, miss, role, today)
   state.people.put(name, person)
   state.record(edit tx, name, cause_of(miss.kind), miss.terms)
+  if miss.kind is :addition { state.check_quota() }
   prove change.id() == id and change.is_made(old state, state)
 }
 
