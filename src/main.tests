@@ -85,6 +85,14 @@ test "whoever can be loaded can be looked up, lose a right and be removed" {
   })
 }
 
+test "a name that ends in a no-break space isn't taken for another person's" {
+  with_server(() => {
+    olga = log_in("olga")
+    expect load_one(olga, "ann").status() == 200
+    expect load_one(olga, "ann\u{a0}").status() == 400
+  })
+}
+
 test "accounts are added and removed only by someone of a higher rank" {
   with_server(() => {
     (ada, lee) = (new_user("ada", "administrator"), new_user("lee", "lead"))
