@@ -93,6 +93,39 @@ test "a name that ends in a no-break space isn't taken for another person's" {
   })
 }
 
+// The status of each request that stores a name, when it's given this one.
+fn statuses_for(client: TestClient, name: Str) -> List<Int> {
+  with_permission = json.object().put("person", "di").put("repository", "x").put("permission", name)
+  part = json.object().put("name", name).put("rights", [right("a"), right("b")]).finish()
+  replies = [
+    load_one(client, name),
+    load_one(client, "di", repository: name),
+    client.post("/grants", "\{\"company\":\"Acme\",\"grants\":[{with_permission.finish()}]}"),
+    load(client, "ed", "y", company: name),
+    set_name(client, "abc", name),
+    client.post("{proposal("abc")}/split", "\{\"parts\":[{part}]}"),
+  ]
+
+  replies.map(reply => Int(reply.status()))
+}
+
+test "no name is stored with any kind of space at an end, or with a control character" {
+  set_time_limit(120s)
+  with_server(() => {
+    olga = log_in("olga")
+    _ = load(olga, "ann bo cy", "a b c")
+    for code in 0..=0x3000 {
+      letter = Char.of(u32(code)) else continue
+      var untidy = List<Text>()
+      if letter.is_space() { untidy += ["{letter}x", "x{letter}"] }
+      if code is 0..=0x1f | 0x7f..=0x9f { untidy.push("x{letter}x") }
+      for name in untidy { expect statuses_for(olga, name).all(status => status == 400) }
+    }
+
+    expect statuses_for(olga, "Zoë\u{a0}山田\u{3000}à") == [200, 200, 200, 200, 204, 200]
+  })
+}
+
 test "accounts are added and removed only by someone of a higher rank" {
   with_server(() => {
     (ada, lee) = (new_user("ada", "administrator"), new_user("lee", "lead"))
