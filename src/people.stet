@@ -6,7 +6,7 @@ import server/http { Request, Response, SignedIn, Staff }
 import server/saved_state { Tx }
 import server/verbs { Verbs }
 import ./holdings { Holdings }
-import ./rights { Name, Right, Term, end_of, last_day, terms }
+import ./rights { GivenName, Name, Right, Term, end_of, last_day, terms }
 import ./state { Cause, Person, PersonName, State, database }
 import ./views { Paging, TermView, term_views }
 
@@ -19,8 +19,14 @@ pub fn add_routes(edit router: http.Router<Text>) {
   router.with(http.Options { max_body: 4 << 20 }, group => group.write("POST /grants", load))
 }
 
-data NewGrant { person: PersonName, repository: Name, permission: Name, until: time.Date? }
-data Load is Json { company: Name, grants: List<NewGrant> }
+data NewGrant {
+  person: PersonName,
+  repository: GivenName,
+  permission: GivenName,
+  until: time.Date?,
+}
+
+data Load is Json { company: GivenName, grants: List<NewGrant> }
 data Loaded is Json { added: Int, already_held: Int }
 
 fn load(caller: Staff<Text>, request: Request, load: Load) -> Response {

@@ -8,7 +8,7 @@ import server/verbs { Verbs }
 import ./holdings { Holdings }
 import ./plan { Plan, Proposal }
 import ./planner { Choices, Draft }
-import ./rights { Bundle, End, Name, Right, day_of, last_day }
+import ./rights { Bundle, End, GivenName, Right, day_of, last_day }
 import ./state { Decision, Naming, State, Status, database }
 import ./views { Paging }
 
@@ -202,7 +202,7 @@ fn check_open(status: Status?) {
   }
 }
 
-data NewName is Json { name: Name }
+data NewName is Json { name: GivenName }
 
 fn set_name(caller: SignedIn<Text>, request: Request, id: Str, new: NewName) -> Response {
   found = find(request, id)
@@ -232,7 +232,7 @@ fn withdraw_name(caller: SignedIn<Text>, request: Request, id: Str) -> Response 
 // The parts are planned inside the change, where thousands would hold up every other writer.
 const max_parts = 100
 
-data Part { name: Name, rights: List<Right> }
+data Part { name: GivenName, rights: List<Right> }
 data Split is Json { parts: List<Part> }
 data Parts is Json { parts: List<ProposalView> }
 

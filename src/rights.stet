@@ -3,6 +3,7 @@ import codec
 import json { Json }
 import sha256
 import time
+import unicode
 import server/store
 
 // A name from one of the companies' systems, or a role's. It's compared exactly, so one with stray
@@ -14,6 +15,15 @@ fn is_tidy(text: Str) -> Bool {
   1 <= text.size <= 200
     and text.trim() == text
     and text.bytes.all(byte => byte >= 32 and byte != 127)
+}
+
+// A name that a request asks to store, which is held to the same rule in all of Unicode. `Name`
+// isn't, so that whatever is stored already can still be read and revoked.
+pub type GivenName = Name
+  where is_tidy_in_unicode(it), "can't have control characters, or any kind of space at its ends"
+
+fn is_tidy_in_unicode(text: Str) -> Bool {
+  unicode.trim(text) == text and not text.char_list().any(letter => Int(letter) is 0x80..=0x9f)
 }
 
 pub data Right { repository: Name, permission: Name }

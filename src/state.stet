@@ -4,7 +4,7 @@ import unicode
 import server/saved_state { Tx }
 import server/store
 import ./holdings { Holdings }
-import ./rights { Bundle, End, Name, Right, Term }
+import ./rights { Bundle, End, GivenName, Name, Right, Term }
 
 // Someone who holds rights. They needn't have an account here.
 pub data Person { company: Name, holdings: Holdings = Holdings() }
@@ -19,7 +19,7 @@ pub PersonIndexes is store.Indexes<Text, Person> {
 
 // A person's name goes in a URL's path. The server refuses one with a dot segment, and takes \ and
 // ; to end a segment too, as some proxies do.
-pub type PersonName = Name
+pub type PersonName = GivenName
   where fits_a_path(it), "can't have a slash, or be . or .., even between backslashes or semicolons"
 
 fn fits_a_path(name: Str) -> Bool {
