@@ -6,6 +6,14 @@
 - **In what order does rule 7 adopt the proposals?** In the list's. In another order, an overlapping
   role may no longer be worth joining, and leave a few shared grants. The list is worked out again
   after each adoption, so the rule then holds of the new list.
+- **Should a lead's rejections be limited, or an administrator be able to undo one?** Neither is so.
+  One lead can rule out any bundle for good, and some thousands of very large rejections would stop
+  the proposals from being worked out.
+- **Should an account have to change its first password?** It doesn't. So an administrator who has been
+  removed can still sign in as a lead whom they added, until that lead changes it.
+- **Should `effective` leave out rights that have ended?** It lists them, with an `until` in the past.
+- **Is a name that's loaded again after a removal the same person?** It's taken to be, even at the other
+  company. They share one history, and a near miss stays declined if the company is the same.
 
 ## Rules that must always hold
 1. Adopting or dissolving a role never changes what anyone can do, or until when.
@@ -29,6 +37,8 @@
 - A near miss is off by one right, or by up to a fifth of the role if that's more.
 - Loading only adds. If a right is loaded twice, the later end date wins, and one that a role already
   gives for as long isn't added. To shorten a right, revoke it and load it again.
+- A new name can't have a control character, or any kind of space at its ends. A person's can't have a
+  slash, or a part between backslashes or semicolons that's `.` or `..`, as `.\admin` has.
 - A person's name belongs to one company. A load that uses it for another is refused whole.
 - A grant that has ended stays on record and counts as an assignment, but no role is built from it.
 - A membership ends with the first of the role's rights to end for that person. Grants that outlast it

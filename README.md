@@ -64,9 +64,11 @@ and null means no end. A bundle of rights has the same id as a proposal and as a
 A list that has a `next` is paged by `?from=NEXT&limit=N`. An error is `{error, message}`, with a
 `field` if one is at fault. A write can be retried safely with an `idempotency-key` header.
 
-There's room for 10,000 people and 100,000 rights between them. At that size, working out the
-proposals took 0.2 s for people in teams, and 1 to 10 s for random grants. It's slowest when a few
-people have thousands of rights each, and the longest seen was 13 s. A request fails after 20 s of CPU.
+There's room for 10,000 people and 100,000 rights between them, and a load or an approval that needs
+more is refused. At that size, working out the proposals took 0.2 s for people in teams, and 1 to 10 s
+for random grants. It's slowest when a few people have thousands of rights each. The longest seen was
+25 s, for two people whose 100,000 grants end on 200 different days. Each rejection adds a little for
+good: 5 ms for a bundle of 20,000 rights. A request fails after 30 s, or 20 s of CPU on a busy server.
 
 ## What's checked, and how
 
@@ -97,6 +99,7 @@ and working out today's date and a bundle's id.
 **Checked on every change,** which saves nothing if it fails
 - Each person's new history entries list just the rights that they gained or lost, with their end dates.
 - People are members only of adopted roles.
+- Nothing is added beyond the room for people and rights.
 
 **Only tested**
 - That the search finds good roles. It's greedy, so they needn't be the best possible.
@@ -106,6 +109,9 @@ and working out today's date and a bundle's id.
 - That named proposals come first, in the order that they were named, and keep their people.
 - Naming, splitting, which near misses are offered, and that one can be approved until it has changed
   or been declined.
+- Which names are refused, and that whoever is loaded can be looked up, lose a right and be removed.
+- That requests fit their time and memory at full size. slow/shapes.stet times more shapes of grants,
+  and is run by hand.
 - Passwords and sessions, which other routes a team lead may call, and that a guest learns nothing of
   who holds what, even from a refusal.
 - That acknowledged changes to people, roles and decisions survive crashes and disk faults, that none
