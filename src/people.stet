@@ -10,13 +10,17 @@ import ./rights { GivenName, Name, Right, Term, end_of, last_day, terms }
 import ./state { Cause, Person, PersonName, State, database }
 import ./views { Paging, TermView, term_views }
 
+// For a change that may rewrite everyone. With the longest names, that takes half of the second
+// that a change usually gets.
+pub const large_changes = http.Options { cpu: 5s, max_body: 4 << 20 }
+
 pub fn add_routes(edit router: http.Router<Text>) {
   router.read("GET /people", list)
   router.read("GET /people/:name", show)
   router.read("GET /people/:name/history", show_history)
   router.write("POST /people/:name/revoke", revoke)
   router.write("DELETE /people/:name", remove)
-  router.with(http.Options { max_body: 4 << 20 }, group => group.write("POST /grants", load))
+  router.with(large_changes, group => group.write("POST /grants", load))
 }
 
 data NewGrant {

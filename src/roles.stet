@@ -7,6 +7,7 @@ import server/http { Request, Response, SignedIn, Staff }
 import server/saved_state { Tx }
 import server/verbs { Verbs }
 import ./holdings { Conversion }
+import ./people { large_changes }
 import ./plan { Proposal }
 import ./proposals { Found, is_sound }
 import ./rights { Bundle, End, Name, Right, day_of, last_day }
@@ -17,7 +18,7 @@ pub fn add_routes(edit router: http.Router<Text>) {
   router.with(proposals.searches, group => group.write("POST /proposals/:id/adopt", adopt))
   router.read("GET /roles", list)
   router.read("GET /roles/:id", show)
-  router.write("DELETE /roles/:id", dissolve)
+  router.with(large_changes, group => group.write("DELETE /roles/:id", dissolve))
 }
 
 spec fn has_same_rights(was: Person?, now: Person?) -> Bool {
