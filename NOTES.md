@@ -1,33 +1,29 @@
 # Notes
 
 ## Open questions
-- **Do a dated grant and one with no end count as ending together?** Not for rule 7. A membership
-  can't replace the grant that outlasts it, so a role of those two would save nothing and break rule 2.
-- **In what order does rule 7 adopt the proposals?** In the list's. In another order, an overlapping
-  role may no longer be worth joining, and leave a few shared grants. The list is worked out again
-  after each adoption, so the rule then holds of the new list.
-- **Should a lead's rejections be limited, or an administrator be able to undo one?** Neither is so.
-  One lead can rule out any bundle for good, and some thousands of very large rejections would stop
-  the proposals from being worked out.
-- **Should an account have to change its first password?** It doesn't. So an administrator who has been
-  removed can still sign in as a lead whom they added, until that lead changes it.
-- **Should `effective` leave out rights that have ended?** It lists them, with an `until` in the past.
-- **Is a name that's loaded again after a removal the same person?** It's taken to be, even at the other
-  company. They share one history, and a near miss stays declined if the company is the same.
+None.
 
 ## Rules that must always hold
-1. Adopting or dissolving a role never changes what anyone can do, or until when.
+1. Adopting or dissolving a role, changed or not, never changes what anyone can do, or until when.
 2. A role is proposed only if it reduces the total number of assignments.
 3. A bundle that was rejected is never proposed again unchanged.
 4. Nobody gains or loses a right unless an administrator loads it, revokes it or approves that exact
-   near miss.
+   near miss or change to a role.
 5. Only people who were given an account can see who holds what.
 6. A change that was acknowledged survives a crash, and none is left half done.
 7. A rejection, or a split, rules out that exact bundle and no other. If every listed proposal were
    adopted, no other bundle of two or more rights would still be held by three or more people as direct
    grants in force, with each person's all ending on the same day or all having no end.
+8. An approved change gives and takes exactly what was shown with its fingerprint, end dates included,
+   and nothing else.
+9. Until an administrator approves it, a change alters no role and nobody's rights.
 
 ## Other rules
+- For rule 7, a dated grant and one with no end don't end together. A membership can't replace the
+  grant that outlasts it, so a role of those two would save nothing and break rule 2.
+- Rule 7 adopts the proposals in the list's order. In another order, an overlapping role may no longer
+  be worth joining, and leave a few shared grants. The list is worked out again after each adoption, so
+  the rule then holds of the new list.
 - An assignment is a direct grant, a membership of a role, or a right in a role's definition. So three
   people who share two rights are worth a role (6 become 5), and two people are not (4 stay 4).
 - No permission implies another, so `write` doesn't include `read`. Names are compared exactly as they
@@ -40,9 +36,13 @@
 - A new name can't have a control character, or any kind of space at its ends. A person's can't have a
   slash, or a part between backslashes or semicolons that's `.` or `..`, as `.\admin` has.
 - A person's name belongs to one company. A load that uses it for another is refused whole.
+- A name that's loaded again after a removal is the same person, even at the other company. They share
+  one history, and a near miss stays declined if the company is the same.
 - A grant that has ended stays on record and counts as an assignment, but no role is built from it.
-- A membership ends with the first of the role's rights to end for that person. Grants that outlast it
-  stay as they are. Someone joins only if that lowers their own number of assignments.
+  `effective` lists rights that have ended, with an `until` in the past.
+- When someone joins by an adoption or a near miss, their membership ends with the first of the role's
+  rights to end for them. Grants that outlast it stay as they are. They join only if that lowers their
+  own number of assignments.
 - Roles may overlap, and a right held through one counts toward joining another.
 - Proposals are worked out again for each request, so `if_all_adopted` is a forecast: the list may
   change after each decision.
@@ -53,16 +53,45 @@
 - No two roles or named proposals share a name, ignoring case.
 - A split counts as rejecting the whole. Rights that are in no part go back to the remainder. It's
   refused if a part would save nothing, or is already named, adopted or rejected.
-- A rejection can't be undone. The search prefers what saves more, so the next proposal is often the
-  rejected bundle less one right.
+- A rejection can't be undone, even by an administrator, and a lead may make any number of them. The
+  search prefers what saves more, so the next proposal is often the rejected bundle less one right.
 - Adopting converts the proposal's members, and nobody else. When others come to fit a role, it's
   listed among the proposals again, and adopting that adds them.
-- A role's rights and name are fixed. It stays until it's dissolved, even with no members, and may
-  then be proposed again.
+- A role's rights and name are altered only by an approved change. It stays until it's dissolved, even
+  with no members, and may then be proposed again.
 - Revoking a right takes the person out of any role that gives it, and they keep its other rights as
   grants. They may then be offered as a near miss, which an administrator can decline.
 - Near misses are offered for adopted roles only. An addition ends with the first of the role's rights
   that the person has, and is offered only if joining would replace two of their grants. A removal is
   all of a member's grants that are in force and in none of their roles.
 - A near miss that was declined isn't offered again unchanged.
-- Whoever adds an account chooses its first password, so its holder should change that.
+- Whoever adds an account chooses its first password, so its holder should change that, but doesn't
+  have to. Until they do, whoever added it can sign in as them, even after being removed.
+
+### Changes to a role
+- Members hold the role's rights until their membership ends. One that has ended counts like any
+  other, so it gains and loses rights with its past date.
+- Adding someone sets their membership's end to `until`, or to no end, even if they're a member
+  already. Someone unknown is created, in `company`.
+- Members' direct grants of the role's rights are replaced, unless they outlast the membership.
+- Removing a right or a member takes only what no other grant or role gives. A grant that was replaced
+  doesn't come back, and someone who is left with no rights stays on record.
+- Each person's history gets their losses as `role_took`, and then their gains as `role_gave`, by the
+  approver. A moved end date is in both.
+- A role whose rights change takes the new bundle's id, and its waiting changes follow it. The old
+  bundle isn't rejected. Proposals and near misses go by the role as it now is.
+- A change of a role's rights or name makes the approver the `by` of its decision.
+- Dissolving a role drops its waiting changes. Removing the asker's account doesn't, and a new account
+  of the same name isn't the asker.
+- A fingerprint stands for the effects alone, so it stays good if just `saves` or the role's id moves.
+- These are refused in this order, on asking, showing and approving, and ahead of `stale`. A waiting
+  change that's refused stays listed, and works again if the reason goes away.
+  1. 400: it has a bad name, asks for nothing, names a right or a person twice, or names over 500 of
+     them in all.
+  2. 409 `does_not_fit`: it adds a right that the role has, removes a right or a member that it hasn't,
+     leaves fewer than two rights, has an `until` before today, or adds someone unknown without a
+     `company`.
+  3. 409 `decided`: the role would become another bundle that's named, adopted or rejected.
+  4. 409 `name_taken`, and then `other_company`, as for a proposal's name and a load.
+  5. 409 `over_quota`: it adds a right or a person and there wouldn't be room, or it's being asked
+     while 200 changes wait, for all roles together.
