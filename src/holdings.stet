@@ -2,8 +2,8 @@
 import server/store
 import ./rights { Bundle, End, Right }
 
-// A role's rights never change, so a membership is keyed by the rights themselves. What a person
-// can do then depends on this record alone, and no edit elsewhere can change it.
+// A membership is keyed by the role's rights themselves, and is moved when those change. What a
+// person can do then depends on this record alone, and no edit elsewhere can change it.
 pub type Holdings {
   pub readonly grants: Map<Right, End> = Map(),
   pub readonly memberships: Map<Bundle, End> = Map(),
@@ -243,4 +243,32 @@ pub fn Holdings.revoke(edit self, right: Right) {
 
   prove every role, _ in @memberships { not role.rights.has(right) }
   @grants.swap_remove(right)
+}
+
+// What the person would be allowed if they weren't in either of these roles.
+pub spec fn Holdings.allows_without(self, a: Bundle, b: Bundle, right: Right, day: Int) -> Bool {
+  (@grants.get(right) is some(end) and day <= end) or any role, end in @memberships {
+    role != a and role != b and role.rights.has(right) and day <= end
+  }
+}
+
+// Takes the person out of the role as it `was`, with no grants in its place. Given an `end`,
+// they're then in the role as it is `now`, which replaces their grants that don't outlast it.
+pub fn Holdings.move_membership(edit self, was: Bundle, now: Bundle, end: End?) {
+  claim every right: Right, day: Int {
+    if end is some(last) {
+      @allows(right, day)
+        == ((old self).allows_without(was, now, right, day)
+          or (now.rights.has(right) and day <= last))
+    } else {
+      @allows(right, day) == (old self).allows_without(was, was, right, day)
+    }
+  }
+
+  @memberships.swap_remove(was)
+  last = end else return
+  @memberships[now] = last
+  for right in now.rights {
+    if @is_replaced(right, last) { @grants.swap_remove(right) }
+  }
 }

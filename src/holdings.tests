@@ -53,3 +53,31 @@ test "revoking one of a role's rights leaves the person with its others" {
   holdings.revoke(right("c"))
   expect holdings == holding([("a", 200), ("b", 200)])
 }
+
+// Someone who is in the role abc until day 200, and has these grants too.
+fn member_with(grants: [(Str, End)]) -> Holdings {
+  var holdings = holding([("a", 200), ("b", 200), ("c", 200)])
+  _ = holdings.join(bundle("abc"), today)
+  for (letter, end) in grants { _ = holdings.grant(right(letter), end) }
+  holdings
+}
+
+test "a role's new rights replace a member's grants, apart from those that outlast the membership" {
+  var holdings = member_with([("d", 199), ("e", 200), ("f", 201), ("x", 150)])
+  holdings.move_membership(bundle("abc"), bundle("abdef"), 200)
+  expect holdings.memberships == Map.of_pairs([(bundle("abdef"), End(200))])
+  expect holdings.grants == holding([("f", 201), ("x", 150)]).grants
+}
+
+test "someone who is taken out of a role keeps what their grants and other roles give" {
+  var holdings = member_with([("a", 201), ("x", 150), ("y", 150)])
+  _ = holdings.join(bundle("bxy"), today)
+  holdings.move_membership(bundle("abc"), bundle("abcx"), none)
+  expect holdings.effective() == holding([("a", 201), ("b", 150), ("x", 150), ("y", 150)]).grants
+}
+
+test "a membership can be cut short" {
+  var holdings = member_with([("a", 201)])
+  holdings.move_membership(bundle("abc"), bundle("abc"), 150)
+  expect holdings.effective() == holding([("a", 201), ("b", 150), ("c", 150)]).grants
+}
