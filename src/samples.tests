@@ -1,4 +1,6 @@
 // Short ways to write rights in tests. Each letter is write access to a repository of that name.
+import time
+import ./change_request { ChangeRequest, NewMember, NewRight }
 import ./holdings { Holdings }
 import ./rights { Bundle, Right, no_end }
 
@@ -21,4 +23,34 @@ pub fn holder_of(word: Str) -> Holdings {
   }
 
   holdings
+}
+
+// Each word is a part of the request: +ab adds the rights a and b, -ab removes them, >ann adds Ann,
+// <ann removes her, and =Web names the role. >ann@Acme:2030-12-31 has a company and a last day.
+pub fn change_of(words: Str) -> ChangeRequest {
+  var request = ChangeRequest {}
+  for word in words.words() {
+    rest = word[1..]
+    match word[0] {
+      '+' => request.add_rights += rest.char_list()
+        .map(letter => NewRight { repository: "{letter}", permission: "write" })
+      '-' => request.remove_rights += rest.char_list().map(letter => right("{letter}"))
+      '>' => request.add_people.push(new_member(rest))
+      '<' => request.remove_people.push(rest)
+      '=' => request.name = rest
+      else => panic("a word begins with its sign")
+    }
+  }
+
+  request
+}
+
+fn new_member(word: Str) -> NewMember {
+  (who, until) = word.cut(':')
+  (person, company) = who.cut('@')
+  NewMember {
+    person,
+    until: if until is some(date) { time.Date.parse(date) else panic("it's a date") } else { none },
+    company: if company is some(name) { name } else { none },
+  }
 }

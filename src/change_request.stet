@@ -1,0 +1,74 @@
+// What someone asks to have changed about a role.
+import error
+import json { Json }
+import time
+import ./rights { Bundle, GivenName, Name, Right }
+import ./state { PersonName }
+
+pub data NewRight { repository: GivenName, permission: GivenName }
+
+// `company` is needed only for someone who isn't known yet.
+pub data NewMember { person: PersonName, until: time.Date?, company: GivenName? }
+
+pub data ChangeRequest {
+  add_rights: List<NewRight> = [],
+  remove_rights: List<Right> = [],
+  add_people: List<NewMember> = [],
+  remove_people: List<Name> = [],
+  name: GivenName? = none,
+}
+
+pub ChangeRequest is Json { omits_defaults = true }
+
+const max_named = 500
+
+fn ChangeRequest.added_rights(self) -> List<Right> {
+  @add_rights.map(new => Right { repository: new.repository, permission: new.permission })
+}
+
+// Fails if the request would make no sense for any role.
+pub fn ChangeRequest.validate(self) {
+  rights = @added_rights() + @remove_rights
+  people: List<Text> = @add_people.map(new => copy new.person) + @remove_people
+  named = rights.size + people.size
+  if named == 0 and @name is none { fail error.bad_request("it asks for nothing") }
+  if named > max_named {
+    fail error.bad_request("a change names at most {max_named} rights and people in all")
+  }
+
+  if Set.of(rights).size + Set.of(people).size < named {
+    fail error.bad_request("it names a right or a person twice")
+  }
+}
+
+// The rights that a role would have afterward.
+pub fn ChangeRequest.applied_to(self, role: Bundle) -> Bundle {
+  claim if succeeds {
+    every right: Right {
+      result.rights.has(right)
+        == (@added_rights().has(right)
+          or (role.rights.has(right) and not @remove_rights.has(right)))
+    }
+  }
+
+  added = @added_rights()
+  if added.find_where(right => role.has(right)) is some(at) {
+    fail misfit("the role has that right already", "add_rights[{at}]")
+  }
+
+  if @remove_rights.find_where(right => not role.has(right)) is some(at) {
+    fail misfit("the role doesn't have that right", "remove_rights[{at}]")
+  }
+
+  removed = Set.of(@remove_rights)
+  changed = Bundle.of(role.rights.filter(right => not removed.has(right)) + added)
+  if changed.rights.size < 2 {
+    fail misfit("a role has at least two rights", "remove_rights")
+  }
+
+  changed
+}
+
+pub fn misfit(take reason: error.Sentence, field: Str) -> error.Error {
+  error.with_field(error.conflict(reason, code: "does_not_fit"), field)
+}
