@@ -11,6 +11,7 @@ import server/members
 import server/saved_state
 import ./accounts
 import ./approvals
+import ./changes
 import ./people
 import ./proposals
 import ./roles
@@ -29,6 +30,7 @@ fn add_routes(edit router: http.Router<Text>) {
   proposals.add_routes(edit router)
   roles.add_routes(edit router)
   approvals.add_routes(edit router)
+  changes.add_routes(edit router)
   router.health("/healthz", () => true)
 }
 

@@ -7,8 +7,8 @@ import server/two_worlds
 import ./model
 import ./samples { right }
 import ./scenes {
-  adopt, first_offer, role, rights_of, add_account, load, log_in, new_user, owner_settings,
-  proposal, proposed, reject, reject_first, set_name, split, totals,
+  adopt, ask, change, first_offer, role, rights_of, add_account, load, log_in, new_user,
+  owner_settings, proposal, proposed, reject, reject_first, set_name, split, totals,
 }
 
 with scenarios
@@ -654,6 +654,9 @@ fn set_up_roles(admin: TestClient, name: Str) {
         .status()
       == 204
   }
+
+  newcomer = json.object().put("person", "{name}-7").put("company", name).finish()
+  expect admin.post("/roles/{kept}/changes", "\{\"add_people\":[{newcomer}]}").status() == 201
 }
 
 // Everyone works on the same data, so what's left to test is guests, ranks and those who have left.
@@ -664,7 +667,12 @@ fn set_up_customer(name: Str) -> Customer {
   set_up_roles(admin, name)
   Customer {
     people: [admin, lead],
-    refused: [(lead, "POST DELETE /grants /people/* /roles/* /accounts/* /proposals/:id/adopt")],
+    refused: [
+      (
+        lead,
+        "POST DELETE /grants /people/* /roles/* /accounts/* /proposals/:id/adopt except /roles/:id/changes",
+      ),
+    ],
     leavers: [(log_in("{name}-spare"), olga.new_request("DELETE", "/accounts/{spare_id}", ""))],
   }
 }
@@ -686,6 +694,7 @@ test "a guest can read nothing" {
       "/roles",
       role("abc"),
       "{role("abc")}/near-misses",
+      change(ask(olga, "abc", "<bo")),
     ]
 
     for path in paths {

@@ -36,7 +36,10 @@ data Loaded is Json { added: Int, already_held: Int }
 fn load(caller: Staff<Text>, request: Request, load: Load) -> Response {
   by_person = load.by_person()
   database.write(request, caller, (state, tx) => {
-    refuse_namesakes(state, load)
+    for at, grant in load.grants {
+      refuse_namesake(state, grant.person, load.company, "grants[{at}].person")
+    }
+
     added = add_grants(edit state, edit tx, load.company, by_person)
     state.check_quota()
     http.json_of(200, Loaded { added, already_held: load.grants.size - added })
@@ -111,12 +114,10 @@ fn grant_all(edit holdings: Holdings, grants: [NewGrant]) -> List<Term> {
 }
 
 // Both companies may have an "alex", and merging the two would give each the other's rights.
-fn refuse_namesakes(state: State, load: Load) {
-  for at, grant in load.grants {
-    if state.people.read(grant.person, person => person.company != load.company) == true {
-      conflict = error.conflict("someone at another company has that name", code: "other_company")
-      fail error.with_field(conflict, "grants[{at}].person")
-    }
+pub fn refuse_namesake(state: State, name: Str, company: Str, field: Str) {
+  if state.people.read(name, person => person.company != company) == true {
+    conflict = error.conflict("someone at another company has that name", code: "other_company")
+    fail error.with_field(conflict, field)
   }
 }
 

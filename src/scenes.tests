@@ -2,7 +2,7 @@
 import json { Json }
 import server/scenarios { Reply, TestClient, anonymous, as_user }
 import ./rights { Right }
-import ./samples { bundle, letters }
+import ./samples { bundle, change_of, letters }
 
 pub const owner_settings: List<Text> = ["OWNER_NAME=olga", "OWNER_PASSWORD=olga's own password"]
 
@@ -106,3 +106,35 @@ pub fn first_offer(client: TestClient, letters: Str) -> Text {
   offers = "{role(letters)}/near-misses"
   "{offers}/{client.get(offers).text_at("near_misses.0.id")}"
 }
+
+// Asks for a change to a role, in the words that `change_of` reads.
+pub fn ask(client: TestClient, letters: Str, words: Str) -> Reply {
+  client.post("{role(letters)}/changes", json.encode(change_of(words)))
+}
+
+// The path of a change that was shown.
+pub fn change(shown: Reply) -> Text { "/changes/{shown.text_at("id")}" }
+
+data Held { repository: Text, until: Text? }
+data Effect { person: Text, is_new: Bool, gains: List<Held>, loses: List<Held> }
+data Preview is Json { effects: List<Effect> }
+
+// A line for each person, such as "new gus +a" or "bo -c:2029-06-30 +c".
+pub fn effects(shown: Reply) -> List<Text> {
+  json.decode<Preview>(shown.body).effects.map(effect => {
+    who = if effect.is_new { "new {effect.person}" } else { effect.person }
+    "{who}{marked("-", effect.loses)}{marked("+", effect.gains)}"
+  })
+}
+
+fn marked(sign: Str, terms: [Held]) -> Text {
+  terms
+    .map(held => match held.until {
+      some(date) => " {sign}{held.repository}:{date}"
+      none => " {sign}{held.repository}"
+    })
+    .join("")
+}
+
+// A refusal's status and code.
+pub fn refusal(reply: Reply) -> Text { "{reply.status()} {reply.text_at("error")}" }

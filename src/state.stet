@@ -3,6 +3,7 @@ import error
 import unicode
 import server/saved_state { Tx }
 import server/store
+import ./change_request { ChangeRequest }
 import ./holdings { Holdings }
 import ./rights { Bundle, End, GivenName, Name, Right, Term }
 
@@ -66,12 +67,17 @@ pub DecisionIndexes is store.Indexes<Text, Decision> {
   }
 }
 
+// A change to a role that nobody has approved yet. `asker` is an account's id and `by` is its name,
+// which another account may take once that one is removed.
+pub data WaitingChange { role: Text, request: ChangeRequest, asker: Text, by: Text }
+
 pub type State {
   pub people: store.Table<Text, Person, store.InMemory, PersonIndexes> = store.Table(),
   pub history: store.Table<(Text, Text), Entry> = store.Table(),  // by person, oldest first
   // by the bundle's id
   pub decisions: store.Table<Text, Decision, store.InMemory, DecisionIndexes> = store.Table(),
-  pub declined: store.Table<Text, Signature> = store.Table(),  // near misses, by their ids
+  pub declined: store.Table<Text, Signature> = store.Table(),     // near misses, by their ids
+  pub changes: store.Table<Text, WaitingChange> = store.Table(),  // oldest first
 }
 
 pub State is store.Tables
@@ -112,12 +118,16 @@ pub proof fn new_state_is_valid() { claim State {}.is_valid() }
 pub fn State.decide(edit self, tx: Tx, bundle: Bundle, take status: Status) {
   claim if succeeds and old status is :rejected { @rejects(bundle) }
 
-  (id, decision) = (bundle.id(), Decision { bundle, status, signed: signature(tx) })
-  if @decisions.has_conflict(id, decision) {
+  id = bundle.id()
+  if status.role_name() is some(name) { @check_name(id, name) }
+  @decisions.put(id, Decision { bundle, status, signed: signature(tx) })
+}
+
+// Fails if any bundle but the one with this id has the name.
+pub fn State.check_name(self, id: Str, name: Str) {
+  if @decisions.find(it => it.name, unicode.name_key(name)) is some((other, _)) and other != id {
     fail error.conflict("another role or proposal has that name", code: "name_taken")
   }
-
-  @decisions.put(id, decision)
 }
 
 pub fn State.members_of(self, role: Bundle) -> List<Text> {
@@ -165,7 +175,7 @@ pub State is saved_state.Stored {
   keeps_members = true
 
   fn rules(before: State, after: State, edit tx: Tx) {
-    State { people, history, decisions, declined: _ } = after
+    State { people, history, decisions, declined: _, changes: _ } = after
 
     is_by_administrator = tx.keeps_rule(
       "only an administrator changes what people hold",

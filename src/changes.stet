@@ -1,0 +1,77 @@
+// The routes with which anyone asks for a change to a role, and an administrator approves it.
+import error
+import format
+import json { Json }
+import server/http { Request, Response, SignedIn }
+import server/saved_state { Tx }
+import server/verbs { Verbs }
+import ./change_request { ChangeRequest }
+import ./outcome { Outcome, work_out }
+import ./rights { End, day_of, fingerprint }
+import ./roles { find_role }
+import ./state { State, WaitingChange, database, signature }
+import ./views { TermView, term_views }
+
+pub fn add_routes(edit router: http.Router<Text>) {
+  router.write("POST /roles/:id/changes", add)
+  router.read("GET /changes/:id", show)
+}
+
+data Effect is Json { person: Text, is_new: Bool, gains: List<TermView>, loses: List<TermView> }
+
+fn effects_of(outcome: Outcome) -> List<Effect> {
+  outcome.people.filter_map((person, impact) => {
+    if impact.gains.is_empty() and impact.loses.is_empty() { return none }
+    some(Effect {
+      person,
+      is_new: impact.is_new,
+      gains: term_views(impact.gains),
+      loses: term_views(impact.loses),
+    })
+  })
+}
+
+fn fingerprint_of(effects: List<Effect>) -> Text { fingerprint(json.encode(effects)) }
+
+data ChangeView is Json { id: Text, role: Text, by: Text, request: ChangeRequest }
+
+fn change_view(id: Str, change: WaitingChange) -> ChangeView {
+  ChangeView { id, role: change.role, by: change.by, request: change.request }
+}
+
+data Preview is Json {
+  change: format.Flat<ChangeView>,
+  effects: List<Effect>,
+  saves: Int,
+  fingerprint: Text,
+}
+
+fn preview(state: State, id: Str, today: End) -> Preview {
+  change = error.found(state.changes.get(id))
+  outcome = work_out(state, find_role(state, change.role), change.request, today)
+  effects = effects_of(outcome)
+  Preview {
+    change: format.Flat { value: change_view(id, change) },
+    fingerprint: fingerprint_of(effects),
+    effects,
+    saves: outcome.saves,
+  }
+}
+
+fn show(_: SignedIn<Text>, request: Request, id: Str) -> Preview {
+  today = day_of(Clock.now())
+  database.read(request, state => preview(state, id, today))
+}
+
+fn add_change(edit state: State, edit tx: Tx, role: Str, request: ChangeRequest) -> Preview {
+  id = tx.new_id()
+  state.changes.insert(id, WaitingChange { role, request, asker: tx.user_id, by: signature(tx).by })
+  preview(state, id, day_of(tx.now))
+}
+
+fn add(caller: SignedIn<Text>, request: Request, id: Str, wanted: ChangeRequest) -> Response {
+  wanted.validate()
+  database.write(request, caller, (state, tx) => {
+    http.json_of(201, add_change(edit state, edit tx, id, wanted))
+  })
+}

@@ -1,0 +1,96 @@
+// Each letter is a repository: a is api, c is ci, d is docs, i is infra, k is wiki, o is ops and w
+// is web.
+import server/scenarios { TestClient }
+import ./main
+import ./samples { bundle }
+import ./scenes {
+  adopt, ask, change, effects, load, log_in, new_user, owner_settings, proposal, refusal, reject,
+  rights_of, role, set_name, totals,
+}
+
+with scenarios
+
+// Ann, Bo and Cy are in the role Web, as Flo is until the end of 2030. The scene is given an
+// administrator and a team lead.
+fn with_web(scene: fn(TestClient, TestClient)) {
+  scenarios.run(main.main, settings: owner_settings, () => {
+    (ada, lee) = (new_user("ada", "administrator"), new_user("lee", "lead"))
+    _ = load(ada, "ann bo cy", "a d w")
+    _ = load(ada, "flo", "a d w", "2030-12-31")
+    expect set_name(lee, "adw", "Web").status() == 204
+    expect ada.post("{proposal("adw")}/adopt", "").status() == 200 and totals(lee).0 == 7
+    scene(ada, lee)
+  })
+}
+
+test "a change shows who would gain and lose what, and asking for it alters nothing" {
+  with_web((ada, lee) => {
+    _ = load(ada, "bo", "c", "2029-06-30")
+    _ = load(ada, "cy", "c")
+    before = (rights_of(lee, "ann bo cy flo"), lee.get(role("adw")).body)
+    asked = ask(lee, "adw", "+c")
+    expect asked.status() == 201 and ada.get(change(asked)).body == asked.body
+    expect asked.text_at("role") == bundle("adw").id() and asked.text_at("by") == "lee"
+    expect asked.json_at("request") == `{"add_rights":[{"repository":"c","permission":"write"}]}`
+    expect effects(asked) == ["ann +c", "bo -c:2029-06-30 +c", "flo +c:2030-12-31"]
+    expect asked.json_at("effects.0.gains")
+      == `[{"repository":"c","permission":"write","until":null}]`
+    expect asked.int_at("saves") == 1
+
+    expect ask(ada, "adw", "-a <bo >gus@Birch =Site").status() == 201
+    expect (rights_of(lee, "ann bo cy flo"), lee.get(role("adw")).body) == before
+    expect totals(lee).0 == 9 and lee.get("/people/gus").status() == 404
+  })
+}
+
+test "a change that doesn't fit, or would make a rejected bundle, is refused" {
+  with_web((ada, lee) => {
+    _ = load(ada, "di ed hal", "a d")
+    expect reject(lee, "ad").status() == 204
+    expect refusal(ask(lee, "adw", "-w")) == "409 decided"
+    for words in ["-dw", "+a", "-x", "<di", "<gus", ">di:2020-01-01", ">gus", "-w <di"] {
+      expect refusal(ask(lee, "adw", words)) == "409 does_not_fit"
+    }
+
+    expect ask(lee, "adw", "").status() == 400 and ask(lee, "adw", ">bo <bo").status() == 400
+    namesake = ask(lee, "adw", ">ed@Acme >di@Birch")
+    expect refusal(namesake) == refusal(load(ada, "di", "a", company: "Birch"))
+    expect namesake.text_at("field") == "add_people[1].person"
+    expect ask(lee, "ad", "+c").status() == 404
+  })
+}
+
+test "a role can't take the rights or the name of another role, or of a named proposal" {
+  with_web((ada, lee) => {
+    _ = load(ada, "di ed hal", "a i o")
+    expect set_name(lee, "aio", "Ops").status() == 204
+    for is_adopted in [false, true] {
+      if is_adopted {
+        expect ada.post("{proposal("aio")}/adopt", "").status() == 200
+      }
+
+      expect refusal(ask(lee, "adw", "+io -dw")) == "409 decided"
+      expect refusal(ask(lee, "adw", "=OPS")) == "409 name_taken"
+      expect refusal(ask(lee, "adw", "+c =OPS")) == "409 name_taken"
+    }
+
+    expect ask(lee, "adw", "+c =WEB").status() == 201
+  })
+}
+
+test "a change can't store a name that a load would refuse" {
+  with_web((_, lee) => {
+    for body in [
+      `{"name":"Site\u00a0"}`,
+      `{"name":""}`,
+      `{"add_rights":[{"repository":"\u00a0c","permission":"write"}]}`,
+      `{"add_rights":[{"repository":"c","permission":"wr\u0080ite"}]}`,
+      `{"add_people":[{"person":"ann\u00a0","company":"Acme"}]}`,
+      `{"add_people":[{"person":".\\admin","company":"Acme"}]}`,
+      `{"add_people":[{"person":"a/b","company":"Acme"}]}`,
+      `{"add_people":[{"person":"gus","company":"Acme\u00a0"}]}`,
+    ] {
+      expect lee.post("{role("adw")}/changes", body).status() == 400
+    }
+  })
+}

@@ -1,0 +1,88 @@
+// Works out what a request to change a role would do, without doing it.
+import error
+import ./change_request { ChangeRequest, misfit }
+import ./holdings { Holdings }
+import ./people { refuse_namesake }
+import ./rights { Bundle, End, Right, Term, end_of, terms }
+import ./roles { Role }
+import ./state { Person, State }
+
+// Someone as they'd be afterward, with the entries that would appear among their effective rights
+// and those that would go.
+pub data Impact { person: Person, is_new: Bool, gains: List<Term>, loses: List<Term> }
+
+// `people` has everyone whose row would change, in order of name.
+pub data Outcome { role: Role, people: Map<Text, Impact> = Map(), saves: Int }
+
+// Fails if the request doesn't suit the role or the people as they are now.
+pub fn work_out(state: State, was: Role, request: ChangeRequest, today: End) -> Outcome {
+  role = Role { name: request.name else was.name, bundle: request.applied_to(was.bundle) }
+  ends = membership_ends(state, was.bundle, request, today)
+  if role.bundle != was.bundle and state.status(role.bundle) is not none {
+    fail error.conflict("the role would become a bundle that's been decided on", code: "decided")
+  }
+
+  state.check_name(was.bundle.id(), role.name)
+  for at, new in request.add_people {
+    refuse_namesake(state, new.person, new.company else continue, "add_people[{at}].person")
+  }
+
+  var outcome = Outcome { role, saves: was.bundle.rights.size - role.bundle.rights.size }
+  for name in ends.keys().sorted() {
+    before = state.people.get(name) else newcomer(request, name)
+    var person = copy before
+    person.holdings.move_membership(was.bundle, role.bundle, ends[name])
+    if person == before { continue }
+    outcome.saves += before.holdings.assignments() - person.holdings.assignments()
+    outcome.people[name] = impact(before.holdings, person, not state.people.has(name))
+  }
+
+  outcome
+}
+
+// When each member's membership would end, or none for one who would be taken out.
+fn membership_ends(
+  state: State,
+  role: Bundle,
+  request: ChangeRequest,
+  today: End,
+) -> Map<Text, End?> {
+  var ends = Map<Text, End?>()
+  for row in state.people.all_with_key(it => it.role, role.id()) {
+    ends[row.key()] = row.value().holdings.memberships[role]
+  }
+
+  for at, name in request.remove_people {
+    if not ends.has(name) {
+      fail misfit("that person isn't a member", "remove_people[{at}]")
+    }
+
+    ends[name] = none
+  }
+
+  for at, new in request.add_people {
+    if end_of(new.until) < today { fail misfit("that day has passed", "add_people[{at}].until") }
+    if new.company is none and not state.people.has(new.person) {
+      fail misfit("someone who isn't known needs a company", "add_people[{at}].company")
+    }
+
+    ends[new.person] = end_of(new.until)
+  }
+
+  ends
+}
+
+fn newcomer(request: ChangeRequest, name: Str) -> Person {
+  company = request.add_people.first_where(new => new.person == name)?.company
+  Person { company: company else panic("someone unknown is added only with a company") }
+}
+
+fn impact(before: Holdings, take person: Person, is_new: Bool) -> Impact {
+  (had, has) = (before.effective(), person.holdings.effective())
+  Impact { person, is_new, gains: only_in(has, had), loses: only_in(had, has) }
+}
+
+// The entries of `ends` that `others` lacks, or has with another end.
+fn only_in(ends: Map<Right, End>, others: Map<Right, End>) -> List<Term> {
+  terms(ends).filter(term => others.get(term.right) != term.end)
+}
