@@ -9,13 +9,17 @@ import ./change_request { ChangeRequest }
 import ./outcome { Outcome, work_out }
 import ./rights { End, day_of, fingerprint }
 import ./roles { find_role }
-import ./state { State, WaitingChange, database, signature }
-import ./views { TermView, term_views }
+import ./state { State, WaitingChange, administrator_rank, database, signature }
+import ./views { Paging, TermView, term_views }
 
 pub fn add_routes(edit router: http.Router<Text>) {
   router.write("POST /roles/:id/changes", add)
   router.read("GET /changes/:id", show)
+  router.read("GET /changes", list)
+  router.write("DELETE /changes/:id", remove)
 }
+
+const max_waiting = 200
 
 data Effect is Json { person: Text, is_new: Bool, gains: List<TermView>, loses: List<TermView> }
 
@@ -37,6 +41,17 @@ data ChangeView is Json { id: Text, role: Text, by: Text, request: ChangeRequest
 
 fn change_view(id: Str, change: WaitingChange) -> ChangeView {
   ChangeView { id, role: change.role, by: change.by, request: change.request }
+}
+
+data Changes { changes: List<ChangeView>, next: Text? }
+Changes is Json { writes_null = true }
+
+fn list(_: SignedIn<Text>, request: Request, paging: Paging) -> Changes {
+  database.read(request, state => {
+    page =
+      state.changes.all().page(paging.from, paging.limit, (id, change) => change_view(id, change))
+    Changes { changes: page.items, next: page.next }
+  })
 }
 
 data Preview is Json {
@@ -66,12 +81,28 @@ fn show(_: SignedIn<Text>, request: Request, id: Str) -> Preview {
 fn add_change(edit state: State, edit tx: Tx, role: Str, request: ChangeRequest) -> Preview {
   id = tx.new_id()
   state.changes.insert(id, WaitingChange { role, request, asker: tx.user_id, by: signature(tx).by })
-  preview(state, id, day_of(tx.now))
+  shown = preview(state, id, day_of(tx.now))
+  if state.changes.size() > max_waiting {
+    fail error.conflict("there's room for {max_waiting} waiting changes", code: "over_quota")
+  }
+
+  shown
 }
 
 fn add(caller: SignedIn<Text>, request: Request, id: Str, wanted: ChangeRequest) -> Response {
   wanted.validate()
   database.write(request, caller, (state, tx) => {
     http.json_of(201, add_change(edit state, edit tx, id, wanted))
+  })
+}
+
+fn remove(caller: SignedIn<Text>, request: Request, id: Str) -> Response {
+  database.write(request, caller, (state, tx) => {
+    if error.found(state.changes.get(id)).asker != tx.user_id and tx.role < administrator_rank {
+      fail error.forbidden("only an administrator or whoever asked can drop a change")
+    }
+
+    state.changes.remove(id)
+    http.empty(204)
   })
 }

@@ -1,11 +1,11 @@
 // Each letter is a repository: a is api, c is ci, d is docs, i is infra, k is wiki, o is ops and w
 // is web.
-import server/scenarios { TestClient }
+import server/scenarios { TestClient, kill, start, wait }
 import ./main
 import ./samples { bundle }
 import ./scenes {
   adopt, ask, change, effects, load, log_in, new_user, owner_settings, proposal, refusal, reject,
-  rights_of, role, set_name, totals,
+  rights_of, role, set_name, totals, waiting, add_account, log_in, adopt,
 }
 
 with scenarios
@@ -57,6 +57,7 @@ test "a change that doesn't fit, or would make a rejected bundle, is refused" {
     expect refusal(namesake) == refusal(load(ada, "di", "a", company: "Birch"))
     expect namesake.text_at("field") == "add_people[1].person"
     expect ask(lee, "ad", "+c").status() == 404
+    expect waiting(lee).is_empty()
   })
 }
 
@@ -92,5 +93,57 @@ test "a change can't store a name that a load would refuse" {
     ] {
       expect lee.post("{role("adw")}/changes", body).status() == 400
     }
+  })
+}
+
+test "waiting changes are paged oldest first, and there's room for 200" {
+  set_time_limit(120s)
+  with_web((ada, lee) => {
+    asked = List.filled_by(200, at => change(ask(lee, "adw", "=Web{at}")))
+    expect refusal(ask(ada, "adw", "+c")) == "409 over_quota"
+    expect refusal(ask(lee, "adw", "+a")) == "409 does_not_fit"
+    expect waiting(ada) == asked and lee.get(asked[199]).status() == 200
+
+    second = lee.get("/changes?limit=1&from={lee.get("/changes?limit=1").text_at("next")}")
+    (id, web) = (lee.get(asked[1]).text_at("id"), bundle("adw").id())
+    expect second.json_at("changes")
+      == "[\{\"id\":\"{id}\",\"role\":\"{web}\",\"by\":\"lee\",\"request\":\{\"name\":\"Web1\"}}]"
+    expect lee.delete(asked[0]).status() == 204 and ask(ada, "adw", "+c").status() == 201
+  })
+}
+
+test "a change is dropped only by an administrator, or by the account that asked" {
+  with_web((ada, lee) => {
+    lou_id = add_account(ada, "lou", "lead").text_at("id")
+    (lees, lous) = (change(ask(lee, "adw", "<bo")), change(ask(log_in("lou"), "adw", "<cy")))
+    expect lee.delete(lous).status() == 403
+    expect lee.delete(lees).status() == 204 and lee.delete(lees).status() == 404
+
+    expect ada.delete("/accounts/{lou_id}").status() == 204
+    expect new_user("lou", "lead").delete(lous).status() == 403
+    expect waiting(lee) == [lous] and lee.get(lous).text_at("by") == "lou"
+    expect ada.delete(lous).status() == 204 and waiting(lee).is_empty()
+  })
+}
+
+test "a change stays listed once its last day has passed, but is refused" {
+  with_web((_, lee) => {
+    expect refusal(ask(lee, "adw", ">bo:2027-02-28")) == "409 does_not_fit"
+    asked = change(ask(lee, "adw", ">bo:2027-03-01"))
+    wait(14h + 58m)  // A scene begins just after 09:00 on that day.
+    expect lee.get(asked).status() == 200
+    wait(2m)
+    expect refusal(lee.get(asked)) == "409 does_not_fit" and waiting(lee) == [asked]
+  })
+}
+
+test "dissolving a role drops its waiting changes, and no other role's" {
+  with_web((ada, lee) => {
+    _ = load(ada, "di ed hal", "i o")
+    expect adopt(ada, "io").status() == 200
+    (renaming, other) = (ask(lee, "adw", "=Site"), ask(lee, "io", "+c"))
+    expect effects(renaming).is_empty() and renaming.int_at("saves") == 0
+    expect ada.delete(role("adw")).status() == 204 and adopt(ada, "adw").status() == 200
+    expect waiting(lee) == [change(other)] and lee.get(change(renaming)).status() == 404
   })
 }

@@ -656,7 +656,9 @@ fn set_up_roles(admin: TestClient, name: Str) {
   }
 
   newcomer = json.object().put("person", "{name}-7").put("company", name).finish()
-  expect admin.post("/roles/{kept}/changes", "\{\"add_people\":[{newcomer}]}").status() == 201
+  asked =
+    List.filled_by(2, _ => admin.post("/roles/{kept}/changes", "\{\"add_people\":[{newcomer}]}"))
+  expect admin.delete(change(asked[0])).status() == 204
 }
 
 // Everyone works on the same data, so what's left to test is guests, ranks and those who have left.
@@ -694,6 +696,7 @@ test "a guest can read nothing" {
       "/roles",
       role("abc"),
       "{role("abc")}/near-misses",
+      "/changes",
       change(ask(olga, "abc", "<bo")),
     ]
 

@@ -181,7 +181,7 @@ fn show(_: SignedIn<Text>, request: Request, id: Str) -> RoleDetail {
   })
 }
 
-// Gives each member their rights back as grants, and forgets the role.
+// Gives each member their rights back as grants, and forgets the role and its waiting changes.
 fn dissolve_role(edit state: State, id: Str) {
   claim every name: Text {
     has_same_rights((old state).people.row(name), state.people.row(name))
@@ -194,6 +194,7 @@ fn dissolve_role(edit state: State, id: Str) {
     state.people.put(name, person)
   }
 
+  for change in state.changes_to(id) { state.changes.remove(change) }
   state.decisions.remove(id)
 }
 

@@ -115,6 +115,15 @@ pub fn ask(client: TestClient, letters: Str, words: Str) -> Reply {
 // The path of a change that was shown.
 pub fn change(shown: Reply) -> Text { "/changes/{shown.text_at("id")}" }
 
+data Waiting { id: Text }
+data Changes is Json { changes: List<Waiting> }
+
+// The paths of the waiting changes.
+pub fn waiting(client: TestClient) -> List<Text> {
+  json.decode<Changes>(client.get("/changes?limit=1000").body).changes
+    .map(each => "/changes/{each.id}")
+}
+
 data Held { repository: Text, until: Text? }
 data Effect { person: Text, is_new: Bool, gains: List<Held>, loses: List<Held> }
 data Preview is Json { effects: List<Effect> }

@@ -71,13 +71,20 @@ pub DecisionIndexes is store.Indexes<Text, Decision> {
 // which another account may take once that one is removed.
 pub data WaitingChange { role: Text, request: ChangeRequest, asker: Text, by: Text }
 
+pub data ChangeIndexes { role: store.Index<Text> }
+
+pub ChangeIndexes is store.Indexes<Text, WaitingChange> {
+  fn add_keys(edit self, _id: Text, change: WaitingChange) { @role.add(change.role) }
+}
+
 pub type State {
   pub people: store.Table<Text, Person, store.InMemory, PersonIndexes> = store.Table(),
   pub history: store.Table<(Text, Text), Entry> = store.Table(),  // by person, oldest first
   // by the bundle's id
   pub decisions: store.Table<Text, Decision, store.InMemory, DecisionIndexes> = store.Table(),
-  pub declined: store.Table<Text, Signature> = store.Table(),     // near misses, by their ids
-  pub changes: store.Table<Text, WaitingChange> = store.Table(),  // oldest first
+  pub declined: store.Table<Text, Signature> = store.Table(),  // near misses, by their ids
+  // oldest first
+  pub changes: store.Table<Text, WaitingChange, store.InMemory, ChangeIndexes> = store.Table(),
 }
 
 pub State is store.Tables
@@ -134,6 +141,10 @@ pub fn State.members_of(self, role: Bundle) -> List<Text> {
   @people.all_with_key(it => it.role, role.id()).keys()
 }
 
+pub fn State.changes_to(self, role_id: Str) -> List<Text> {
+  @changes.all_with_key(it => it.role, role_id).keys()
+}
+
 // The assignments that define a role.
 pub fn Decision.assignments(self) -> Int {
   if @status is :adopted(_) { @bundle.rights.size } else { 0 }
@@ -175,7 +186,7 @@ pub State is saved_state.Stored {
   keeps_members = true
 
   fn rules(before: State, after: State, edit tx: Tx) {
-    State { people, history, decisions, declined: _, changes: _ } = after
+    State { people, history, decisions, declined: _, changes } = after
 
     is_by_administrator = tx.keeps_rule(
       "only an administrator changes what people hold",
@@ -218,6 +229,18 @@ pub State is saved_state.Stored {
       })
         and decisions.all_changes(before.decisions, (id, _, now) => {
           is_role(now) or people.count_by(it => it.role, id) == 0
+        }),
+    )
+
+    tx.guard_rule(
+      "changes wait only for adopted roles",
+      changes.all_new_values(
+        before.changes,
+        change => change.role,
+        id => is_role(decisions.get(id)),
+      )
+        and decisions.all_changes(before.decisions, (id, _, now) => {
+          is_role(now) or changes.count_by(it => it.role, id) == 0
         }),
     )
 

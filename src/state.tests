@@ -1,6 +1,6 @@
 // These break each rule in `State.rules` on purpose. The routes never do, so nothing else would
 // notice if a rule were weakened or removed.
-import ./samples { bundle, right }
+import ./samples { bundle, change_of, right }
 
 const signed = Signature { by: "olga", at: Moment.epoch() }
 
@@ -154,4 +154,27 @@ test "a new role has to save something, and nobody is a member of anything else"
 
   expect not is_allowed(owner_rank, state => join(edit state, "ann", "abc"))
   expect not is_allowed(owner_rank, state => state.decisions.remove(bundle("pq").id()))
+}
+
+fn ask(edit state: State, letters: Str) {
+  state.changes.put("1", WaitingChange {
+    role: bundle(letters).id(),
+    request: change_of("+z"),
+    asker: "1",
+    by: "lee",
+  })
+}
+
+test "a change waits only for a role, and not after that has gone" {
+  letters = each("pq", "xy", "abc")
+  expect is_allowed(0, state => ask(edit state, letters)) == (letters == "pq")
+
+  var before = State {}
+  decide(edit before, "pq", :adopted("Ops"))
+  ask(edit before, "pq")
+  var after = copy before
+  after.decisions.remove(bundle("pq").id())
+  expect not passes(before, after, owner_rank)
+  after.changes.remove("1")
+  expect passes(before, after, owner_rank)
 }
