@@ -2,13 +2,13 @@
 import error
 import format
 import json { Json }
-import server/http { Request, Response, SignedIn }
+import server/http { Request, Response, SignedIn, Staff }
 import server/saved_state { Tx }
 import server/verbs { Verbs }
 import ./change_request { ChangeRequest }
-import ./outcome { Outcome, work_out }
+import ./outcome { Impact, Outcome, work_out }
 import ./rights { End, day_of, fingerprint }
-import ./roles { find_role }
+import ./roles { Role, find_role }
 import ./state { State, WaitingChange, administrator_rank, database, signature }
 import ./views { Paging, TermView, term_views }
 
@@ -16,6 +16,7 @@ pub fn add_routes(edit router: http.Router<Text>) {
   router.write("POST /roles/:id/changes", add)
   router.read("GET /changes/:id", show)
   router.read("GET /changes", list)
+  router.write("POST /changes/:id/approve", approve)
   router.write("DELETE /changes/:id", remove)
 }
 
@@ -93,6 +94,47 @@ fn add(caller: SignedIn<Text>, request: Request, id: Str, wanted: ChangeRequest)
   wanted.validate()
   database.write(request, caller, (state, tx) => {
     http.json_of(201, add_change(edit state, edit tx, id, wanted))
+  })
+}
+
+// Makes a waiting change, if its effects are still those that were `shown`. Returns the role's id.
+fn make_change(edit state: State, edit tx: Tx, id: Str, shown: Str) -> Text {
+  change = error.found(state.changes.get(id))
+  was = find_role(state, change.role)
+  outcome = work_out(state, was, change.request, day_of(tx.now))
+  if fingerprint_of(effects_of(outcome)) != shown {
+    fail error.conflict("its effects aren't those that were shown, so look again", code: "stale")
+  }
+
+  state.changes.remove(id)
+  if outcome.role != was { replace_role(edit state, tx, change.role, outcome.role) }
+  update_people(edit state, edit tx, outcome.people)
+  outcome.role.bundle.id()
+}
+
+fn replace_role(edit state: State, tx: Tx, old_id: Str, role: Role) {
+  state.decisions.remove(old_id)
+  state.decide(tx, role.bundle, :adopted(role.name))
+  new_id = role.bundle.id()
+  for id in state.changes_to(old_id) {
+    _ = state.changes.update(id, change => change.role = new_id)
+  }
+}
+
+fn update_people(edit state: State, edit tx: Tx, people: Map<Text, Impact>) {
+  for name, impact in people {
+    state.people.put(name, impact.person)
+    if not impact.loses.is_empty() { state.record(edit tx, name, :role_took, impact.loses) }
+    if not impact.gains.is_empty() { state.record(edit tx, name, :role_gave, impact.gains) }
+  }
+}
+
+data Approval is Json { fingerprint: Text }
+data Approved is Json { role: Text }
+
+fn approve(caller: Staff<Text>, request: Request, id: Str, approval: Approval) -> Response {
+  database.write(request, caller, (state, tx) => {
+    http.json_of(200, Approved { role: make_change(edit state, edit tx, id, approval.fingerprint) })
   })
 }
 

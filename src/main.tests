@@ -7,8 +7,8 @@ import server/two_worlds
 import ./model
 import ./samples { right }
 import ./scenes {
-  adopt, ask, change, first_offer, role, rights_of, add_account, load, log_in, new_user,
-  owner_settings, proposal, proposed, reject, reject_first, set_name, split, totals,
+  adopt, approve_shown, ask, change, first_offer, role, rights_of, add_account, load, log_in,
+  new_user, owner_settings, proposal, proposed, reject, reject_first, set_name, split, totals,
 }
 
 with scenarios
@@ -657,8 +657,9 @@ fn set_up_roles(admin: TestClient, name: Str) {
 
   newcomer = json.object().put("person", "{name}-7").put("company", name).finish()
   asked =
-    List.filled_by(2, _ => admin.post("/roles/{kept}/changes", "\{\"add_people\":[{newcomer}]}"))
+    List.filled_by(3, _ => admin.post("/roles/{kept}/changes", "\{\"add_people\":[{newcomer}]}"))
   expect admin.delete(change(asked[0])).status() == 204
+  expect approve_shown(admin, asked[1]).status() == 200
 }
 
 // Everyone works on the same data, so what's left to test is guests, ranks and those who have left.
@@ -672,7 +673,7 @@ fn set_up_customer(name: Str) -> Customer {
     refused: [
       (
         lead,
-        "POST DELETE /grants /people/* /roles/* /accounts/* /proposals/:id/adopt except /roles/:id/changes",
+        "POST DELETE /grants /people/* /roles/* /accounts/* /proposals/:id/adopt /changes/:id/approve except /roles/:id/changes",
       ),
     ],
     leavers: [(log_in("{name}-spare"), olga.new_request("DELETE", "/accounts/{spare_id}", ""))],

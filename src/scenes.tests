@@ -115,6 +115,12 @@ pub fn ask(client: TestClient, letters: Str, words: Str) -> Reply {
 // The path of a change that was shown.
 pub fn change(shown: Reply) -> Text { "/changes/{shown.text_at("id")}" }
 
+// Approves a change with the fingerprint that it was shown with.
+pub fn approve_shown(client: TestClient, shown: Reply) -> Reply {
+  body = json.object().put("fingerprint", shown.text_at("fingerprint")).finish()
+  client.post("{change(shown)}/approve", body)
+}
+
 data Waiting { id: Text }
 data Changes is Json { changes: List<Waiting> }
 

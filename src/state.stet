@@ -39,7 +39,7 @@ pub fn signature(tx: Tx) -> Signature {
 }
 
 // Why someone gained or lost rights.
-pub type Cause = loaded | revoked | addition_approved | removal_approved
+pub type Cause = loaded | revoked | addition_approved | removal_approved | role_gave | role_took
 pub data Entry { cause: Cause, terms: List<Term>, signed: Signature }
 
 // What people have decided about a bundle. One that nobody has decided on isn't stored, since
@@ -150,6 +150,10 @@ pub fn Decision.assignments(self) -> Int {
   if @status is :adopted(_) { @bundle.rights.size } else { 0 }
 }
 
+fn Decision.roles(self) -> Int {
+  if @status is :adopted(_) { 1 } else { 0 }
+}
+
 pub fn State.assignments(self) -> Int {
   @people.all().map(row => row.value().holdings.assignments()).sum()
     + @decisions.all().map(row => row.value().assignments()).sum()
@@ -194,6 +198,16 @@ pub State is saved_state.Stored {
     )
     proved require is_by_administrator
 
+    roles_are_guarded = tx.keeps_rule(
+      "only an administrator adopts, changes or dissolves a role",
+      tx.role >= administrator_rank
+        or decisions.all_changes(
+          before.decisions,
+          (_, was, now) => not is_role(was) and not is_role(now),
+        ),
+    )
+    proved require roles_are_guarded
+
     tx.guard_rule(
       "a person's history says just what they gain or lose",
       history_matches(before, after),
@@ -211,9 +225,14 @@ pub State is saved_state.Stored {
 
     saved = -people.total_change(before.people, person => person.holdings.assignments())
       - decisions.total_change(before.decisions, decision => decision.assignments())
+
+    // A role whose rights are changed moves to another id, which doesn't make it a new one.
+    is_approval = changes.size() < before.changes.size()
+      and decisions.total_change(before.decisions, decision => decision.roles()) == 0
     new_role_saves = tx.keeps_rule(
       "a new role reduces the total number of assignments",
       saved > 0
+        or is_approval
         or decisions.all_changes(
           before.decisions,
           (_, was, now) => is_role(was) or not is_role(now),
@@ -282,10 +301,11 @@ fn history_matches(before: State, after: State) -> Bool {
 fn Entry.applied_to(self, take held: Map<Right, End>) -> Map<Right, End>? {
   for Term { right, end } in @terms {
     match @cause {
-      :loaded | :addition_approved => if held.put(right, end) is some(was) and was >= end {
+      :loaded | :addition_approved | :role_gave => if held.put(right, end) is some(was)
+          and was >= end {
         return none
       }
-      :revoked | :removal_approved => if held.swap_remove(right) != end { return none }
+      :revoked | :removal_approved | :role_took => if held.swap_remove(right) != end { return none }
     }
   }
 

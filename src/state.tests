@@ -70,7 +70,7 @@ test "an entry for a gain has just the rights and the end that were given" {
   expect is_allowed(owner_rank, state => {
     give(edit state, "ann", "d", 200)
     note(edit state, "ann", cause, letters, End(end))
-  }) == (cause is :loaded | :addition_approved and letters == "d" and end == 200)
+  }) == (cause is :loaded | :addition_approved | :role_gave and letters == "d" and end == 200)
 }
 
 test "an entry for a loss has just the rights that were taken, and the end that they had" {
@@ -78,7 +78,7 @@ test "an entry for a loss has just the rights that were taken, and the end that 
   expect is_allowed(owner_rank, state => {
     revoke(edit state, "ann", "a")
     note(edit state, "ann", cause, letters, End(end))
-  }) == (cause is :revoked | :removal_approved and letters == "a" and end == 200)
+  }) == (cause is :revoked | :removal_approved | :role_took and letters == "a" and end == 200)
 }
 
 test "history doesn't tell of a change that wasn't made" {
@@ -177,4 +177,22 @@ test "a change waits only for a role, and not after that has gone" {
   expect not passes(before, after, owner_rank)
   after.changes.remove("1")
   expect passes(before, after, owner_rank)
+}
+
+test "only an administrator renames a role" {
+  rank = each(0, administrator_rank)
+  expect is_allowed(rank, state => decide(edit state, "pq", :adopted("Site")))
+    == (rank == administrator_rank)
+}
+
+test "a role that saves nothing can only take another's place, as a waiting change is approved" {
+  (is_replaced, is_approved) = (each(false, true), each(false, true))
+  var before = State {}
+  decide(edit before, "pq", :adopted("Ops"))
+  ask(edit before, "pq")
+  var after = copy before
+  decide(edit after, "pqz", :adopted("Site"))
+  if is_replaced { after.decisions.remove(bundle("pq").id()) }
+  if is_approved { after.changes.remove("1") } else { ask(edit after, "pqz") }
+  expect passes(before, after, owner_rank) == (is_replaced and is_approved)
 }
