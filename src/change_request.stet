@@ -26,6 +26,10 @@ fn ChangeRequest.added_rights(self) -> List<Right> {
   @add_rights.map(new => Right { repository: new.repository, permission: new.permission })
 }
 
+pub fn ChangeRequest.adds_anything(self) -> Bool {
+  not @add_rights.is_empty() or not @add_people.is_empty()
+}
+
 // Fails if the request would make no sense for any role.
 pub fn ChangeRequest.validate(self) {
   rights = @added_rights() + @remove_rights

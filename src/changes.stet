@@ -12,12 +12,18 @@ import ./roles { Role, find_role }
 import ./state { State, WaitingChange, administrator_rank, database, signature }
 import ./views { Paging, TermView, term_views }
 
+// A change may take away every right that the quota allows and give as many, which is 80 MB of
+// names.
+const large_effects = http.Options { cpu: 20s, memory: 1 << 30, max_body: 4 << 20 }
+
 pub fn add_routes(edit router: http.Router<Text>) {
-  router.write("POST /roles/:id/changes", add)
-  router.read("GET /changes/:id", show)
   router.read("GET /changes", list)
-  router.write("POST /changes/:id/approve", approve)
   router.write("DELETE /changes/:id", remove)
+  router.with(large_effects, group => {
+    group.write("POST /roles/:id/changes", add)
+    group.read("GET /changes/:id", show)
+    group.write("POST /changes/:id/approve", approve)
+  })
 }
 
 const max_waiting = 200

@@ -44,9 +44,13 @@ fn main() {
   port = settings.port("PORT") else 8080
   http_config = http.Config { max_body: 65_536, staff_role: administrator_rank }
 
+  // An approval may write the quota's 40 MB of names three times: as people's rights, and as their
+  // losses and gains. The waiting changes that follow the role may be as much again.
+  store_options = saved_state.Options { max_change_bytes: 256 << 20 }
+
   // Check the settings first, since opening the data may upgrade it, and that can't be undone.
   http_config.validate(host)
-  with saved_state.Store = database.open() {
+  with saved_state.Store = database.open(store_options) {
     members.add_admin_from_env("OWNER_NAME", "OWNER_PASSWORD", database, owner_rank)
     cores.each(config.core_count(port), _ => {
       http.serve(

@@ -5,7 +5,7 @@ import ./holdings { Holdings }
 import ./people { refuse_namesake }
 import ./rights { Bundle, End, Right, Term, end_of, terms }
 import ./roles { Role }
-import ./state { Person, State }
+import ./state { Person, State, check_room }
 
 // Someone as they'd be afterward, with the entries that would appear among their effective rights
 // and those that would go.
@@ -27,6 +27,10 @@ pub fn work_out(state: State, was: Role, request: ChangeRequest, today: End) -> 
     refuse_namesake(state, new.person, new.company else continue, "add_people[{at}].person")
   }
 
+  // The role alone may be far over the quota, with millions of effects to work out.
+  members = ends.count((_, end) => end is not none)
+  if request.adds_anything() { check_room(members, members * role.bundle.rights.size) }
+
   var outcome = Outcome { role, saves: was.bundle.rights.size - role.bundle.rights.size }
   for name in ends.keys().sorted() {
     before = state.people.get(name) else newcomer(request, name)
@@ -37,7 +41,18 @@ pub fn work_out(state: State, was: Role, request: ChangeRequest, today: End) -> 
     outcome.people[name] = impact(before.holdings, person, not state.people.has(name))
   }
 
+  if request.adds_anything() { outcome.check_quota(state) }
   outcome
+}
+
+fn Outcome.check_quota(self, state: State) {
+  var people: Int = state.people.size(), rights = state.rights()
+  for _, impact in @people {
+    if impact.is_new { people += 1 }
+    rights += impact.gains.size - impact.loses.size
+  }
+
+  check_room(people, rights)
 }
 
 // When each member's membership would end, or none for one who would be taken out.

@@ -166,19 +166,24 @@ const max_rights = 100_000
 // This counts effective rights, so that dissolving a role can't take the service over its quota.
 fn Person.rights(self) -> Int { @holdings.effective().size }
 
-fn State.is_within_quota(self) -> Bool {
-  @people.size() <= max_people
-    and @people.all().map(row => row.read(person => person.rights())).sum() <= max_rights
+pub fn State.rights(self) -> Int {
+  @people.all().map(row => row.read(person => person.rights())).sum()
 }
 
-pub fn State.check_quota(self) {
-  if not @is_within_quota() {
+fn has_room_for(people: Int, rights: Int) -> Bool { people <= max_people and rights <= max_rights }
+
+fn State.is_within_quota(self) -> Bool { has_room_for(@people.size(), @rights()) }
+
+pub fn check_room(people: Int, rights: Int) {
+  if not has_room_for(people, rights) {
     fail error.conflict(
       "there's room for {max_people} people and {max_rights} rights",
       code: "over_quota",
     )
   }
 }
+
+pub fn State.check_quota(self) { check_room(@people.size(), @rights()) }
 
 pub const database = saved_state.Database<State>.new()
 
