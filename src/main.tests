@@ -492,6 +492,12 @@ test "the server agrees with that table through long runs" {
   with_server(() => model.run(actions))
 }
 
+test "the server agrees with that table while roles are changed" {
+  set_time_limit(5m)
+  actions = model.script_of_changes(each(0..6))
+  with_server(() => model.run(actions))
+}
+
 // With `only: []` there are no faults, and just the order of the server's tasks changes. Each of
 // these routes finds its proposal before its change begins.
 test "when an adoption, a rejection and a split race, just one of them happens" {

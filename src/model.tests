@@ -1,11 +1,13 @@
 // Runs generated actions on the server, and after each one compares it with a plain table of who
 // has what until when. The table knows nothing of roles, so adopting or dissolving one leaves it
-// alone.
+// alone. What a change to a role should do is worked out from the grants and members that are
+// shown.
 import json { Json }
 import random
 import time
-import server/scenarios { TestClient, kill, start, wait }
-import ./scenes { load, log_in }
+import server/scenarios { Reply, TestClient, kill, start, wait }
+import ./samples { bundle, change_of }
+import ./scenes { load, log_in, refusal }
 
 const people = ["ann", "bo", "cy", "di", "ed"]
 const repositories = ["a", "b", "c", "d", "e", "f"]
@@ -34,13 +36,16 @@ pub type Action =
   | dissolve(Pick)
   | approve(Pick)
   | decline(Pick)
+  | ask(Pick, Subset, Subset, Subset, Until)
+  | approve_change(Pick)
+  | drop_change(Pick)
   | let_days_pass
   | crash
 
 pub data Script { actions: List<Action> } where actions.size <= 14
 
 data Held is Json { repository: Text, permission: Text, until: Text? }
-data Membership { id: Text }
+data Membership { id: Text, until: Text? }
 data Person is Json { effective: List<Held>, grants: List<Held>, roles: List<Membership> }
 data Bundle { id: Text, rights: List<Held>, saves: Int = 0 }
 data Plan is Json { assignments: Int, if_all_adopted: Int, proposals: List<Bundle> }
@@ -51,6 +56,30 @@ data Offer { id: Text, person: Text, kind: Text, rights: List<Held> }
 data Offers is Json { near_misses: List<Offer> }
 data Entry { cause: Text, rights: List<Held> }
 data History is Json { history: List<Entry> }
+data Effect { person: Text, is_new: Bool, gains: List<Held>, loses: List<Held> }
+data Shown is Json { id: Text, effects: List<Effect>, saves: Int, fingerprint: Text }
+data Listed { id: Text, role: Text }
+data Changes is Json { changes: List<Listed> }
+
+// A request to change the role with that id. Rights are named by their repositories.
+data Wish {
+  role: Text,
+  add_rights: List<Text>,
+  remove_rights: List<Text>,
+  add_people: List<Text>,
+  remove_people: List<Text>,
+  until: Until,
+}
+
+// What a wish should do. `grants` has everyone's direct grants afterward, by person and repository.
+data Forecast {
+  rights: List<Text>,
+  effects: List<Effect> = [],
+  saves: Int,
+  grants: Map<(Text, Text), Text> = Map(),
+}
+
+data Refused { code: Text }
 
 type Model {
   client: TestClient,
@@ -58,6 +87,7 @@ type Model {
   rejected: List<Set<Text>> = [],
   named: List<Text> = [],  // ids, in the order that they were first named
   declined: List<Offer> = [],
+  waiting: List<(Wish, Shown)> = [],  // as each was first shown
 }
 
 pub fn run(actions: [Action]) {
@@ -186,6 +216,7 @@ fn Model.act(edit self, action: Action) {
     :dissolve(at) => {
       role = pick(@roles(), at) else return
       expect @client.delete("/roles/{role.id}").status() == 204
+      @waiting.retain(((wish, _)) => wish.role != role.id)
     }
     :approve(at) => {
       role = pick(@roles(), at) else return
@@ -207,6 +238,27 @@ fn Model.act(edit self, action: Action) {
       @declined.push(Offer { ..offer, id: "" })
       expect @offers(role) == before.filter(each => each != offer)
     }
+    :ask(at, what, joining, leaving, until) => {
+      role = pick(@roles(), at) else return
+      (flipped, added) = (among(repositories, what), among(people, joining))
+      @ask(Wish {
+        role: role.id,
+        add_rights: flipped.filter(each => not role.repositories().has(each)),
+        remove_rights: flipped.filter(each => role.repositories().has(each)),
+        add_people: added,
+        remove_people: among(people, leaving).filter(name => not added.has(name)),
+        until,
+      })
+    }
+    :approve_change(at) => {
+      (wish, shown) = pick(@waiting, at) else return
+      @approve_change(wish, shown)
+    }
+    :drop_change(at) => {
+      (_, dropped) = pick(@waiting, at) else return
+      expect @client.delete("/changes/{dropped.id}").status() == 204
+      @waiting.retain(((_, shown)) => shown.id != dropped.id)
+    }
     :let_days_pass => {
       wait(48h)
       @client = log_in("olga")
@@ -218,7 +270,135 @@ fn Model.act(edit self, action: Action) {
   }
 }
 
+fn Model.person(self, name: Str) -> Person? {
+  reply = @client.get("/people/{name}")
+  if reply.status() == 404 { none } else { json.decode<Person>(reply.body) }
+}
+
+fn Held.end(self) -> Text { @until else Until.no_end.date }
+
+// Fails with the code that the wish should be refused with.
+fn Model.forecast(self, wish: Wish) -> Forecast {
+  roles = Map.of(@roles(), role => (copy role.id, role.repositories().keys()))
+  had = roles[wish.role]
+  rights = (had.filter(each => not wish.remove_rights.has(each)) + wish.add_rights).sorted()
+  is_misfit = wish.add_rights.any(each => had.has(each))
+    or wish.remove_rights.any(each => not had.has(each))
+    or wish.remove_people.any(name => @person(name)?.roles.any(own => own.id == wish.role) != true)
+    or rights.size < 2
+    or (not wish.add_people.is_empty() and wish.until.date < "{time.date(Clock.now())}")
+  if is_misfit { fail Refused { code: "does_not_fit" } }
+
+  id = bundle(rights.join("")).id()
+  if id != wish.role and (roles.has(id) or @named.has(id) or @rejected.has(Set.of(rights))) {
+    fail Refused { code: "decided" }
+  }
+
+  var forecast = Forecast { rights, saves: had.size - rights.size }
+  for name in people { forecast.add(name, @person(name), wish, roles) }
+  forecast
+}
+
+fn Forecast.add(edit self, name: Str, known: Person?, wish: Wish, roles: Map<Text, List<Text>>) {
+  was = known else Person { effective: [], grants: [], roles: [] }
+  var grants = Map.of(was.grants, held => (copy held.repository, held.end()))
+  var memberships = Map.of(was.roles, own => (copy own.id, own.until else Until.no_end.date))
+  if wish.remove_people.has(name) { memberships.swap_remove(wish.role) }
+  if wish.add_people.has(name) { memberships[wish.role] = wish.until.date }
+  if memberships.get(wish.role) is some(last) {
+    grants.retain((repository, end) => not @rights.has(repository) or end > last)
+  }
+
+  now = repositories.filter_map(repository => {
+    var ends = List<Text>()
+    if grants.get(repository) is some(end) { ends.push(end) }
+    for id, end in memberships {
+      if (if id == wish.role { @rights } else { roles[id] }).has(repository) { ends.push(end) }
+    }
+
+    latest = try ends.max()
+    until: Text? = if latest == Until.no_end.date { none } else { latest }
+    some(Held { repository, permission: "write", until })
+  })
+
+  gains = now.filter(held => not was.effective.has(held))
+  loses = was.effective.filter(held => not now.has(held))
+  if now != was.effective {
+    @effects.push(Effect { person: name, is_new: known is none, gains, loses })
+  }
+
+  @saves += was.grants.size + was.roles.size - grants.size - memberships.size
+  for repository, end in grants { @grants[(name, repository)] = end }
+}
+
+fn Model.ask(edit self, wish: Wish) {
+  until = if wish.until is :no_end { "" } else { ":{wish.until.date}" }
+  words = ["+{wish.add_rights.join("")} -{wish.remove_rights.join("")}"]
+    + wish.add_people.map(name => ">{name}@Acme{until}")
+    + wish.remove_people.map(name => "<{name}")
+  body = json.encode(change_of(words.join(" ")))
+  reply = @client.post("/roles/{wish.role}/changes", body)
+  if body == "\{}" {
+    expect reply.status() == 400
+  } else if @check_preview(wish, reply) is some(shown) {
+    @waiting.push((wish, shown))
+  }
+}
+
+// Returns none if the wish was rightly refused.
+fn Model.check_preview(self, wish: Wish, reply: Reply) -> Shown? {
+  forecast = @forecast(wish) catch Refused(refused) {
+    expect refusal(reply) == "409 {refused.code}"
+    return none
+  }
+
+  shown = json.decode<Shown>(reply.body)
+  expect shown.effects == forecast.effects and shown.saves == forecast.saves
+  shown
+}
+
+fn Model.approve_with(self, shown: Shown) -> Reply {
+  body = json.object().put("fingerprint", shown.fingerprint).finish()
+  @client.post("/changes/{shown.id}/approve", body)
+}
+
+// Approves with the first fingerprint, and looks again only if that should be stale.
+fn Model.approve_change(edit self, wish: Wish, first: Shown) {
+  var shown = @check_preview(wish, @client.get("/changes/{first.id}")) else {
+    expect @check_preview(wish, @approve_with(first)) is none
+    return
+  }
+
+  if shown.effects == first.effects {
+    shown.fingerprint = first.fingerprint
+  } else {
+    expect refusal(@approve_with(first)) == "409 stale"
+  }
+
+  (forecast, total) = (@forecast(wish), @plan().assignments)
+  id = @approve_with(shown).text_at("role")
+  expect id == bundle(forecast.rights.join("")).id() and @plan().assignments == total - shown.saves
+  for name in people {
+    for held in @person(name)?.grants else [] {
+      expect forecast.grants.get((name, held.repository)) == held.end()
+    }
+  }
+
+  for effect in shown.effects {
+    for held in effect.loses { @ends.swap_remove((effect.person, held.repository)) }
+    for held in effect.gains { @ends[(effect.person, held.repository)] = held.end() }
+  }
+
+  @waiting.retain(((_, each)) => each.id != first.id)
+  for edit entry in @waiting {
+    if entry.0.role == wish.role { entry.0.role = id }
+  }
+}
+
 fn Model.compare(self) {
+  expect json.decode<Changes>(@client.get("/changes").body).changes
+    == @waiting.map(((wish, shown)) => Listed { id: shown.id, role: wish.role })
+
   var ends = Map<(Text, Text), Text>(), assignments = @roles().sum(role => role.rights.size)
   var grants = Map<(Text, Text), Text>(), memberships = Set<(Text, Text)>()
   for name in people {
@@ -297,7 +477,7 @@ fn Model.replayed_history(self) -> Map<(Text, Text), Text> {
     for entry in json.decode<History>(@client.get("/people/{name}/history").body).history {
       for held in entry.rights {
         until = held.until else Until.no_end.date
-        if entry.cause is "loaded" | "addition_approved" {
+        if entry.cause is "loaded" | "addition_approved" | "role_gave" {
           ends[(name, held.repository)] = until
         } else {
           expect ends.swap_remove((name, held.repository)) == until
@@ -333,4 +513,32 @@ pub fn long_script(seed: Int) -> List<Action> {
 
     action
   })
+}
+
+// The same, with changes to roles asked for and settled between its actions.
+pub fn script_of_changes(seed: Int) -> List<Action> {
+  var rng = random.new(u64(seed)), actions: List<Action> = [:adopt(0), :adopt(1)]
+  for action in long_script(seed + 100)[..50] {
+    actions.push(action)
+    at = Pick(rng.below(6))
+    if rng.chance(0.7) {
+      (what, joining, leaving) = (few(edit rng, 2), few(edit rng, 2), few(edit rng, 1))
+      actions.push(:ask(at, what, joining, leaving, Until.all[rng.below(4)]))
+    }
+
+    if rng.chance(0.5) { actions.push(:approve_change(at)) }
+    if rng.chance(0.1) { actions.push(:drop_change(at)) }
+  }
+
+  actions
+}
+
+// A subset of up to `most` items, so that a change often fits.
+fn few(edit rng: random.Rng, most: Int) -> Subset {
+  var subset = 0
+  for _ in 0..most {
+    if rng.chance(0.5) { subset |= 1 << rng.below(6) }
+  }
+
+  Subset(subset)
 }
