@@ -1,6 +1,7 @@
 // Each letter is a repository: a is api, c is ci, d is docs, i is infra, k is wiki, o is ops and w
 // is web.
 import json { Json }
+import tasks
 import server/scenarios { TestClient, kill, start, wait }
 import ./main
 import ./samples { bundle }
@@ -298,5 +299,42 @@ test "a membership that has ended gains and loses rights with its past date, and
     expect asked.int_at("saves") == 1 and approve_shown(ada, asked).status() == 200
     expect effects(ask(lee, "acd", ">bo"))
       == ["bo -a:2027-03-01 -c:2027-03-01 -d:2027-03-01 +a +c +d"]
+  })
+}
+
+// With `only: []` there are no faults, and just the order of the server's tasks changes.
+test "when approvals race a drop and a dissolution, a change is made once or not at all" {
+  with_web((ada, lee) => {
+    (asked, before) = (ask(lee, "adw", "+c <bo"), rights_of(lee, "ann bo"))
+    statuses = simulate(only: [], () => tasks.map_index(4, i => match i {
+      0 | 1 => approve_shown(ada, asked).status()
+      2 => lee.delete(change(asked)).status()
+      else => ada.delete(role("adw")).status()
+    }))
+
+    expect statuses.all(status => status is 200 | 204 | 404) and waiting(lee).is_empty()
+    if statuses[..2].has(200) {
+      expect statuses.count(status => status == 404) == 3
+      expect lee.get(role("acdw")).int_at("people") == 3 and rights_of(lee, "bo") == ["[]"]
+    } else {
+      expect statuses[3] == 204 and rights_of(lee, "ann bo") == before
+    }
+  })
+}
+
+test "when two changes race, nobody gets what neither of them showed" {
+  with_web((ada, lee) => {
+    asked = [ask(lee, "adw", "+c"), ask(lee, "adw", ">gus@Acme")]
+    replies = simulate(only: [], () => tasks.map_index(3, i => match i {
+      0 | 1 => approve_shown(ada, asked[i])
+      else => ask(lee, "adw", "=Site")
+    }))
+
+    is_ci_first = replies[0].status() == 200
+    expect refusal(replies[if is_ci_first { 1 } else { 0 }]) == "409 stale"
+    expect (lee.get("/people/gus").status() == 200) != is_ci_first
+    expect lee.get("/people/ann").int_at("effective.size") == if is_ci_first { 4 } else { 3 }
+    expect waiting(lee).size == if replies[2].status() == 201 { 2 } else { 1 }
+    expect waiting(lee).all(path => lee.get(path).status() == 200)
   })
 }

@@ -592,9 +592,20 @@ test "whatever fails, an adoption or a dissolution is whole, and is kept if it w
   })
 }
 
-type Write = load | revoke | remove | approve | decline | name | reject | split
+type Write =
+  | load
+  | revoke
+  | remove
+  | approve
+  | decline
+  | name
+  | reject
+  | split
+  | ask
+  | make_change
+  | drop
 
-fn send(client: TestClient, write: Write, offer: Str) -> Reply {
+fn send(client: TestClient, write: Write, offer: Str, asked: Reply) -> Reply {
   match write {
     :load => load(client, "bo cy", "p q")
     :revoke => client.post("/people/bo/revoke", json.encode(right("a")))
@@ -604,6 +615,9 @@ fn send(client: TestClient, write: Write, offer: Str) -> Reply {
     :name => set_name(client, "wxyz", "Data")
     :reject => reject(client, "wxyz")
     :split => split(client, "wxyz", "wx yz")
+    :ask => ask(client, "abc", "+z")
+    :make_change => approve_shown(client, asked)
+    :drop => client.delete(change(asked))
   }
 }
 
@@ -613,6 +627,8 @@ fn outline(client: TestClient) -> List<Text> {
   proposed(client) + [
     client.get("/people").body,
     client.get("{role("abc")}/near-misses").body,
+    client.get("/roles").body,
+    client.get("/changes").body,
     "{counts} {client.get("/decisions").int_at("decisions.size")}",
   ]
 }
@@ -624,15 +640,22 @@ test "whatever fails, any other write is whole, and is kept if it was acknowledg
     olga = log_in("olga")
     (offer, keyed) = (set_up_near_miss(olga), olga.with_header("idempotency-key", "key"))
     _ = load(olga, "di ed flo", "w x y z")
+    asked = ask(olga, "abc", "+q -a >cy >gus@Acme")
+    expect ask(olga, "abc", "=Site").status() == 201
     before = outline(olga)
-    reply = simulate(() => send(keyed, write, offer))
+    reply = simulate(() => send(keyed, write, offer, asked))
     seen = outline(olga)
 
     // Sending it again finishes the job, if it wasn't done.
-    expect send(keyed, write, offer).status() == if write is :load | :split { 200 } else { 204 }
+    expect send(keyed, write, offer, asked).status() == match write {
+      :load | :split | :make_change => 200
+      :ask => 201
+      else => 204
+    }
+
     done = outline(olga)
     expect done != before
-    expect seen == done or (seen == before and reply.end is not :status(200 | 204))
+    expect seen == done or (seen == before and reply.end is not :status(200 | 201 | 204))
   })
 }
 
@@ -652,6 +675,9 @@ fn set_up_roles(admin: TestClient, name: Str) {
   }
 
   expect admin.delete("/roles/{dissolved}").status() == 204
+  naming = "/proposals/{admin.get("/proposals").text_at("proposals.0.id")}/name"
+  expect admin.put(naming, `{"name":"For now"}`).status() == 204
+  expect admin.delete(naming).status() == 204
 
   _ = load(admin, "{name}-3 {name}-4 {name}-5 {name}-6", repositories[..2].join(" "), company: name)
   for verdict in ["approve", "decline"] {
