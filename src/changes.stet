@@ -7,10 +7,10 @@ import server/saved_state { Tx }
 import server/verbs { Verbs }
 import ./change_request { ChangeRequest }
 import ./outcome { Impact, Outcome, work_out }
-import ./rights { End, day_of, fingerprint }
+import ./rights { End, Right, day_of, end_of, fingerprint }
 import ./roles { Role, find_role }
 import ./state { State, WaitingChange, administrator_rank, database, signature }
-import ./views { Paging, TermView, term_views }
+import ./views { Paging, TermView, shows, term_views }
 
 // A change may take away every right that the quota allows and give as many, which is 80 MB of
 // names.
@@ -30,7 +30,47 @@ const max_waiting = 200
 
 data Effect is Json { person: Text, is_new: Bool, gains: List<TermView>, loses: List<TermView> }
 
+// Its person gains and loses just the entries that it lists, which have the true end dates.
+spec fn Effect.is_made(self, before: State, after: State) -> Bool {
+  @is_new == (before.people.row(@person) is none) and every right: Right, day: Int {
+    (had, has) = (before.allows(@person, right, day), after.allows(@person, right, day))
+    has
+        == (@gains.any(shown => shown.is_of(right) and day <= end_of(shown.until))
+          or (had and not @loses.any(shown => shown.is_of(right))))
+      and @loses.all(shown => not shown.is_of(right) or had == (day <= end_of(shown.until)))
+      and @gains.all(shown => not shown.is_of(right) or has == (day <= end_of(shown.until)))
+  }
+}
+
+// Each effect is made, and everyone else has just the rights that they had.
+spec fn are_made(effects: [Effect], before: State, after: State) -> Bool {
+  (every effect in effects { effect.is_made(before, after) })
+    and every name: Text, right: Right, day: Int {
+      effects.any(effect => effect.person == name)
+        or after.allows(name, right, day) == before.allows(name, right, day)
+    }
+}
+
+spec fn Effect.is_of(self, impact: Impact) -> Bool {
+  @is_new == impact.is_new and shows(@gains, impact.gains) and shows(@loses, impact.loses)
+}
+
+proof fn storing_makes_effect(effect: Effect, impact: Impact, before: State, after: State) {
+  require effect.is_of(impact), impact.is_exact(before.people.row(effect.person))
+  require after.people.row(effect.person) is some(person) and identical(person, impact.person)
+  claim effect.is_made(before, after)
+}
+
 fn effects_of(outcome: Outcome) -> List<Effect> {
+  claim every effect in result {
+    outcome.people.get(effect.person) is some(impact) and effect.is_of(impact)
+  }
+
+  claim every name, impact in outcome.people {
+    (impact.gains.is_empty() and impact.loses.is_empty())
+      or result.any(effect => effect.person == name)
+  }
+
   outcome.people.filter_map((person, impact) => {
     if impact.gains.is_empty() and impact.loses.is_empty() { return none }
     some(Effect {
@@ -69,6 +109,8 @@ data Preview is Json {
 }
 
 fn preview(state: State, id: Str, today: End) -> Preview {
+  claim if succeeds { result.fingerprint == fingerprint_of(result.effects) }
+
   change = error.found(state.changes.get(id))
   outcome = work_out(state, find_role(state, change.role), change.request, today)
   effects = effects_of(outcome)
@@ -86,6 +128,8 @@ fn show(_: SignedIn<Text>, request: Request, id: Str) -> Preview {
 }
 
 fn add_change(edit state: State, edit tx: Tx, role: Str, request: ChangeRequest) -> Preview {
+  claim identical(state, State { ..old state, changes: state.changes })
+
   id = tx.new_id()
   state.changes.insert(id, WaitingChange { role, request, asker: tx.user_id, by: signature(tx).by })
   shown = preview(state, id, day_of(tx.now))
@@ -105,20 +149,36 @@ fn add(caller: SignedIn<Text>, request: Request, id: Str, wanted: ChangeRequest)
 
 // Makes a waiting change, if its effects are still those that were `shown`. Returns the role's id.
 fn make_change(edit state: State, edit tx: Tx, id: Str, shown: Str) -> Text {
+  claim if succeeds {
+    any effects: List<Effect> {
+      fingerprint_of(effects) == shown and are_made(effects, old state, state)
+    }
+  }
+
   change = error.found(state.changes.get(id))
   was = find_role(state, change.role)
+  if was.bundle.id() != change.role { panic("a decision is stored under its bundle's id") }
   outcome = work_out(state, was, change.request, day_of(tx.now))
-  if fingerprint_of(effects_of(outcome)) != shown {
+  effects = effects_of(outcome)
+  if fingerprint_of(effects) != shown {
     fail error.conflict("its effects aren't those that were shown, so look again", code: "stale")
   }
 
   state.changes.remove(id)
   if outcome.role != was { replace_role(edit state, tx, change.role, outcome.role) }
   update_people(edit state, edit tx, outcome.people)
+  prove every effect in effects { effect.is_made(old state, state) } by {
+    storing_makes_effect(effect, outcome.people[effect.person], old state, state)
+  }
+
+  prove fingerprint_of(effects) == shown and are_made(effects, old state, state)
   outcome.role.bundle.id()
 }
 
 fn replace_role(edit state: State, tx: Tx, old_id: Str, role: Role) {
+  claim identical(state.people, (old state).people)
+  claim state.changes.size() == (old state).changes.size()
+
   state.decisions.remove(old_id)
   state.decide(tx, role.bundle, :adopted(role.name))
   new_id = role.bundle.id()
@@ -128,6 +188,17 @@ fn replace_role(edit state: State, tx: Tx, old_id: Str, role: Role) {
 }
 
 fn update_people(edit state: State, edit tx: Tx, people: Map<Text, Impact>) {
+  claim every name: Text {
+    identical(
+      state.people.row(name),
+      if people.get(name) is some(impact) {
+        some(impact.person)
+      } else {
+        (old state).people.row(name)
+      },
+    )
+  }
+
   for name, impact in people {
     state.people.put(name, impact.person)
     if not impact.loses.is_empty() { state.record(edit tx, name, :role_took, impact.loses) }

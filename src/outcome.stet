@@ -11,11 +11,57 @@ import ./state { Person, State, check_room }
 // and those that would go.
 pub data Impact { person: Person, is_new: Bool, gains: List<Term>, loses: List<Term> }
 
+// The lists lead from what was allowed `before` to what would be, and have the true end dates.
+spec fn Impact.leads_from(self, before: Holdings) -> Bool {
+  after = @person.holdings
+  (every right: Right, day: Int {
+    after.allows(right, day)
+      == (@gains.any(term => term.right == right and day <= term.end)
+        or (before.allows(right, day) and not @loses.any(term => term.right == right)))
+  })
+    and (every term in @loses {
+      every day: Int { before.allows(term.right, day) == (day <= term.end) }
+    })
+    and every term in @gains {
+      every day: Int { after.allows(term.right, day) == (day <= term.end) }
+    }
+}
+
+pub spec fn Impact.is_exact(self, before: Person?) -> Bool {
+  @is_new == (before is none) and @leads_from(before?.holdings else Holdings())
+}
+
 // `people` has everyone whose row would change, in order of name.
 pub data Outcome { role: Role, people: Map<Text, Impact> = Map(), saves: Int }
 
+spec fn is_harmless(before: Holdings, after: Holdings, was: Bundle, now: Bundle) -> Bool {
+  every right: Right, day: Int {
+    if after.allows(right, day) {
+      before.allows(right, day) or now.rights.has(right)
+    } else {
+      not before.allows_without(was, now, right, day)
+    }
+  }
+}
+
 // Fails if the request doesn't suit the role or the people as they are now.
 pub fn work_out(state: State, was: Role, request: ChangeRequest, today: End) -> Outcome {
+  claim if succeeds {
+    every name, impact in result.people { impact.is_exact(state.people.row(name)) }
+  }
+
+  // Nobody loses what a grant or another role gives them, or gains a right that isn't the role's.
+  claim if succeeds {
+    every name, impact in result.people {
+      before = state.people.row(name)?.holdings else Holdings()
+      is_harmless(before, impact.person.holdings, was.bundle, result.role.bundle)
+    }
+  }
+
+  claim if succeeds {
+    result.role.bundle == was.bundle or state.status(result.role.bundle) is none
+  }
+
   role = Role { name: request.name else was.name, bundle: request.applied_to(was.bundle) }
   ends = membership_ends(state, was.bundle, request, today)
   if role.bundle != was.bundle and state.status(role.bundle) is not none {
@@ -33,12 +79,14 @@ pub fn work_out(state: State, was: Role, request: ChangeRequest, today: End) -> 
 
   var outcome = Outcome { role, saves: was.bundle.rights.size - role.bundle.rights.size }
   for name in ends.keys().sorted() {
+    invariant every done, impact in outcome.people { impact.is_exact(state.people.row(done)) }
+
     before = state.people.get(name) else newcomer(request, name)
     var person = copy before
     person.holdings.move_membership(was.bundle, role.bundle, ends[name])
     if person == before { continue }
     outcome.saves += before.holdings.assignments() - person.holdings.assignments()
-    outcome.people[name] = impact(before.holdings, person, not state.people.has(name))
+    outcome.people[name] = impact_on(before.holdings, person, not state.people.has(name))
   }
 
   if request.adds_anything() { outcome.check_quota(state) }
@@ -92,12 +140,19 @@ fn newcomer(request: ChangeRequest, name: Str) -> Person {
   Person { company: company else panic("someone unknown is added only with a company") }
 }
 
-fn impact(before: Holdings, take person: Person, is_new: Bool) -> Impact {
+fn impact_on(before: Holdings, take person: Person, is_new: Bool) -> Impact {
+  claim result.leads_from(before)
+  claim result.is_new == is_new and identical(result.person, old person)
+
   (had, has) = (before.effective(), person.holdings.effective())
   Impact { person, is_new, gains: only_in(has, had), loses: only_in(had, has) }
 }
 
 // The entries of `ends` that `others` lacks, or has with another end.
 fn only_in(ends: Map<Right, End>, others: Map<Right, End>) -> List<Term> {
+  claim every term: Term {
+    result.has(term) == (ends.get(term.right) == term.end and others.get(term.right) != term.end)
+  }
+
   terms(ends).filter(term => others.get(term.right) != term.end)
 }
