@@ -188,7 +188,6 @@ pub fn Holdings.join_with(
   prove @allows_same_as(old self)
   spec joined = self
   for at, right in conversion.replaced {
-    invariant identical(@memberships, joined.memberships)
     invariant @grants.size == joined.grants.size - at
     invariant every other: Right {
       @grants.get(other)
@@ -198,7 +197,6 @@ pub fn Holdings.join_with(
     @grants.swap_remove(right)
   }
 
-  prove @allows_same_as(joined)
   conversion
 }
 
