@@ -1,7 +1,11 @@
 # Notes
 
 ## Open questions
-None.
+- **Should each account have its own share of the 200 waiting changes?** It doesn't. One lead can fill
+  the list, and nobody can then ask until some are approved or dropped.
+- **Should roles count toward the quota?** They don't, since it counts each person's rights once. So
+  approved changes can put people in any number of roles that overlap, or grow a role with no members,
+  and each makes the stored data larger.
 
 ## Rules that must always hold
 1. Adopting or dissolving a role, changed or not, never changes what anyone can do, or until when.

@@ -3,7 +3,8 @@
 An HTTP service that finds shared roles in two companies' piles of individual repository grants, and
 converts people to them without changing what anyone can do. Administrators load who holds what, team
 leads name, split or reject the proposed roles, and administrators adopt them. Near misses are
-offered separately, and change nothing until they're approved.
+offered separately, and change nothing until they're approved. So are the changes that leads ask for
+in a role's rights, members or name.
 
 ## Running it
 
@@ -33,13 +34,18 @@ offer=$(api /roles/$id/near-misses | jq -r '.near_misses[0].id')
 api /roles/$id/near-misses/$offer/approve -X POST
 api /people/flo
 
+# The team has a new repository. The reply says who would gain and lose what.
+change=$(api /roles/$id/changes --json '{"add_rights":[{"repository":"ci","permission":"write"}]}')
+id=$(jq '{fingerprint}' <<<"$change" | api /changes/$(jq -r .id <<<"$change")/approve --json @- | jq -r .role)
+
 api /roles/$id -X DELETE                                # Everyone has their own grants again.
 ```
 
 ## Routes
 
 A *right* is `{repository, permission}`. `until` is the last day of a grant or a membership, in UTC,
-and null means no end. A bundle of rights has the same id as a proposal and as a role.
+and null means no end. A bundle of rights has the same id as a proposal and as a role, so a role's id
+changes with its rights.
 
 | Route | Who | What it does |
 |-|-|-|
@@ -55,27 +61,42 @@ and null means no end. A bundle of rights has the same id as a proposal and as a
 | `POST /proposals/:id/adopt` | administrator | Converts a named proposal's members to the role |
 | `GET /decisions` | anyone signed in | Each bundle that's named, adopted or rejected, and by whom |
 | `GET /roles`, `/roles/:id` | anyone signed in | The adopted roles, or one with its members |
-| `DELETE /roles/:id` | administrator | Dissolves it into grants again |
+| `DELETE /roles/:id` | administrator | Dissolves it into grants again, and drops its waiting changes |
 | `GET /roles/:id/near-misses` | anyone signed in | The additions and removals on offer |
 | `POST /roles/:id/near-misses/:offer/approve`, `/decline` | administrator | Makes that change, or stops offering it |
+| `POST /roles/:id/changes` | anyone signed in | Asks for any of `{add_rights, remove_rights, add_people: [{person, until?, company?}], remove_people, name}`, and shows it as the next route does |
+| `GET /changes/:id` | anyone signed in | `{id, role, by, request, effects, saves, fingerprint}`, worked out afresh |
+| `GET /changes` | anyone signed in | The waiting changes, oldest first |
+| `POST /changes/:id/approve` | administrator | Makes it and answers `{role}`, or 409 `stale` if the effects aren't those of the `{fingerprint}` |
+| `DELETE /changes/:id` | administrator, or whoever asked | Drops it |
 | `GET /accounts`, `POST /accounts`, `DELETE /accounts/:id` | administrator | Lists accounts, and adds `{name, password, rank}` or removes one, of a lower rank. The ranks are `lead`, `administrator` and `owner` |
 | `POST /login`, `/logout`, `/password` | | Take `{name, password}`, nothing, and `{old_password, password}` |
 
-A list that has a `next` is paged by `?from=NEXT&limit=N`. An error is `{error, message}`, with a
-`field` if one is at fault. A write can be retried safely with an `idempotency-key` header.
+A change's `effects` has `{person, is_new, gains, loses}` for each person whose `effective` list would
+differ, in order of name. `saves` is how far the total of assignments would fall, and may be zero or
+negative. `request` is as it was sent, less any empty lists and nulls. NOTES.md says what a change does,
+and when it's refused.
 
-There's room for 10,000 people and 100,000 rights between them, and a load or an approval that needs
-more is refused. At that size, working out the proposals took 0.2 s for people in teams, and 1 to 10 s
+A list that has a `next` is paged by `?from=NEXT&limit=N`. An error is `{error, message}`, with a
+`field` if one is at fault. A write can be retried safely with an `idempotency-key` header. If its reply
+was over 1 MiB, as a large change's is, the retry gets 409 `already_done`.
+
+There's room for 10,000 people and 100,000 rights between them, and a load, a change or an approval that
+needs more is refused. At that size, working out the proposals took 0.2 s for people in teams, and 1 to 10 s
 for random grants. It's slowest when a few people have thousands of rights each. The longest seen was
 25 s, for two people whose 100,000 grants end on 200 different days. Each rejection adds a little for
 good: 5 ms for a bundle of 20,000 rights. A request fails after 30 s, or 20 s of CPU on a busy server.
+
+Replacing all ten rights of a role with 10,000 members took 0.1 s to ask for and 0.3 s to approve. With
+the longest names it took 0.9 s and 1.5 s, and the server used 670 MB. Other writes wait meanwhile.
 
 ## What's checked, and how
 
 **Proved for every route.** All but the first are also checked at each change.
 - Every route requires signing in, apart from `/login` and the health check.
-- Only an administrator changes what people hold.
-- A new role reduces the total number of assignments, counting its own definition.
+- Only an administrator changes what people hold, or adopts, changes or dissolves a role.
+- A new role reduces the total number of assignments, counting its own definition. That leaves out one
+  that takes another's place as a waiting change goes, which is how a changed role gets its new id.
 - A rejection, or an entry in someone's history, is never edited or removed.
 
 **Proved of the functions that the routes call**
@@ -91,6 +112,12 @@ good: 5 ms for a bundle of 20,000 rights. A request fails after 30 s, or 20 s of
   which is 128 bits of SHA-256.
 - An offered addition has only rights of the role that the person lacks, and outlasts none of the
   role's rights that they have. An offered removal has no right that's in one of their roles.
+- Approving a change to a role gives and takes just the effects that were shown with its fingerprint,
+  end dates included, and leaves everyone else's rights as they were. That relies on different effects
+  never having the same fingerprint, which is also 128 bits of SHA-256.
+- Asking for a change alters nothing but the list of waiting changes.
+- As a change is worked out, nobody loses what a grant or another role gives them, or gains a right
+  that the role won't have.
 
 The proofs assume that the server library and its tables work as documented. That a handler passes its
 request to these functions and sends back their answer is only tested, as are reading and writing JSON,
@@ -98,7 +125,7 @@ and working out today's date and a bundle's id.
 
 **Checked on every change,** which saves nothing if it fails
 - Each person's new history entries list just the rights that they gained or lost, with their end dates.
-- People are members only of adopted roles.
+- People are members only of adopted roles, and changes wait only for those.
 - Nothing is added beyond the room for people and rights.
 
 **Only tested**
@@ -109,10 +136,14 @@ and working out today's date and a bundle's id.
 - That named proposals come first, in the order that they were named, and keep their people.
 - Naming, splitting, which near misses are offered, and that one can be approved until it has changed
   or been declined.
+- That a change does what it asked for: who is in the role afterward and until when, which grants are
+  replaced, and what that saves. Tests compare those with a plain model, in drawn histories.
+- Which changes are refused, that one can be approved while its effects stay the same, that waiting
+  changes follow their role, and who may drop one.
 - Which names are refused, and that whoever is loaded can be looked up, lose a right and be removed.
 - That requests fit their time and memory at full size. slow/shapes.stet times more shapes of grants,
   and is run by hand.
 - Passwords and sessions, which other routes a team lead may call, and that a guest learns nothing of
   who holds what, even from a refusal.
-- That acknowledged changes to people, roles and decisions survive crashes and disk faults, that none
-  is left half done, and that racing decisions don't mix.
+- That acknowledged changes to people, roles, decisions and waiting requests survive crashes and disk
+  faults, that none is left half done, and that racing decisions or approvals don't mix.
