@@ -1,11 +1,11 @@
 # Notes
 
 ## Open questions
-- **Should each account have its own share of the 200 waiting changes?** It doesn't. One lead can fill
-  the list, and nobody can then ask until some are approved or dropped.
-- **Should roles count toward the quota?** They don't, since it counts each person's rights once. So
-  approved changes can put people in any number of roles that overlap, or grow a role with no members,
-  and each makes the stored data larger.
+- **Should changes that alter each other's effects be approved together?** They aren't. Each is shown
+  alone, so making them in order could break rule 8. Adding `ci` to a role and adding gus to it would
+  give gus `ci`, which neither showed. The list gets 409 `stale`, and they have to be approved apart.
+  That also stops a move between two roles that share a right, since the removal shows that right as
+  lost. Allowing it would take a way to show a list's effects as a whole, with one fingerprint.
 
 ## Rules that must always hold
 1. Adopting or dissolving a role, changed or not, never changes what anyone can do, or until when.
@@ -21,6 +21,8 @@
 8. An approved change gives and takes exactly what was shown with its fingerprint, end dates included,
    and nothing else.
 9. Until an administrator approves it, a change alters no role and nobody's rights.
+10. The changes in one request are all made or none is, even if the server crashes.
+11. A request that's refused leaves every role, person, history and waiting change as it was.
 
 ## Other rules
 - For rule 7, a dated grant and one with no end don't end together. A membership can't replace the
@@ -87,6 +89,10 @@
 - A change of a role's rights or name makes the approver the `by` of its decision.
 - Dissolving a role drops its waiting changes. Removing the asker's account doesn't, and a new account
   of the same name isn't the asker.
+- Accounts have no share of the 200 waiting changes. One lead can fill the list, and nobody can then
+  ask until some are approved or dropped.
+- Roles don't count toward the quota, which counts each person's rights once. So approved changes can
+  put people in any number of roles that overlap, or grow a role with no members.
 - A fingerprint stands for the effects alone, so it stays good if just `saves` or the role's id moves.
 - These are refused in this order, on asking, showing and approving, and ahead of `stale`. A waiting
   change that's refused stays listed, and works again if the reason goes away.
@@ -99,3 +105,14 @@
   4. 409 `name_taken`, and then `other_company`, as for a proposal's name and a load.
   5. 409 `over_quota`: it adds a right or a person and there wouldn't be room, or it's being asked
      while 200 changes wait, for all roles together.
+
+### Approving several changes
+- A list has 1 to 50 changes, and no id twice, or it gets 400.
+- Every change is first checked as if it were approved alone, as the request arrives. The first that
+  couldn't be gets the refusal that it would get alone, even if those before it would make it possible.
+- They're then made in the list's order, each with its own entries in people's history. One that those
+  before it have made impossible gets the usual refusal for that.
+- By rule 8, one that would by then give or take anything more or less than it showed gets 409 `stale`.
+- Someone unknown may be added by several changes in a list, though each showed them as new.
+- A refusal's `field` is `changes[N]`, counting from 0, in place of the one that it would have alone.
+- Each change is answered with the id that its role has once all of them are made.
