@@ -23,6 +23,7 @@ pub fn add_routes(edit router: http.Router<Text>) {
     group.write("POST /roles/:id/changes", add)
     group.read("GET /changes/:id", show)
     group.write("POST /changes/:id/approve", approve)
+    group.write("POST /changes/approve", approve_several)
   })
 }
 
@@ -147,6 +148,17 @@ fn add(caller: SignedIn<Text>, request: Request, id: Str, wanted: ChangeRequest)
   })
 }
 
+// What a waiting change would do. Fails unless its effects are those that were `shown`.
+fn confirm(state: State, id: Str, shown: Str, today: End) -> Outcome {
+  change = error.found(state.changes.get(id))
+  outcome = work_out(state, find_role(state, change.role), change.request, today)
+  if fingerprint_of(effects_of(outcome)) != shown {
+    fail error.conflict("its effects aren't those that were shown, so look again", code: "stale")
+  }
+
+  outcome
+}
+
 // Makes a waiting change, if its effects are still those that were `shown`. Returns the role's id.
 fn make_change(edit state: State, edit tx: Tx, id: Str, shown: Str) -> Text {
   claim if succeeds {
@@ -155,17 +167,13 @@ fn make_change(edit state: State, edit tx: Tx, id: Str, shown: Str) -> Text {
     }
   }
 
-  change = error.found(state.changes.get(id))
-  was = find_role(state, change.role)
-  if was.bundle.id() != change.role { panic("a decision is stored under its bundle's id") }
-  outcome = work_out(state, was, change.request, day_of(tx.now))
-  effects = effects_of(outcome)
-  if fingerprint_of(effects) != shown {
-    fail error.conflict("its effects aren't those that were shown, so look again", code: "stale")
-  }
-
+  outcome = confirm(state, id, shown, day_of(tx.now))
+  spec effects = effects_of(outcome)
+  old_id = role_of(state, id)
+  was = find_role(state, old_id)
+  if was.bundle.id() != old_id { panic("a decision is stored under its bundle's id") }
   state.changes.remove(id)
-  if outcome.role != was { replace_role(edit state, tx, change.role, outcome.role) }
+  if outcome.role != was { replace_role(edit state, tx, old_id, outcome.role) }
   update_people(edit state, edit tx, outcome.people)
   prove every effect in effects { effect.is_made(old state, state) } by {
     storing_makes_effect(effect, outcome.people[effect.person], old state, state)
@@ -173,6 +181,10 @@ fn make_change(edit state: State, edit tx: Tx, id: Str, shown: Str) -> Text {
 
   prove fingerprint_of(effects) == shown and are_made(effects, old state, state)
   outcome.role.bundle.id()
+}
+
+fn role_of(state: State, id: Str) -> Text {
+  state.changes.read(id, change => copy change.role) else panic("the change is waiting")
 }
 
 fn replace_role(edit state: State, tx: Tx, old_id: Str, role: Role) {
@@ -212,6 +224,57 @@ data Approved is Json { role: Text }
 fn approve(caller: Staff<Text>, request: Request, id: Str, approval: Approval) -> Response {
   database.write(request, caller, (state, tx) => {
     http.json_of(200, Approved { role: make_change(edit state, edit tx, id, approval.fingerprint) })
+  })
+}
+
+const max_approved = 50
+
+data ShownChange { id: Text, fingerprint: Text }
+
+type ShownChanges = List<ShownChange>
+  where 1 <= it.size <= max_approved and Set.of(it.map(change => copy change.id)).size == it.size,
+    "must be 1 to 50 changes, with no id twice"
+
+data Approvals is Json { changes: ShownChanges }
+data MadeChange { id: Text, role: Text }
+data AllApproved is Json { approved: List<MadeChange> }
+
+// Each change is confirmed twice: as if it were alone, and again as it's made, since those before
+// it may have altered what it would give and take.
+fn make_changes(edit state: State, edit tx: Tx, changes: [ShownChange]) -> List<MadeChange> {
+  for at, change in changes {
+    _ = confirm(state, change.id, change.fingerprint, day_of(tx.now)) catch e {
+      fail error.with_field(e, "changes[{at}]")
+    }
+  }
+
+  var made = List<MadeChange>()
+  for at, change in changes {
+    old_id = role_of(state, change.id)
+    new_id = make_change(edit state, edit tx, change.id, change.fingerprint) catch e {
+      fail error.with_field(if e.code == "stale" { altered() } else { e }, "changes[{at}]")
+    }
+
+    for edit earlier in made {
+      if earlier.role == old_id { earlier.role = new_id }
+    }
+
+    made.push(MadeChange { id: change.id, role: new_id })
+  }
+
+  made
+}
+
+// Looking again wouldn't help, since the change would be shown just as it was.
+fn altered() -> error.Error {
+  error.conflict("those before it would alter its effects, so approve it apart", code: "stale")
+}
+
+fn approve_several(caller: Staff<Text>, request: Request, approvals: Approvals) -> Response {
+  database.write(request, caller, (state, tx) => {
+    http.json_of(200, AllApproved {
+      approved: make_changes(edit state, edit tx, approvals.changes),
+    })
   })
 }
 

@@ -5,10 +5,12 @@ import server/request_search
 import server/scenarios { Reply, TestClient, anonymous, kill, start, wait }
 import server/two_worlds
 import ./model
+import ./rights { Bundle }
 import ./samples { right }
 import ./scenes {
-  adopt, approve_shown, ask, change, first_offer, role, rights_of, add_account, load, log_in,
-  new_user, owner_settings, proposal, proposed, reject, reject_first, set_name, split, totals,
+  adopt, approve_all, approve_shown, ask, change, first_offer, role, rights_of, add_account, load,
+  log_in, new_user, owner_settings, proposal, proposed, reject, reject_first, set_name, split,
+  totals,
 }
 
 with scenarios
@@ -667,7 +669,9 @@ fn set_up_roles(admin: TestClient, name: Str) {
     json.object().put("name", part[0]).put("rights", part.map(each => right(each))).finish()
   })
 
-  whole_id = admin.get("/proposals").text_at("proposals.0.id")
+  // Another customer's proposal may be listed first, if someone has named it.
+  whole_id = Bundle.of(repositories.map(each => right(each))).id()
+  expect admin.get("/proposals").contains(whole_id)
   split_up = admin.post("/proposals/{whole_id}/split", "\{\"parts\":[{parts.join(",")}]}")
   (kept, dissolved) = (split_up.text_at("parts.0.id"), split_up.text_at("parts.1.id"))
   for id in [kept, dissolved] {
@@ -692,6 +696,8 @@ fn set_up_roles(admin: TestClient, name: Str) {
     List.filled_by(3, _ => admin.post("/roles/{kept}/changes", "\{\"add_people\":[{newcomer}]}"))
   expect admin.delete(change(asked[0])).status() == 204
   expect approve_shown(admin, asked[1]).status() == 200
+  renaming = admin.post("/roles/{kept}/changes", json.object().put("name", name).finish())
+  expect approve_all(admin, [renaming]).status() == 200
 }
 
 // Everyone works on the same data, so what's left to test is guests, ranks and those who have left.
@@ -705,7 +711,7 @@ fn set_up_customer(name: Str) -> Customer {
     refused: [
       (
         lead,
-        "POST DELETE /grants /people/* /roles/* /accounts/* /proposals/:id/adopt /changes/:id/approve except /roles/:id/changes",
+        "POST DELETE /grants /people/* /roles/* /accounts/* /proposals/:id/adopt /changes/:id/approve /changes/approve except /roles/:id/changes",
       ),
     ],
     leavers: [(log_in("{name}-spare"), olga.new_request("DELETE", "/accounts/{spare_id}", ""))],

@@ -121,6 +121,20 @@ pub fn approve_shown(client: TestClient, shown: Reply) -> Reply {
   client.post("{change(shown)}/approve", body)
 }
 
+// Approves several changes at once, each with the fingerprint that it was shown with.
+pub fn approve_all(client: TestClient, shown: [Reply]) -> Reply {
+  approve_listed(client, shown.map(each => (each.text_at("id"), each.text_at("fingerprint"))))
+}
+
+// The same, given each change's id and fingerprint.
+pub fn approve_listed(client: TestClient, changes: [(Text, Text)]) -> Reply {
+  listed = changes.map(((id, fingerprint)) => {
+    json.object().put("id", id).put("fingerprint", fingerprint).finish()
+  })
+
+  client.post("/changes/approve", "\{\"changes\":[{listed.join(",")}]}")
+}
+
 data Waiting { id: Text }
 data Changes is Json { changes: List<Waiting> }
 
