@@ -62,7 +62,8 @@ proof fn storing_makes_effect(effect: Effect, impact: Impact, before: State, aft
   claim effect.is_made(before, after)
 }
 
-fn effects_of(outcome: Outcome) -> List<Effect> {
+// `newcomers` still count as new, though an earlier change in the same request has created them.
+fn effects_of(outcome: Outcome, newcomers: Set<Text> = Set()) -> List<Effect> {
   claim every effect in result {
     outcome.people.get(effect.person) is some(impact) and effect.is_of(impact)
   }
@@ -76,7 +77,7 @@ fn effects_of(outcome: Outcome) -> List<Effect> {
     if impact.gains.is_empty() and impact.loses.is_empty() { return none }
     some(Effect {
       person,
-      is_new: impact.is_new,
+      is_new: impact.is_new or newcomers.has(person),
       gains: term_views(impact.gains),
       loses: term_views(impact.loses),
     })
@@ -149,10 +150,10 @@ fn add(caller: SignedIn<Text>, request: Request, id: Str, wanted: ChangeRequest)
 }
 
 // What a waiting change would do. Fails unless its effects are those that were `shown`.
-fn confirm(state: State, id: Str, shown: Str, today: End) -> Outcome {
+fn confirm(state: State, id: Str, shown: Str, today: End, newcomers: Set<Text> = Set()) -> Outcome {
   change = error.found(state.changes.get(id))
   outcome = work_out(state, find_role(state, change.role), change.request, today)
-  if fingerprint_of(effects_of(outcome)) != shown {
+  if fingerprint_of(effects_of(outcome, newcomers)) != shown {
     fail error.conflict("its effects aren't those that were shown, so look again", code: "stale")
   }
 
@@ -160,15 +161,21 @@ fn confirm(state: State, id: Str, shown: Str, today: End) -> Outcome {
 }
 
 // Makes a waiting change, if its effects are still those that were `shown`. Returns the role's id.
-fn make_change(edit state: State, edit tx: Tx, id: Str, shown: Str) -> Text {
+fn make_change(
+  edit state: State,
+  edit tx: Tx,
+  id: Str,
+  shown: Str,
+  newcomers: Set<Text> = Set(),
+) -> Text {
   claim if succeeds {
     any effects: List<Effect> {
       fingerprint_of(effects) == shown and are_made(effects, old state, state)
     }
   }
 
-  outcome = confirm(state, id, shown, day_of(tx.now))
-  spec effects = effects_of(outcome)
+  outcome = confirm(state, id, shown, day_of(tx.now), newcomers)
+  spec effects = effects_of(outcome, newcomers)
   old_id = role_of(state, id)
   was = find_role(state, old_id)
   if was.bundle.id() != old_id { panic("a decision is stored under its bundle's id") }
@@ -242,16 +249,21 @@ data AllApproved is Json { approved: List<MadeChange> }
 // Each change is confirmed twice: as if it were alone, and again as it's made, since those before
 // it may have altered what it would give and take.
 fn make_changes(edit state: State, edit tx: Tx, changes: [ShownChange]) -> List<MadeChange> {
+  var newcomers = Set<Text>()
   for at, change in changes {
-    _ = confirm(state, change.id, change.fingerprint, day_of(tx.now)) catch e {
+    outcome = confirm(state, change.id, change.fingerprint, day_of(tx.now)) catch e {
       fail error.with_field(e, "changes[{at}]")
+    }
+
+    for name, impact in outcome.people {
+      if impact.is_new { newcomers.add(name) }
     }
   }
 
   var made = List<MadeChange>()
   for at, change in changes {
     old_id = role_of(state, change.id)
-    new_id = make_change(edit state, edit tx, change.id, change.fingerprint) catch e {
+    new_id = make_change(edit state, edit tx, change.id, change.fingerprint, newcomers) catch e {
       fail error.with_field(if e.code == "stale" { altered() } else { e }, "changes[{at}]")
     }
 

@@ -508,3 +508,17 @@ test "changes aren't approved together if one would then give or take other than
       == "409 stale changes[1]"
   })
 }
+
+test "one list can put someone unknown in two roles, but not once they're known" {
+  with_web_and_ops((ada, lee) => {
+    asked = [ask(lee, "adw", ">gus@Acme"), ask(lee, "io", ">gus@Acme")]
+    expect asked.map(each => effects(each)) == [["new gus +a +d +w"], ["new gus +i +o"]]
+    _ = load(ada, "gus", "k")
+    expect refusal_of_all(ada, asked) == "409 stale changes[0]"
+
+    expect ada.delete("/people/gus").status() == 204
+    expect is_approved(approve_all(ada, asked), asked, "adw io")
+    expect lee.get("/people/gus").int_at("effective.size") == 5
+    expect history_of(lee, "gus")[2..] == ["role_gave by ada", "role_gave by ada"]
+  })
+}
