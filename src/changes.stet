@@ -16,6 +16,9 @@ import ./views { Paging, TermView, shows, term_views }
 // names.
 const large_effects = http.Options { cpu: 20s, memory: 1 << 30, max_body: 4 << 20 }
 
+// Each change in a list may rewrite every member of its role, and is worked out twice.
+const long_lists = http.Options { ..large_effects, cpu: 60s, time_limit: 90s }
+
 pub fn add_routes(edit router: http.Router<Text>) {
   router.read("GET /changes", list)
   router.write("DELETE /changes/:id", remove)
@@ -23,8 +26,9 @@ pub fn add_routes(edit router: http.Router<Text>) {
     group.write("POST /roles/:id/changes", add)
     group.read("GET /changes/:id", show)
     group.write("POST /changes/:id/approve", approve)
-    group.write("POST /changes/approve", approve_several)
   })
+
+  router.with(long_lists, group => group.write("POST /changes/approve", approve_several))
 }
 
 const max_waiting = 200

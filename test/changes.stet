@@ -5,29 +5,29 @@ import ./server {
   Grant, Plan, adopt_first, load, log_in, promptly, send, send_grants, start, stop, with_json,
 }
 
-data Right is Json { repository: Text, permission: Text = "write" }
-data Member { person: Text, until: Text? = none, company: Text = "Acme" }
+pub data Right is Json { repository: Text, permission: Text = "write" }
+pub data Member { person: Text, until: Text? = none, company: Text = "Acme" }
 
-data Change is Json {
+pub data Change is Json {
   add_rights: List<Right> = [],
   remove_rights: List<Right> = [],
   add_people: List<Member> = [],
   remove_people: List<Text> = [],
 }
 
-data Effect { person: Text }
-data Shown is Json { id: Text, effects: List<Effect>, saves: Int, fingerprint: Text }
+pub data Effect { person: Text }
+pub data Shown is Json { id: Text, effects: List<Effect>, saves: Int, fingerprint: Text }
 data Waiting { role: Text }
 data Changes is Json { changes: List<Waiting>, next: Text? }
-data Approved is Json { role: Text }
-data Refusal is Json { error: Text }
+pub data Approved is Json { role: Text }
+data Refusal is Json { error: Text, field: Text = "" }
 
 // Sends a request whose reply may be far larger than the client usually takes.
 fn fetch(api: web.Client, method: Str, path: Url, body: Str = "") -> web.Response {
   promptly(() => api.request(path, web.Request { ..with_json(method, body), max_body: 1 << 30 }))
 }
 
-fn ask(api: web.Client, role: Str, change: Change) -> Shown {
+pub fn ask(api: web.Client, role: Str, change: Change) -> Shown {
   json.decode<Shown>(fetch(api, "POST", "/roles/{role}/changes", json.encode(change)).body)
 }
 
@@ -38,9 +38,10 @@ fn approve(api: web.Client, shown: Shown) -> Text {
   promptly(() => api.post_json<Approved>("/changes/{shown.id}/approve", approval(shown))).role
 }
 
-fn expect_no_room(api: web.Client, method: Str, path: Url, body: Str = "") {
+pub fn expect_no_room(api: web.Client, method: Str, path: Url, body: Str = "", field: Str = "") {
   reply = promptly(() => api.send(path, with_json(method, body)))
-  if reply is not :response(refusal) or json.decode<Refusal>(refusal.body).error != "over_quota" {
+  if reply is not :response(refusal)
+      or json.decode<Refusal>(refusal.body) != Refusal { error: "over_quota", field } {
     panic("there's no quota")
   }
 }
@@ -49,7 +50,7 @@ fn refuse(api: web.Client, role: Str, change: Change) {
   expect_no_room(api, "POST", "/roles/{role}/changes", json.encode(change))
 }
 
-fn new_rights(name: Str, count: Size) -> List<Right> {
+pub fn new_rights(name: Str, count: Size) -> List<Right> {
   List.filled_by(count, at => Right { repository: "{name}-{at}" })
 }
 
@@ -94,10 +95,21 @@ fn last_right() {
 }
 
 // JSON writes each of these letters as two.
-fn long_name(number: Int) -> Text { "{number}".pad_start(200, '"') }
+pub fn long_name(number: Int) -> Text { "{number}".pad_start(200, '"') }
 
-fn long_right(number: Int) -> Right {
+pub fn long_right(number: Int) -> Right {
   Right { repository: long_name(number), permission: long_name(0) }
+}
+
+// Fills the quota with one role that has the longest names, and returns its id.
+pub fn adopt_longest(api: web.Client, people: Size) -> Text {
+  send_grants(api, List.filled_by(100_000, at => Grant {
+    person: long_name(at % people),
+    repository: long_name(at / people),
+    permission: long_name(0),
+  }))
+
+  adopt_first(api).id
 }
 
 // Every right that the quota allows is taken and given, with the longest names.
@@ -105,13 +117,7 @@ fn everything_changes(people: Size) {
   server = start("long-{people}")
   api = log_in()
   size = Size(100_000 / people)
-  send_grants(api, List.filled_by(100_000, at => Grant {
-    person: long_name(at % people),
-    repository: long_name(at / people),
-    permission: long_name(0),
-  }))
-
-  first = adopt_first(api).id
+  first = adopt_longest(api, people)
   swapped = Size(min(size, 240))
   change = Change {
     add_rights: List.filled_by(swapped, at => long_right(size + at)),
