@@ -500,6 +500,12 @@ test "the server agrees with that table while roles are changed" {
   with_server(() => model.run(actions))
 }
 
+test "the server agrees with that table while changes are approved in lists" {
+  set_time_limit(5m)
+  actions = model.script_of_lists(each(0..8))
+  with_server(() => model.run(actions))
+}
+
 // With `only: []` there are no faults, and just the order of the server's tasks changes. Each of
 // these routes finds its proposal before its change begins.
 test "when an adoption, a rejection and a split race, just one of them happens" {

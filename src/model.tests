@@ -7,7 +7,7 @@ import random
 import time
 import server/scenarios { Reply, TestClient, kill, start, wait }
 import ./samples { bundle, change_of }
-import ./scenes { load, log_in, refusal }
+import ./scenes { approve_listed, load, log_in, refusal }
 
 const people = ["ann", "bo", "cy", "di", "ed"]
 const repositories = ["a", "b", "c", "d", "e", "f"]
@@ -38,6 +38,7 @@ pub type Action =
   | decline(Pick)
   | ask(Pick, Subset, Subset, Subset, Until)
   | approve_change(Pick)
+  | approve_list(Pick, Pick, Pick)
   | drop_change(Pick)
   | let_days_pass
   | crash
@@ -60,6 +61,7 @@ data Effect { person: Text, is_new: Bool, gains: List<Held>, loses: List<Held> }
 data Shown is Json { id: Text, effects: List<Effect>, saves: Int, fingerprint: Text }
 data Listed { id: Text, role: Text }
 data Changes is Json { changes: List<Listed> }
+data Answer is Json { approved: List<Listed> }
 
 // A request to change the role with that id. Rights are named by their repositories.
 data Wish {
@@ -254,6 +256,11 @@ fn Model.act(edit self, action: Action) {
       (wish, shown) = pick(@waiting, at) else return
       @approve_change(wish, shown)
     }
+    :approve_list(first, second, third) => {
+      var list = [first, second, third].filter_map(at => pick(@waiting.reversed(), at)?.1)
+      list = Map.of(list, shown => (copy shown.id, shown)).values()
+      @approve_list(@mend_list(list))
+    }
     :drop_change(at) => {
       (_, dropped) = pick(@waiting, at) else return
       expect @client.delete("/changes/{dropped.id}").status() == 204
@@ -384,15 +391,106 @@ fn Model.approve_change(edit self, wish: Wish, first: Shown) {
     }
   }
 
+  @apply(shown, id)
+  @waiting.retain(((_, each)) => each.id != first.id)
+}
+
+fn Model.wish_of(self, shown: Shown) -> Wish {
+  @waiting.first_where(((_, each)) => each.id == shown.id)?.0 else panic("it's waiting")
+}
+
+// Gives and takes just what was shown, and moves the role's changes to its new id.
+fn Model.apply(edit self, shown: Shown, new_id: Str) {
   for effect in shown.effects {
-    for held in effect.loses { @ends.swap_remove((effect.person, held.repository)) }
-    for held in effect.gains { @ends[(effect.person, held.repository)] = held.end() }
+    for held in effect.loses {
+      expect @ends.swap_remove((effect.person, held.repository)) == held.end()
+    }
+
+    for held in effect.gains {
+      expect @ends.put((effect.person, held.repository), held.end()) is none
+    }
   }
 
-  @waiting.retain(((_, each)) => each.id != first.id)
+  old_id = @wish_of(shown).role
   for edit entry in @waiting {
-    if entry.0.role == wish.role { entry.0.role = id }
+    if entry.0.role == old_id { entry.0.role = new_id }
   }
+}
+
+fn Model.send_list(self, list: [Shown]) -> Reply {
+  approve_listed(@client, list.map(shown => (copy shown.id, copy shown.fingerprint)))
+}
+
+fn is_refused_at(reply: Reply, at: Int, code: Str) -> Bool {
+  refusal(reply) == "409 {code}" and reply.text_at("field") == "changes[{at}]"
+}
+
+// Each change that couldn't be approved alone has to refuse the list in its turn. It's then shown
+// again if it's stale, and otherwise left out.
+fn Model.mend_list(self, take list: List<Shown>) -> List<Shown> {
+  var at = 0
+  while at < list.size {
+    forecast = @forecast(@wish_of(list[at])) catch Refused(refused) {
+      expect is_refused_at(@send_list(list), at, refused.code)
+      _ = list.remove(at)
+      continue
+    }
+
+    if forecast.effects != list[at].effects {
+      expect is_refused_at(@send_list(list), at, "stale")
+      list[at] = json.decode<Shown>(@client.get("/changes/{list[at].id}").body)
+    }
+
+    at += 1
+  }
+
+  list
+}
+
+// Every change in the list could be approved alone.
+fn Model.approve_list(edit self, list: [Shown]) {
+  var roles = Map.of(@roles(), role => (copy role.id, role.repositories().keys()))
+  reply = @send_list(list)
+  expect (reply.status() == 400) == list.is_empty()
+  if list.is_empty() { return }
+  if reply.status() != 200 { return @explain_refusal(list, reply) }
+
+  for shown in list {
+    wish = @wish_of(shown)
+    rights = roles[wish.role].filter(each => not wish.remove_rights.has(each)) + wish.add_rights
+    id = bundle(rights.join("")).id()
+    roles[id] = rights
+    @apply(shown, id)
+  }
+
+  expect json.decode<Answer>(reply.body).approved
+    == list.map(shown => Listed { id: shown.id, role: @wish_of(shown).role })
+  @waiting.retain(((_, each)) => not list.any(shown => shown.id == each.id))
+}
+
+// Approves a refused list's changes one by one, which has to go wrong just where the refusal said.
+fn Model.explain_refusal(edit self, list: [Shown], reply: Reply) {
+  @compare()
+  for at, shown in list {
+    wish = @wish_of(shown)
+    forecast = @forecast(wish) catch Refused(refused) {
+      expect is_refused_at(reply, at, refused.code)
+      return
+    }
+
+    if gains_and_losses(forecast.effects) != gains_and_losses(shown.effects) {
+      expect is_refused_at(reply, at, "stale")
+      return
+    }
+
+    @approve_change(wish, shown)
+  }
+
+  panic("a list was refused, though each change could be made as it was shown")
+}
+
+fn gains_and_losses(effects: [Effect]) -> List<Effect> {
+  effects.map(effect => Effect { ..effect, is_new: false })
 }
 
 fn Model.compare(self) {
@@ -528,6 +626,22 @@ pub fn script_of_changes(seed: Int) -> List<Action> {
 
     if rng.chance(0.5) { actions.push(:approve_change(at)) }
     if rng.chance(0.1) { actions.push(:drop_change(at)) }
+  }
+
+  actions
+}
+
+// The same, with several changes asked for at a time, and approved in lists.
+pub fn script_of_lists(seed: Int) -> List<Action> {
+  var rng = random.new(u64(seed)), actions: List<Action> = [:adopt(0), :adopt(1)]
+  for action in long_script(seed + 200)[..20] {
+    actions.push(action)
+    for _ in 0..3 {
+      (what, joining, leaving) = (few(edit rng, 1), few(edit rng, 1), few(edit rng, 1))
+      actions.push(:ask(Pick(rng.below(6)), what, joining, leaving, Until.all[rng.between(1, 3)]))
+    }
+
+    actions.push(:approve_list(Pick(rng.below(4)), Pick(rng.below(4)), Pick(rng.below(4))))
   }
 
   actions
