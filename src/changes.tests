@@ -522,3 +522,52 @@ test "one list can put someone unknown in two roles, but not once they're known"
     expect history_of(lee, "gus")[2..] == ["role_gave by ada", "role_gave by ada"]
   })
 }
+
+// Something of each row that moving Bo and renaming a role would change.
+fn outline(client: TestClient) -> List<Text> {
+  rights_of(client, "ann bo di")
+    + history_of(client, "bo")
+    + waiting(client)
+    + [client.get("/roles").body]
+}
+
+// This runs many times, with a crash, a power loss, a full disk or a failed sync at each write.
+test "whatever fails, a list is made whole or not at all, and is kept if it was acknowledged" {
+  with_web_and_ops((ada, lee) => {
+    asked = [ask(lee, "adw", "<bo"), ask(lee, "io", ">bo"), ask(lee, "adw", "=Site")]
+    expect ask(lee, "io", "+c").status() == 201
+    (before, keyed) = (outline(lee), ada.with_header("idempotency-key", "key"))
+    reply = simulate(() => approve_all(keyed, asked))
+    seen = outline(lee)
+
+    // Sending it again finishes the job, if it wasn't done.
+    expect is_approved(approve_all(keyed, asked), asked, "adw io adw")
+    expect rights_of(lee, "bo") == rights_of(lee, "di") and history_of(lee, "bo").size == 3
+    expect seen == outline(lee) or (seen == before and reply.end is not :status(200))
+  })
+}
+
+test "when lists that share a change race a drop, at most one is made, and never seen half made" {
+  with_web_and_ops((ada, lee) => {
+    (leaving, joining) = (ask(lee, "adw", "<bo"), ask(lee, "io", ">bo"))
+    renaming = ask(lee, "adw", "=Site")
+    (web, ops) = (rights_of(lee, "ann")[0], rights_of(lee, "di")[0])
+    replies = simulate(only: [], () => tasks.map_index(4, i => match i {
+      0 => approve_all(ada, [leaving, joining])
+      1 => approve_all(ada, [renaming, joining, leaving])
+      2 => lee.delete(change(joining))
+      else => lee.get("/people/bo")
+    }))
+
+    statuses = replies[..3].map(reply => reply.status())
+    expect statuses.sorted() is [200 | 204, 404, 404]
+    expect [web, ops].has(replies[3].json_at("effective"))
+    expect rights_of(lee, "bo")[0] == if statuses.has(200) { ops } else { web }
+    expect (lee.get(role("adw")).text_at("name") == "Site") == (statuses[1] == 200)
+    expect waiting(lee) == match statuses {
+      [200, _, _] => [change(renaming)]
+      [_, 200, _] => []
+      else => [change(leaving), change(renaming)]
+    }
+  })
+}
