@@ -36,40 +36,49 @@ const max_waiting = 200
 data Effect is Json { person: Text, is_new: Bool, gains: List<TermView>, loses: List<TermView> }
 
 // Its person gains and loses just the entries that it lists, which have the true end dates.
-spec fn Effect.is_made(self, before: State, after: State) -> Bool {
-  @is_new == (before.people.row(@person) is none) and every right: Right, day: Int {
-    (had, has) = (before.allows(@person, right, day), after.allows(@person, right, day))
-    has
-        == (@gains.any(shown => shown.is_of(right) and day <= end_of(shown.until))
-          or (had and not @loses.any(shown => shown.is_of(right))))
-      and @loses.all(shown => not shown.is_of(right) or had == (day <= end_of(shown.until)))
-      and @gains.all(shown => not shown.is_of(right) or has == (day <= end_of(shown.until)))
-  }
+spec fn Effect.is_made(self, before: State, after: State, newcomers: Set<Text>) -> Bool {
+  @is_new == (before.people.row(@person) is none or newcomers.has(@person))
+    and every right: Right, day: Int {
+      (had, has) = (before.allows(@person, right, day), after.allows(@person, right, day))
+      has
+          == (@gains.any(shown => shown.is_of(right) and day <= end_of(shown.until))
+            or (had and not @loses.any(shown => shown.is_of(right))))
+        and @loses.all(shown => not shown.is_of(right) or had == (day <= end_of(shown.until)))
+        and @gains.all(shown => not shown.is_of(right) or has == (day <= end_of(shown.until)))
+    }
 }
 
 // Each effect is made, and everyone else has just the rights that they had.
-spec fn are_made(effects: [Effect], before: State, after: State) -> Bool {
-  (every effect in effects { effect.is_made(before, after) })
+spec fn are_made(effects: [Effect], before: State, after: State, newcomers: Set<Text>) -> Bool {
+  (every effect in effects { effect.is_made(before, after, newcomers) })
     and every name: Text, right: Right, day: Int {
       effects.any(effect => effect.person == name)
         or after.allows(name, right, day) == before.allows(name, right, day)
     }
 }
 
-spec fn Effect.is_of(self, impact: Impact) -> Bool {
-  @is_new == impact.is_new and shows(@gains, impact.gains) and shows(@loses, impact.loses)
+spec fn Effect.is_of(self, impact: Impact, newcomers: Set<Text>) -> Bool {
+  @is_new == (impact.is_new or newcomers.has(@person))
+    and shows(@gains, impact.gains)
+    and shows(@loses, impact.loses)
 }
 
-proof fn storing_makes_effect(effect: Effect, impact: Impact, before: State, after: State) {
-  require effect.is_of(impact), impact.is_exact(before.people.row(effect.person))
+proof fn storing_makes_effect(
+  effect: Effect,
+  impact: Impact,
+  before: State,
+  after: State,
+  newcomers: Set<Text>,
+) {
+  require effect.is_of(impact, newcomers), impact.is_exact(before.people.row(effect.person))
   require after.people.row(effect.person) is some(person) and identical(person, impact.person)
-  claim effect.is_made(before, after)
+  claim effect.is_made(before, after, newcomers)
 }
 
 // `newcomers` still count as new, though an earlier change in the same request has created them.
 fn effects_of(outcome: Outcome, newcomers: Set<Text> = Set()) -> List<Effect> {
   claim every effect in result {
-    outcome.people.get(effect.person) is some(impact) and effect.is_of(impact)
+    outcome.people.get(effect.person) is some(impact) and effect.is_of(impact, newcomers)
   }
 
   claim every name, impact in outcome.people {
@@ -155,6 +164,10 @@ fn add(caller: SignedIn<Text>, request: Request, id: Str, wanted: ChangeRequest)
 
 // What a waiting change would do. Fails unless its effects are those that were `shown`.
 fn confirm(state: State, id: Str, shown: Str, today: End, newcomers: Set<Text> = Set()) -> Outcome {
+  claim if succeeds {
+    every name, impact in result.people { impact.is_exact(state.people.row(name)) }
+  }
+
   change = error.found(state.changes.get(id))
   outcome = work_out(state, find_role(state, change.role), change.request, today)
   if fingerprint_of(effects_of(outcome, newcomers)) != shown {
@@ -162,6 +175,18 @@ fn confirm(state: State, id: Str, shown: Str, today: End, newcomers: Set<Text> =
   }
 
   outcome
+}
+
+// What the store's rules need to know of `count` approvals: that many changes have stopped waiting,
+// there are as many roles as there were, and no rejection was touched.
+spec fn has_settled(count: Int, before: State, after: State) -> Bool {
+  after.changes.size() == before.changes.size() - count
+    and after.decisions.sum_change(before.decisions, decision => decision.roles()) == 0
+    and every id: Text {
+      if before.decisions.row(id)?.status is some(:rejected) {
+        identical(after.decisions.row(id), before.decisions.row(id))
+      }
+    }
 }
 
 // Makes a waiting change, if its effects are still those that were `shown`. Returns the role's id.
@@ -174,9 +199,11 @@ fn make_change(
 ) -> Text {
   claim if succeeds {
     any effects: List<Effect> {
-      fingerprint_of(effects) == shown and are_made(effects, old state, state)
+      fingerprint_of(effects) == shown and are_made(effects, old state, state, newcomers)
     }
   }
+
+  claim if succeeds { has_settled(1, old state, state) }
 
   outcome = confirm(state, id, shown, day_of(tx.now), newcomers)
   spec effects = effects_of(outcome, newcomers)
@@ -186,11 +213,11 @@ fn make_change(
   state.changes.remove(id)
   if outcome.role != was { replace_role(edit state, tx, old_id, outcome.role) }
   update_people(edit state, edit tx, outcome.people)
-  prove every effect in effects { effect.is_made(old state, state) } by {
-    storing_makes_effect(effect, outcome.people[effect.person], old state, state)
+  prove every effect in effects { effect.is_made(old state, state, newcomers) } by {
+    storing_makes_effect(effect, outcome.people[effect.person], old state, state, newcomers)
   }
 
-  prove fingerprint_of(effects) == shown and are_made(effects, old state, state)
+  prove fingerprint_of(effects) == shown and are_made(effects, old state, state, newcomers)
   outcome.role.bundle.id()
 }
 
@@ -201,6 +228,11 @@ fn role_of(state: State, id: Str) -> Text {
 fn replace_role(edit state: State, tx: Tx, old_id: Str, role: Role) {
   claim identical(state.people, (old state).people)
   claim state.changes.size() == (old state).changes.size()
+  claim if succeeds
+      and (old state).decisions.row(old_id)?.status is some(:adopted(_))
+      and (role.bundle.id() == old_id or (old state).decisions.row(role.bundle.id()) is none) {
+    has_settled(0, old state, state)
+  }
 
   state.decisions.remove(old_id)
   state.decide(tx, role.bundle, :adopted(role.name))
@@ -250,9 +282,42 @@ data Approvals is Json { changes: ShownChanges }
 data MadeChange { id: Text, role: Text }
 data AllApproved is Json { approved: List<MadeChange> }
 
+// The effects with that fingerprint show the person gaining the right for that day, or losing it.
+spec fn ShownChange.shows(self, name: Str, right: Right, day: Int, is_gain: Bool) -> Bool {
+  any effects: List<Effect> {
+    fingerprint_of(effects) == @fingerprint and lists(effects, name, right, day, is_gain)
+  }
+}
+
+spec fn lists(effects: [Effect], name: Str, right: Right, day: Int, is_gain: Bool) -> Bool {
+  any effect in effects {
+    effect.person == name
+      and (if is_gain { effect.gains } else { effect.loses }).any(
+        shown => shown.is_of(right) and day <= end_of(shown.until)
+      )
+  }
+}
+
 // Each change is confirmed twice: as if it were alone, and again as it's made, since those before
 // it may have altered what it would give and take.
 fn make_changes(edit state: State, edit tx: Tx, changes: [ShownChange]) -> List<MadeChange> {
+  claim if succeeds {
+    every change in changes {
+      make_change(id: change.id, shown: change.fingerprint) returned _
+    }
+  }
+
+  // However they combine, nobody gains or loses a day of a right that none of them showed.
+  claim if succeeds {
+    every name: Text, right: Right, day: Int {
+      has = state.allows(name, right, day)
+      has == (old state).allows(name, right, day)
+        or any change in changes { change.shows(name, right, day, has) }
+    }
+  }
+
+  claim if succeeds { has_settled(changes.size, old state, state) }
+
   var newcomers = Set<Text>()
   for at, change in changes {
     outcome = confirm(state, change.id, change.fingerprint, day_of(tx.now)) catch e {
@@ -266,6 +331,13 @@ fn make_changes(edit state: State, edit tx: Tx, changes: [ShownChange]) -> List<
 
   var made = List<MadeChange>()
   for at, change in changes {
+    invariant has_settled(at, old state, state)
+    invariant every name: Text, right: Right, day: Int {
+      has = state.allows(name, right, day)
+      has == (old state).allows(name, right, day)
+        or any done in changes[..at] { done.shows(name, right, day, has) }
+    }
+
     old_id = role_of(state, change.id)
     new_id = make_change(edit state, edit tx, change.id, change.fingerprint, newcomers) catch e {
       fail error.with_field(if e.code == "stale" { altered() } else { e }, "changes[{at}]")

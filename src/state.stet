@@ -150,7 +150,7 @@ pub fn Decision.assignments(self) -> Int {
   if @status is :adopted(_) { @bundle.rights.size } else { 0 }
 }
 
-fn Decision.roles(self) -> Int {
+pub fn Decision.roles(self) -> Int {
   if @status is :adopted(_) { 1 } else { 0 }
 }
 

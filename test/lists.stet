@@ -64,8 +64,11 @@ pub fn longest_list(people: Size) {
     remove_rights: List.filled_by(swapped, at => long_right(number * swapped + at)),
   }))
 
-  members = List.filled_by(Size(min(people, 500)), at => Member { person: long_name(at) })
-  for _ in count..200 { _ = ask(api, role, Change { add_people: members }) }
+  renewal = Change {
+    add_people: List.filled_by(Size(min(people, 500)), at => Member { person: long_name(at) }),
+  }
+
+  for _ in count..200 { _ = ask(api, role, renewal) }
   approve_all(api, asked)
   expect_total(api, people + size)
   stop(server)
