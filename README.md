@@ -68,6 +68,7 @@ changes with its rights.
 | `GET /changes/:id` | anyone signed in | `{id, role, by, request, effects, saves, fingerprint}`, worked out afresh |
 | `GET /changes` | anyone signed in | The waiting changes, oldest first |
 | `POST /changes/:id/approve` | administrator | Makes it and answers `{role}`, or 409 `stale` if the effects aren't those of the `{fingerprint}` |
+| `POST /changes/approve` | administrator | Makes 1 to 50 `{changes: [{id, fingerprint}]}` in order, all or none, and answers `{approved: [{id, role}]}` |
 | `DELETE /changes/:id` | administrator, or whoever asked | Drops it |
 | `GET /accounts`, `POST /accounts`, `DELETE /accounts/:id` | administrator | Lists accounts, and adds `{name, password, rank}` or removes one, of a lower rank. The ranks are `lead`, `administrator` and `owner` |
 | `POST /login`, `/logout`, `/password` | | Take `{name, password}`, nothing, and `{old_password, password}` |
@@ -76,6 +77,11 @@ A change's `effects` has `{person, is_new, gains, loses}` for each person whose 
 differ, in order of name. `saves` is how far the total of assignments would fall, and may be zero or
 negative. `request` is as it was sent, less any empty lists and nulls. NOTES.md says what a change does,
 and when it's refused.
+
+Changes can be approved together only if each still gives and takes just what it showed once those
+before it are made. Adding a right and a member to one role doesn't, since neither shows the new member
+gaining the new right. That gets 409 `stale`, so approve one, and then look at the other again. A
+refusal's `field` is `changes[N]`, counting from 0.
 
 A list that has a `next` is paged by `?from=NEXT&limit=N`. An error is `{error, message}`, with a
 `field` if one is at fault. A write can be retried safely with an `idempotency-key` header. If its reply
@@ -89,6 +95,11 @@ good: 5 ms for a bundle of 20,000 rights. A request fails after 30 s, or 20 s of
 
 Replacing all ten rights of a role with 10,000 members took 0.1 s to ask for and 0.3 s to approve. With
 the longest names it took 0.9 s and 1.5 s, and the server used 670 MB. Other writes wait meanwhile.
+
+Approving a new right for each of 50 roles of 200 people took 0.6 s, and 50 changes to one role that
+fills the quota took 1 to 7 s. With the longest names, lists took up to 34 s and 1.1 GB. With 9,500
+people who were each in 50 roles, one took 25 s. So a list may use 60 s of CPU, and other writes wait
+for it too.
 
 ## What's checked, and how
 
@@ -115,6 +126,8 @@ the longest names it took 0.9 s and 1.5 s, and the server used 670 MB. Other wri
 - Approving a change to a role gives and takes just the effects that were shown with its fingerprint,
   end dates included, and leaves everyone else's rights as they were. That relies on different effects
   never having the same fingerprint, which is also 128 bits of SHA-256.
+- A list succeeds only if each of its changes is made in that way. However they combine, nobody gains
+  or loses a day of a right that none of them showed.
 - Asking for a change alters nothing but the list of waiting changes.
 - As a change is worked out, nobody loses what a grant or another role gives them, or gains a right
   that the role won't have.
@@ -140,10 +153,13 @@ and working out today's date and a bundle's id.
   replaced, and what that saves. Tests compare those with a plain model, in drawn histories.
 - Which changes are refused, that one can be approved while its effects stay the same, that waiting
   changes follow their role, and who may drop one.
+- Which lists of changes are refused and at which place, that a refusal alters nothing, the order in
+  which a list is made, and the roles' ids in its answer.
 - Which names are refused, and that whoever is loaded can be looked up, lose a right and be removed.
-- That requests fit their time and memory at full size. slow/shapes.stet times more shapes of grants,
-  and is run by hand.
+- That requests fit their time and memory at full size. slow/ has more shapes of grants and the slowest
+  lists of changes, which are run by hand.
 - Passwords and sessions, which other routes a team lead may call, and that a guest learns nothing of
   who holds what, even from a refusal.
 - That acknowledged changes to people, roles, decisions and waiting requests survive crashes and disk
-  faults, that none is left half done, and that racing decisions or approvals don't mix.
+  faults, that none is left half done, even a list, and that racing decisions or approvals don't
+  mix.
