@@ -106,35 +106,37 @@ for it too.
 **Proved for every route.** All but the first are also checked at each change.
 - Every route requires signing in, apart from `/login` and the health check.
 - Only an administrator changes what people hold, or adopts, changes or dissolves a role.
-- A new role reduces the total number of assignments, counting its own definition. That leaves out one
-  that takes another's place as a waiting change goes, which is how a changed role gets its new id.
+- Adopting a new role reduces the total number of assignments, counting the role's own rights. An
+  approved change to a role needn't.
 - A rejection, or an entry in someone's history, is never edited or removed.
 
 **Proved of the functions that the routes call**
 - Adopting or dissolving a role leaves every person with the same rights on every day.
 - No bundle whose rejection is in the store is listed or shown as a proposal.
-- Each proposal saves something. If it's adopted alone, on the same day and with nothing changed, all
-  its members join and the total falls by at least what it said. Once it's named, it can then be
-  refused only for a name that's taken. An adoption reports just how far the total fell.
+- Each proposal saves something. Once it's named, it can be adopted that day unless something has
+  changed or its name is taken, and the total then falls by at least what it said.
+- An adoption reports just how far the total fell.
 - A load gives just its grants to just its people. Revoking takes just that right from just that
   person, and works whenever they have it. Removing someone touches nobody else.
 - Approving a near miss gives or takes just the rights that were shown under its id, with the end dates
-  shown for an addition, and touches nobody else. That relies on two changes never having the same id,
-  which is 128 bits of SHA-256.
+  shown for an addition, and touches nobody else.
 - An offered addition has only rights of the role that the person lacks, and outlasts none of the
   role's rights that they have. An offered removal has no right that's in one of their roles.
 - Approving a change to a role gives and takes just the effects that were shown with its fingerprint,
-  end dates included, and leaves everyone else's rights as they were. That relies on different effects
-  never having the same fingerprint, which is also 128 bits of SHA-256.
-- A list succeeds only if each of its changes is made in that way. However they combine, nobody gains
-  or loses a day of a right that none of them showed.
+  end dates included, and leaves everyone else's rights as they were.
+- So does each change in a list that's approved. However they combine, nobody gains or loses a day of a
+  right that none of them showed.
 - Asking for a change alters nothing but the list of waiting changes.
-- As a change is worked out, nobody loses what a grant or another role gives them, or gains a right
-  that the role won't have.
+- A change to a role gives nobody a right that the role won't have, and takes none that another role
+  or a direct grant still gives. A grant that the role replaced earlier is gone, and protects nothing.
 
-The proofs assume that the server library and its tables work as documented. That a handler passes its
-request to these functions and sends back their answer is only tested, as are reading and writing JSON,
-and working out today's date and a bundle's id.
+**What the proofs leave out**
+- A request that they say will work can still fail: for time, size or memory, on a disk fault, or by a
+  check below. REVIEWS.md has cases within the quota where adopting and dissolving fail.
+- They assume that the server library and its tables work as documented, and that different near
+  misses or effects never have the same id or fingerprint. Those are 128 bits of SHA-256.
+- That a handler passes its request to these functions and sends back their answer is only tested. So
+  are reading and writing JSON, and working out today's date, ids and fingerprints.
 
 **Checked on every change,** which saves nothing if it fails
 - Each person's new history entries list just the rights that they gained or lost, with their end dates.
@@ -143,6 +145,7 @@ and working out today's date and a bundle's id.
 
 **Only tested**
 - That the search finds good roles. It's greedy, so they needn't be the best possible.
+- That the people shown in a proposal are those who join, until the days shown.
 - That proposals adopted in the list's order each save just what they say, and then leave no bundle
   that three people share and nobody rejected. Tests look for one of any size, in drawn histories of
   up to 16 rights.
@@ -156,10 +159,10 @@ and working out today's date and a bundle's id.
 - Which lists of changes are refused and at which place, that a refusal alters nothing, the order in
   which a list is made, and the roles' ids in its answer.
 - Which names are refused, and that whoever is loaded can be looked up, lose a right and be removed.
-- That requests fit their time and memory at full size. slow/ has more shapes of grants and the slowest
-  lists of changes, which are run by hand.
-- Passwords and sessions, which other routes a team lead may call, and that a guest learns nothing of
-  who holds what, even from a refusal.
+- That requests fit their time and memory at full size, for some shapes of grants. slow/ has more
+  shapes and the slowest lists of changes, which are run by hand.
+- Passwords and sessions, who can make an administrator or remove an account, which other routes a team
+  lead may call, and that a guest learns nothing of who holds what, even from a refusal.
 - That acknowledged changes to people, roles, decisions and waiting requests survive crashes and disk
   faults, that none is left half done, even a list, and that racing decisions or approvals don't
   mix.
