@@ -14,9 +14,21 @@ with scenarios
 const teams = 1_500
 const wiki = right("acme/wiki")
 
+fn team_repositories(team: Int) -> List<Text> {
+  List.filled_by(20, at => "acme/platform/services/team-{team}-repo-{at}")
+}
+
 fn team_role(team: Int) -> Bundle {
-  own = List.filled_by(20, at => right("acme/platform/services/team-{team}-repo-{at}"))
-  Bundle.of(own + [wiki])
+  Bundle.of(team_repositories(team).map(each => right(each)) + [wiki])
+}
+
+fn all_repositories() -> List<Text> {
+  List.filled_by(teams, team => team_repositories(team)).join([])
+}
+
+// A role with no members, which is saved too if LARGE_ROLE is set.
+fn large_role() -> Bundle {
+  Bundle.of((all_repositories() + ["a", "b", "c"]).map(each => right(each)))
 }
 
 fn team_members(team: Int) -> List<Text> { ["ann{team}", "bo{team}", "ci-bot"] }
@@ -44,7 +56,8 @@ fn load_teams(edit state: State, edit tx: Tx) {
   }
 }
 
-fn adopt_teams(edit state: State, tx: Tx) {
+fn adopt_teams(edit state: State, tx: Tx, has_large_role: Bool) {
+  if has_large_role { state.decide(tx, large_role(), :adopted("Large")) }
   for team in 0..teams { state.decide(tx, team_role(team), :adopted("Team {team}")) }
   for name, holdings in in_teams() { state.people.put(name, Person { company: "Acme", holdings }) }
 }
@@ -52,6 +65,7 @@ fn adopt_teams(edit state: State, tx: Tx) {
 // The store's rules want an administrator, and outside a request only a new account's change has
 // one.
 fn save_teams() {
+  has_large_role = Env.get("LARGE_ROLE") is not none
   with saved_state.Store = database.open() {
     members.add_admin_from_env_with(
       "LOADER",
@@ -66,7 +80,7 @@ fn save_teams() {
       "OWNER_PASSWORD",
       database,
       owner_rank,
-      (draft, _) => { adopt_teams(edit draft.state, draft.tx) },
+      (draft, _) => { adopt_teams(edit draft.state, draft.tx, has_large_role) },
     )
 
     database.close()
@@ -78,10 +92,10 @@ fn main_with_teams() -> u8 {
   main.main()
 }
 
-fn with_teams(scene: fn(TestClient)) {
+fn with_teams(settings: List<Text> = [], scene: fn(TestClient)) {
   scenarios.run(
     main_with_teams,
-    settings: owner_settings + ["LOADER=lena"],
+    settings: owner_settings + ["LOADER=lena"] + settings,
     () => scene(log_in("olga")),
   )
 }
@@ -113,4 +127,32 @@ test "an account that's in 1,500 roles can be removed" {
     expect olga.delete("/people/ci-bot").status() == 204
     expect totals(olga).0 == 34_500
   })
+}
+
+// A scene counts a request's steps against its limit, so any of these fails if it goes through the
+// account's roles once for each right.
+test "whatever gives or takes thousands of rights works for an account in 1,500 roles" {
+  set_time_limit(120s)
+  with_teams(["LARGE_ROLE=yes"], olga => {
+    large = "/roles/{large_role().id()}"
+    expect scenes.load(olga, "ci-bot", "a b {all_repositories().join(" ")}").int_at("added") == 2
+    approve_near_miss(olga, large, "addition", 1)
+
+    strays = List.filled_by(6_000, at => "stray-{at}")
+    expect scenes.load(olga, "ci-bot", strays.join(" ")).int_at("added") == 6_000
+    approve_near_miss(olga, large, "removal", 6_000)
+
+    expect olga.delete(large).status() == 204
+    bot = olga.get("/people/ci-bot")
+    expect bot.int_at("roles.size") == teams and bot.int_at("grants.size") == 3
+    expect bot.int_at("effective.size") == 30_004
+  })
+}
+
+fn approve_near_miss(client: TestClient, role: Str, kind: Str, rights: Int) {
+  offers = client.get("{role}/near-misses")
+  expect offers.text_at("near_misses.0.kind") == kind
+  expect offers.int_at("near_misses.0.rights.size") == rights
+  id = offers.text_at("near_misses.0.id")
+  expect client.post("{role}/near-misses/{id}/approve", "").status() == 204
 }
