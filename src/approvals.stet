@@ -6,6 +6,7 @@ import server/http { Request, Response, SignedIn, Staff }
 import server/saved_state { Tx }
 import server/verbs { Verbs }
 import ./near_miss { Kind, NearMiss }
+import ./people { large_holdings }
 import ./rights { Bundle, End, Right, day_of, end_of, fingerprint }
 import ./roles { find_role }
 import ./state { Cause, Person, State, database, signature }
@@ -13,8 +14,10 @@ import ./views { Paging, TermView, shows, term_views }
 
 pub fn add_routes(edit router: http.Router<Text>) {
   router.read("GET /roles/:id/near-misses", list)
-  router.write("POST /roles/:id/near-misses/:offer_id/approve", approve)
-  router.write("POST /roles/:id/near-misses/:offer_id/decline", decline)
+  router.with(large_holdings, group => {
+    group.write("POST /roles/:id/near-misses/:offer_id/approve", approve)
+    group.write("POST /roles/:id/near-misses/:offer_id/decline", decline)
+  })
 }
 
 // All that an approver is shown of a near miss.

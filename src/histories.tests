@@ -4,7 +4,7 @@ import random { Rng }
 import ./holdings { Holdings }
 import ./plan { Proposal }
 import ./planner { Choices, Draft }
-import ./rights { Bundle, End, Right, no_end }
+import ./rights { Bundle, End, Right, Term, no_end }
 import ./samples { bundle }
 
 pub const today = 100
@@ -39,7 +39,8 @@ fn World.hire(edit self, edit rng: Rng, jobs: [List<Right>]) {
   for _ in 0..rng.between(1, 4) {
     var holdings = Holdings()
     for right in rights {
-      _ = holdings.grant(right, if rng.chance(0.9) { no_end } else { End(today - rng.below(2)) })
+      end: End = if rng.chance(0.9) { no_end } else { End(today - rng.below(2)) }
+      _ = holdings.grant([Term { right, end }])
     }
 
     @people["p{@people.size}"] = holdings
@@ -49,7 +50,7 @@ fn World.hire(edit self, edit rng: Rng, jobs: [List<Right>]) {
 fn World.revoke(edit self, edit rng: Rng, rights: [Right]) {
   right = rights[rng.below(rights.size)]
   for name in @people.keys() {
-    if rng.chance(0.5) { @people[name].revoke(right) }
+    if rng.chance(0.5) { @people[name].revoke([right]) }
   }
 }
 

@@ -1,6 +1,6 @@
 // What one person holds, and every way in which that can change.
 import server/store
-import ./rights { Bundle, End, Right }
+import ./rights { Bundle, End, Right, Term }
 
 // A membership is keyed by the role's rights themselves, and is moved when those change. What a
 // person can do then depends on this record alone, and no edit elsewhere can change it.
@@ -25,26 +25,13 @@ pub spec fn Holdings.allows_same_as(self, other: Holdings) -> Bool {
 
 pub fn Holdings.assignments(self) -> Int { @grants.size + @memberships.size }
 
-// When the person loses a right, counting their grants and their roles. It searches every role that
-// they're in, so to ask about many rights, use `effective`.
-pub fn Holdings.end_of(self, right: Right) -> End? {
-  claim every day: Int { @allows(right, day) == (result is some(end) and day <= end) }
-
-  var latest: End? = @grants.get(right)
-  for role, end in @memberships {
-    if role.has(right) and (latest is none or (latest is some(other) and other < end)) {
-      latest = end
-    }
-  }
-
-  latest
-}
-
 // `ends` has all of the person's rights, each with the day that they lose it.
 pub spec fn Holdings.has_ends(self, ends: Map<Right, End>) -> Bool {
   every right: Right, day: Int { @allows(right, day) == lasts(ends, right, day) }
 }
 
+// Someone may be in thousands of roles, so there's no way to ask about just one right. Work this
+// out once, and look each right up in it.
 pub fn Holdings.effective(self) -> Map<Right, End> {
   claim @has_ends(result)
 
@@ -76,19 +63,26 @@ fn extend(edit ends: Map<Right, End>, role: Bundle, end: End) {
   for right in role.rights { ends[right] = max(ends.get(right) else end, end) }
 }
 
-// Gives a right until `end`, and returns whether that's more than the person had.
-pub fn Holdings.grant(edit self, right: Right, end: End) -> Bool {
-  claim every other: Right {
-    every day: Int {
-      @allows(other, day) == ((old self).allows(other, day) or (other == right and day <= end))
-    }
+// Gives each right until its end, and returns the terms that were more than the person had.
+pub fn Holdings.grant(edit self, terms: [Term]) -> List<Term> {
+  claim every right: Right, day: Int {
+    @allows(right, day)
+      == ((old self).allows(right, day)
+        or terms.any(term => term.right == right and day <= term.end))
   }
 
   claim identical(@memberships, old @memberships)
+  claim if result.is_empty() { identical(self, old self) }
 
-  if @end_of(right) is some(held) and held >= end { return false }
-  @grants[right] = end
-  true
+  var ends = @effective(), gained = List<Term>()
+  for term in terms {
+    if ends.get(term.right) is some(held) and held >= term.end { continue }
+    ends[term.right] = term.end
+    @grants[term.right] = term.end
+    gained.push(term)
+  }
+
+  gained
 }
 
 // How a person would join a role. The membership ends with the first of the role's rights to end,
@@ -200,47 +194,34 @@ pub fn Holdings.join_with(
   conversion
 }
 
-// Turns a membership back into grants, apart from those that the person has anyway.
-pub fn Holdings.leave(edit self, role: Bundle) {
+// Turns memberships back into grants, apart from those that the person has anyway.
+pub fn Holdings.leave(edit self, roles: [Bundle]) {
   claim @allows_same_as(old self)
-  claim every other: Bundle {
-    @memberships.has(other) == (other != role and (old @memberships).has(other))
+  claim every role: Bundle {
+    @memberships.has(role) == ((old @memberships).has(role) and not roles.has(role))
   }
 
-  end = @memberships.swap_remove(role) else return
-  spec without = self
-  for at, right in role.rights {
-    invariant every other: Right {
-      every day: Int {
-        @allows(other, day)
-          == (without.allows(other, day) or (role.rights[..at].has(other) and day <= end))
-      }
-    }
+  var freed = Map<Right, End>()
+  for role in roles {
+    if @memberships.swap_remove(role) is some(end) { extend(edit freed, role, end) }
+  }
 
-    _ = @grant(right, end)
+  kept = @effective()
+  for right, end in freed {
+    if kept.get(right) is some(held) and held >= end { continue }
+    @grants[right] = end
   }
 }
 
-// Takes one right away. The person leaves any role that gives it, and keeps that role's others.
-pub fn Holdings.revoke(edit self, right: Right) {
-  claim every other: Right {
-    every day: Int {
-      @allows(other, day) == (other != right and (old self).allows(other, day))
-    }
+// Takes rights away. The person leaves any role that gives one, and keeps that role's others.
+pub fn Holdings.revoke(edit self, rights: [Right]) {
+  claim every right: Right, day: Int {
+    @allows(right, day) == ((old self).allows(right, day) and not rights.has(right))
   }
 
-  roles = @memberships.keys().filter(role => role.has(right))
-  for at, role in roles {
-    invariant @allows_same_as(old self)
-    invariant every other: Bundle {
-      @memberships.has(other) == ((old @memberships).has(other) and not roles[..at].has(other))
-    }
-
-    @leave(role)
-  }
-
-  prove every role, _ in @memberships { not role.rights.has(right) }
-  @grants.swap_remove(right)
+  revoked = Set.of(rights)
+  @leave(@memberships.keys().filter(role => role.rights.any(right => revoked.has(right))))
+  for right in rights { @grants.swap_remove(right) }
 }
 
 // What the person would be allowed if they weren't in either of these roles.

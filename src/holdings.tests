@@ -1,11 +1,11 @@
 import ./rights { no_end }
-import ./samples { bundle, letters, right }
+import ./samples { bundle, letters, right, term }
 
 const today = 100
 
 fn holding(grants: [(Str, End)]) -> Holdings {
   var holdings = Holdings()
-  for (letter, end) in grants { _ = holdings.grant(right(letter), end) }
+  for (letter, end) in grants { _ = holdings.grant([term(letter, end)]) }
   holdings
 }
 
@@ -16,7 +16,7 @@ test "a membership ends with its first right, and grants that outlast it are kep
   expect conversion.end == 200 and letters(conversion.replaced) == "ab" and conversion.saves == 1
   expect letters(holdings.grants.keys().sorted()) == "cd"
 
-  holdings.leave(bundle("abc"))
+  holdings.leave([bundle("abc")])
   expect holdings == before
 }
 
@@ -31,15 +31,16 @@ test "roles can overlap, and leaving one restores only what the other doesn't gi
   var holdings = holding([("a", 200), ("b", 200), ("c", 200), ("d", 200), ("e", 200)])
   expect holdings.join(bundle("abc"), today)?.saves == 2
   expect holdings.join(bundle("cde"), today)?.saves == 1
-  holdings.leave(bundle("abc"))
+  holdings.leave([bundle("abc")])
   expect letters(holdings.grants.keys()) == "ab"
 }
 
 test "a member whose rights were all renewed has their membership extended" {
   var holdings = holding([("a", 200), ("b", 200)])
   _ = holdings.join(bundle("ab"), today)
-  expect not holdings.grant(right("a"), 200)
-  expect holdings.grant(right("a"), 300) and holdings.grant(right("b"), 300)
+  expect holdings.grant([term("a", 200)]).is_empty()
+  expect holdings.grant([term("a", 300), term("b", 300), term("a", 300)])
+    == [term("a", 300), term("b", 300)]
   expect holdings.join(bundle("ab"), today)?.saves == 2
   expect holdings.memberships.values() == [300] and holdings.grants.is_empty()
 }
@@ -50,15 +51,26 @@ expect bundle("ab").id() != bundle("abc").id()
 test "revoking one of a role's rights leaves the person with its others" {
   var holdings = holding([("a", 200), ("b", 200), ("c", no_end)])
   _ = holdings.join(bundle("abc"), today)
-  holdings.revoke(right("c"))
+  holdings.revoke([right("c")])
   expect holdings == holding([("a", 200), ("b", 200)])
+}
+
+test "someone who leaves roles that overlap keeps each right for as long as the longest gave it" {
+  var holdings = Holdings()
+  for (role, end) in [("abx", 300), ("bcx", 200), ("cdx", 250), ("de", 250), ("af", 299)] {
+    holdings.move_membership(bundle(role), bundle(role), End(end))
+  }
+
+  holdings.revoke([right("x")])
+  expect holdings.grants == holding([("a", 300), ("b", 300), ("c", 250)]).grants
+  expect holdings.memberships.size == 2
 }
 
 // Someone who is in the role abc until day 200, and has these grants too.
 fn member_with(grants: [(Str, End)]) -> Holdings {
   var holdings = holding([("a", 200), ("b", 200), ("c", 200)])
   _ = holdings.join(bundle("abc"), today)
-  for (letter, end) in grants { _ = holdings.grant(right(letter), end) }
+  for (letter, end) in grants { _ = holdings.grant([term(letter, end)]) }
   holdings
 }
 

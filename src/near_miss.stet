@@ -36,20 +36,22 @@ pub fn find(holdings: Holdings, role: Bundle, today: End) -> NearMiss? {
 
   // This is asked of everyone, so the time that it takes has to go by the person's size and not by
   // the role's.
-  if holdings.effective().size < role.rights.size - tolerance(role) { return none }
+  ends = holdings.effective()
+  if ends.size < role.rights.size - tolerance(role) { return none }
 
   if holdings.memberships.get(role) is some(end) and end >= today {
     NearMiss { kind: :removal, terms: try strays(holdings, tolerance(role), today) }
   } else {
-    NearMiss { kind: :addition, terms: try gaps(holdings, role, today) }
+    NearMiss { kind: :addition, terms: try gaps(holdings, ends, role, today) }
   }
 }
 
 // The grants in force that are in none of the person's roles, if there are 1 to `limit` of them.
 fn strays(holdings: Holdings, limit: Int, today: End) -> List<Term>? {
-  var found = List<Term>()
+  var in_roles = Set<Right>(), found = List<Term>()
+  for role, _ in holdings.memberships { in_roles.extend(role.rights) }
   for right, end in holdings.grants {
-    if end < today or holdings.memberships.any((role, _) => role.has(right)) { continue }
+    if end < today or in_roles.has(right) { continue }
     if found.size == limit { return none }
     found.push(Term { right, end })
   }
@@ -59,7 +61,8 @@ fn strays(holdings: Holdings, limit: Int, today: End) -> List<Term>? {
 
 // The role's rights that the person lacks, if they're few, and if joining would then save
 // something.
-fn gaps(holdings: Holdings, role: Bundle, today: End) -> List<Term>? {
+fn gaps(holdings: Holdings, ends: Map<Right, End>, role: Bundle, today: End) -> List<Term>? {
+  proved require holdings.has_ends(ends)
   claim if result is some(terms) { only_fills_gaps(terms, holdings, role, today) }
 
   var missing = List<Right>(), end: End = rights.no_end
@@ -69,7 +72,7 @@ fn gaps(holdings: Holdings, role: Bundle, today: End) -> List<Term>? {
       if holdings.allows(each, today) { holdings.allows(each, end) }
     }
 
-    if holdings.end_of(right) is some(held) and held >= today {
+    if ends.get(right) is some(held) and held >= today {
       end = min(end, held)
     } else {
       if missing.size == tolerance(role) { return none }
@@ -98,9 +101,9 @@ pub fn apply(edit holdings: Holdings, miss: NearMiss, role: Bundle, today: End) 
 
   match miss.kind {
     :addition => {
-      for term in miss.terms { _ = holdings.grant(term.right, term.end) }
+      _ = holdings.grant(miss.terms)
       _ = holdings.join(role, today) else panic("an addition is offered only if it lets them join")
     }
-    :removal => for term in miss.terms { holdings.revoke(term.right) }
+    :removal => holdings.revoke(miss.terms.map(term => copy term.right))
   }
 }

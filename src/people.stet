@@ -14,12 +14,18 @@ import ./views { Paging, TermView, term_views }
 // that a change usually gets.
 pub const large_changes = http.Options { cpu: 5s, max_body: 4 << 20 }
 
+// For a change that rewrites one person, who may hold the whole quota through thousands of roles.
+pub const large_holdings = http.Options { cpu: 20s, memory: 1 << 30 }
+
 pub fn add_routes(edit router: http.Router<Text>) {
   router.read("GET /people", list)
   router.read("GET /people/:name", show)
   router.read("GET /people/:name/history", show_history)
-  router.write("POST /people/:name/revoke", revoke)
-  router.write("DELETE /people/:name", remove)
+  router.with(large_holdings, group => {
+    group.write("POST /people/:name/revoke", revoke)
+    group.write("DELETE /people/:name", remove)
+  })
+
   router.with(large_changes, group => group.write("POST /grants", load))
 }
 
@@ -103,14 +109,10 @@ fn grant_all(edit holdings: Holdings, grants: [NewGrant]) -> List<Term> {
 
   claim if result.is_empty() { identical(holdings, old holdings) }
 
-  var gained = List<Term>()
-  for grant in grants {
-    right = Right { repository: grant.repository, permission: grant.permission }
-    end = end_of(grant.until)
-    if holdings.grant(right, end) { gained.push(Term { right, end }) }
-  }
-
-  gained
+  holdings.grant(grants.map(grant => Term {
+    right: Right { repository: grant.repository, permission: grant.permission },
+    end: end_of(grant.until),
+  }))
 }
 
 // Both companies may have an "alex", and merging the two would give each the other's rights.
@@ -197,8 +199,8 @@ fn revoke_right(edit state: State, edit tx: Tx, name: Str, right: Right) {
   }
 
   var person = error.found(state.people.get(name))
-  end = error.found(person.holdings.end_of(right))
-  person.holdings.revoke(right)
+  end = error.found(person.holdings.effective().get(right))
+  person.holdings.revoke([right])
   state.people.put(name, person)
   state.record(edit tx, name, :revoked, [Term { right, end }])
 }

@@ -50,7 +50,7 @@ fn load_teams(edit state: State, edit tx: Tx) {
   for name, holdings in in_teams() {
     held = terms(holdings.effective())
     var person = Person { company: "Acme" }
-    for term in held { _ = person.holdings.grant(term.right, term.end) }
+    _ = person.holdings.grant(held)
     state.people.put(name, person)
     state.record(edit tx, name, :loaded, held)
   }

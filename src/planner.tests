@@ -1,7 +1,7 @@
 import random
 import ./histories { today, worlds }
 import ./plan { Proposal }
-import ./samples { bundle, holder_of, letters, right }
+import ./samples { bundle, holder_of, letters, term }
 
 // Each word is what one person holds.
 fn people_with(words: Str) -> Map<Text, Holdings> {
@@ -148,7 +148,7 @@ fn people_in(crowd: Crowd) -> Map<Text, Holdings> {
         :lasts | :lasts_too => rights.no_end
       }
 
-      _ = holdings.grant(right("abcdef"[at..at + 1]), end)
+      _ = holdings.grant([term("abcdef"[at..at + 1], end)])
     }
 
     people["p{people.size}"] = holdings

@@ -190,7 +190,7 @@ fn dissolve_role(edit state: State, id: Str) {
   role = find_role(state, id).bundle
   for name in state.members_of(role) {
     var person = state.people.get(name) else panic("the index lists only people")
-    person.holdings.leave(role)
+    person.holdings.leave([role])
     state.people.put(name, person)
   }
 

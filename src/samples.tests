@@ -2,9 +2,11 @@
 import time
 import ./change_request { ChangeRequest, NewMember, NewRight }
 import ./holdings { Holdings }
-import ./rights { Bundle, Right, no_end }
+import ./rights { Bundle, End, Right, Term, no_end }
 
 pub fn right(repository: Str) -> Right { Right { repository, permission: "write" } }
+
+pub fn term(repository: Str, end: End) -> Term { Term { right: right(repository), end } }
 
 pub fn bundle(letters: Str) -> Bundle {
   Bundle.of(letters.char_list().map(letter => right("{letter}")))
@@ -15,12 +17,9 @@ pub fn letters(rights: [Right]) -> Text { rights.map(each => copy each.repositor
 // Someone with a grant for each letter. A capital ends on day 200, and any other letter never does.
 pub fn holder_of(word: Str) -> Holdings {
   var holdings = Holdings()
-  for letter in word.bytes {
-    _ = holdings.grant(
-      right("{Char(letter.lower_ascii())}"),
-      if letter < 'a' { 200 } else { no_end },
-    )
-  }
+  _ = holdings.grant(word.bytes.map(letter => {
+    term("{Char(letter.lower_ascii())}", if letter < 'a' { 200 } else { no_end })
+  }))
 
   holdings
 }

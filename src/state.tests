@@ -1,17 +1,17 @@
 // These break each rule in `State.rules` on purpose. The routes never do, so nothing else would
 // notice if a rule were weakened or removed.
-import ./samples { bundle, change_of, right }
+import ./samples { bundle, change_of, right, term }
 
 const signed = Signature { by: "olga", at: Moment.epoch() }
 
 fn give(edit state: State, name: Str, letter: Str, end: End) {
   var person = state.people.get(name) else Person { company: "Acme" }
-  _ = person.holdings.grant(right(letter), end)
+  _ = person.holdings.grant([term(letter, end)])
   state.people.put(name, person)
 }
 
 fn revoke(edit state: State, name: Str, letter: Str) {
-  expect state.people.update(name, person => person.holdings.revoke(right(letter)))
+  expect state.people.update(name, person => person.holdings.revoke([right(letter)]))
 }
 
 fn note(edit state: State, name: Str, cause: Cause, letters: Str, end: End = 200) {
@@ -103,10 +103,8 @@ fn has_room(people: Int, rights_each: Int, spare: Int, name: Str) -> Bool {
   var before = State {}
   for at in 0..people {
     var person = Person { company: "Acme" }
-    for number in 0..(if at == 0 { rights_each - spare } else { rights_each }) {
-      _ = person.holdings.grant(right("{number}"), 200)
-    }
-
+    count = Size(if at == 0 { rights_each - spare } else { rights_each })
+    _ = person.holdings.grant(List.filled_by(count, number => term("{number}", 200)))
     before.people.put("p{at}", person)
   }
 
