@@ -1,8 +1,12 @@
 // Replacing an owner, by starting the server with another's name.
 import json { Json }
-import server/scenarios { Reply, TestClient, anonymous, kill, start }
+import tasks
+import server/members
+import server/saved_state
+import server/scenarios { Reply, TestClient, anonymous, kill, move_clock, start }
 import ./main
 import ./scenes { add_account, log_in, new_user, owner_settings, refusal }
+import ./state { database, owner_rank }
 
 with scenarios
 
@@ -21,7 +25,7 @@ fn listed(client: TestClient) -> List<Account> {
 }
 
 fn owners(client: TestClient) -> List<Text> {
-  listed(client).filter(each => each.rank == "owner").map(each => copy each.name)
+  listed(client).filter(each => each.rank == "owner").map(each => copy each.name).sorted()
 }
 
 fn path_of(client: TestClient, name: Str) -> Text {
@@ -56,4 +60,89 @@ test "an owner who has left is removed by one who is made at a later start, for 
     expect refusal(remove_named(otto, "pia")) == "403 outranked"
     expect remove_named(log_in("pia"), "otto").status() == 204
   })
+}
+
+type Who = olga | otto | pia | quin
+type Step = start_as(Who) | remove(Who, Who) | set_clock_back
+type Steps = List<Step> where it.size <= 10
+
+// `made` is everyone who was ever an owner, oldest first, and `left` is those who still are.
+fn play(steps: [Step]) {
+  var made = Map.of_pairs([(Who.olga, log_in("olga"))]), left: List<Who> = [:olga]
+  for step in steps {
+    match step {
+      :start_as(who) => {
+        restart_with_owner(who.name)
+        if not made.has(who) {
+          made[who] = log_in(who.name)
+          left.push(who)
+        }
+      }
+      :remove(caller, target) => {
+        (client, place) = (made.get(caller) else continue, left.find(target) else continue)
+        status = client.delete(path_of(made[left[0]], target.name)).status()
+        expect status == match left.find(caller) {
+          none => 401
+          some(own) => if own > place { 204 } else { 403 }
+        }
+
+        if status == 204 { _ = left.remove(place) }
+      }
+      :set_clock_back => move_clock(-1h)
+    }
+
+    expect left.last() == made.keys().last()
+    expect owners(made[left[0]]) == left.map(who => copy who.name).sorted()
+  }
+}
+
+test "an owner is removed by a later one and by nobody else, whatever is done" (steps: Steps) {
+  with_server(() => play(steps))
+}
+
+test "that holds for each pair of four owners, in whatever order their names and clocks are" {
+  starts: List<Step> = [:start_as(:quin), :set_clock_back, :start_as(:pia), :start_as(:otto)]
+  removal = Step.remove(each(Who.all), each(Who.all))
+  with_server(() => play(starts + [removal]))
+}
+
+test "when owners all remove each other at once, the latest remains" {
+  with_server(() => {
+    names = ["olga", "otto", "pia"]
+    for name in names[1..] { restart_with_owner(name) }
+    clients = names.map(name => log_in(name))
+    paths = names.map(name => path_of(clients[0], name))
+    statuses = simulate(only: [], () => {
+      tasks.map_index(9, at => clients[at / 3].delete(paths[at % 3]).status())
+    })
+
+    for at, status in statuses {
+      expect if at / 3 > at % 3 { status is 204 | 401 | 404 } else { status is 401 | 403 | 404 }
+    }
+
+    expect statuses.count(status => status == 204) == 2 and owners(clients[2]) == ["pia"]
+  })
+}
+
+// Adds the owner as earlier builds did, with the same role as every other.
+fn add_owner_as_before() {
+  with saved_state.Store = database.open() {
+    members.add_admin_from_env("OWNER_NAME", "OWNER_PASSWORD", database, owner_rank)
+    database.close()
+  }
+}
+
+// Only Quin is left for this build to add.
+fn main_on_old_data() -> u8 {
+  if Env.get("OWNER_NAME") is some(name) and name != "quin" {
+    add_owner_as_before() catch e { panic("the owner wasn't saved: {e}") }
+  }
+
+  main.main()
+}
+
+test "it holds too of owners whom an earlier build saved" {
+  starts: List<Step> = [:start_as(:pia), :start_as(:otto), :set_clock_back, :start_as(:quin)]
+  removal = Step.remove(each(Who.all), each(Who.all))
+  scenarios.run(main_on_old_data, settings: owner_settings, () => play(starts + [removal]))
 }
