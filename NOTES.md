@@ -23,6 +23,7 @@
 9. Until an administrator approves it, a change alters no role and nobody's rights.
 10. The changes in one request are all made or none is, even if the server crashes.
 11. A request that's refused leaves every role, person, history and waiting change as it was.
+12. Only a later owner can remove an owner, so one always remains.
 
 ## Other rules
 - For rule 7, a dated grant and one with no end don't end together. A membership can't replace the
@@ -73,6 +74,8 @@
 - A near miss that was declined isn't offered again unchanged.
 - Whoever adds an account chooses its first password, so its holder should change that, but doesn't
   have to. Until they do, whoever added it can sign in as them, even after being removed.
+- Each new owner has a higher `role` in the reply to a login: 2, then 3, and so on. Earlier builds gave
+  every owner 2, and which of those is the later goes by the machine's clock when each was made.
 
 ### Changes to a role
 - Members hold the role's rights until their membership ends. One that has ended counts like any

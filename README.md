@@ -41,6 +41,16 @@ id=$(jq '{fingerprint}' <<<"$change" | api /changes/$(jq -r .id <<<"$change")/ap
 api /roles/$id -X DELETE                                # Everyone has their own grants again.
 ```
 
+### Replacing an owner
+1. Start the service with a new `OWNER_NAME` and `OWNER_PASSWORD`. The name has to be one that no account
+   has, and that no owner has had. Otherwise nobody is made.
+2. Sign in as the new owner, find the old one's `id` in `GET /accounts`, and `DELETE /accounts/:id`. That
+   ends their sessions, and a start with their name doesn't bring them back.
+3. Look through the other accounts. The old owner chose the first password of any that they added.
+
+An owner can remove any owner who was made earlier, but not a later one or themselves. No request adds an
+owner.
+
 ## Routes
 
 A *right* is `{repository, permission}`. `until` is the last day of a grant or a membership, in UTC,
@@ -70,7 +80,7 @@ changes with its rights.
 | `POST /changes/:id/approve` | administrator | Makes it and answers `{role}`, or 409 `stale` if the effects aren't those of the `{fingerprint}` |
 | `POST /changes/approve` | administrator | Makes 1 to 50 `{changes: [{id, fingerprint}]}` in order, all or none, and answers `{approved: [{id, role}]}` |
 | `DELETE /changes/:id` | administrator, or whoever asked | Drops it |
-| `GET /accounts`, `POST /accounts`, `DELETE /accounts/:id` | administrator | Lists accounts, and adds `{name, password, rank}` or removes one, of a lower rank. The ranks are `lead`, `administrator` and `owner` |
+| `GET /accounts`, `POST /accounts`, `DELETE /accounts/:id` | administrator | Lists accounts, and adds `{name, password, rank}` or removes one, of a lower rank. The ranks are `lead`, `administrator` and `owner`. An owner can also remove an earlier owner |
 | `POST /login`, `/logout`, `/password` | | Take `{name, password}`, nothing, and `{old_password, password}` |
 
 A change's `effects` has `{person, is_new, gains, loses}` for each person whose `effective` list would

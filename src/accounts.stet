@@ -46,9 +46,19 @@ table Rank      | number: Int {
 data AccountView is Json { id: Text, name: Text, rank: Rank }
 data Accounts is Json { accounts: List<AccountView> }
 
+fn rank_of(role: Int) -> Rank {
+  Rank.all.last_where(rank => rank.number <= role) else panic("a role is 0 or more")
+}
+
 fn account_view(member: members.Member) -> AccountView {
-  rank = Rank.all.first_where(rank => rank.number == member.role) else panic("a role is a Rank's")
-  AccountView { id: member.id, name: member.name, rank }
+  AccountView { id: member.id, name: member.name, rank: rank_of(member.role) }
+}
+
+// Makes the owner whom the environment names, unless that name has been used. Their role is above
+// every other, and so records that they came later, whatever the clock says.
+pub fn add_owner() {
+  highest = database.members().list().items.map(member => member.role).max() else 0
+  members.add_admin_from_env("OWNER_NAME", "OWNER_PASSWORD", database, max(highest + 1, owner_rank))
 }
 
 fn list(_: Staff<Text>) -> Accounts {
@@ -59,7 +69,7 @@ data NewAccount is Json { name: Text, password: Text, rank: Rank }
 
 fn add(caller: Staff<Text>, request: Request, new: NewAccount) -> Response {
   // Otherwise someone who is about to be removed could leave themselves a second account as good.
-  if new.rank.number >= caller.role {
+  if new.rank.number >= rank_of(caller.role).number {
     fail error.forbidden("you can only add an account that ranks below yours", code: "outranked")
   }
 
@@ -71,9 +81,29 @@ fn add(caller: Staff<Text>, request: Request, new: NewAccount) -> Response {
   })
 }
 
+// A higher role may remove a lower, but earlier builds gave all their owners the same one. Among
+// those, the order of the accounts says who came later.
+fn is_later_of_equal_owners(accounts: [members.Member], caller: Str, target: Str) -> Bool {
+  // An owner remains, and whoever is removed has no higher a role than theirs.
+  claim if result {
+    caller != target
+      and accounts.any(each => each.id == caller and each.role == owner_rank)
+      and accounts.any(each => each.id == target and each.role == owner_rank)
+  }
+
+  ids = accounts.filter(each => each.role == owner_rank).map(each => copy each.id)
+  ids.find(caller) is some(own) and ids.find(target) is some(other) and own > other
+}
+
 fn remove(caller: Staff<Text>, request: Request, id: Str) -> Response {
   database.write(request, caller, (_, tx) => {
-    members.remove_account(edit tx, id, members.as_staff(caller), database)
+    permission = if is_later_of_equal_owners(tx.members.list().items, tx.user_id, id) {
+      members.allowed_by_app()
+    } else {
+      members.as_staff(caller)
+    }
+
+    members.remove_account(edit tx, id, permission, database)
     http.empty(204)
   })
 }

@@ -15,7 +15,7 @@ import ./changes
 import ./people
 import ./proposals
 import ./roles
-import ./state { administrator_rank, database, owner_rank }
+import ./state { administrator_rank, database }
 
 fn add_routes(edit router: http.Router<Text>) {
   // Every route needs an account, apart from logging in and the health check.
@@ -51,7 +51,7 @@ fn main() {
   // Check the settings first, since opening the data may upgrade it, and that can't be undone.
   http_config.validate(host)
   with saved_state.Store = database.open(store_options) {
-    members.add_admin_from_env("OWNER_NAME", "OWNER_PASSWORD", database, owner_rank)
+    accounts.add_owner()
     cores.each(config.core_count(port), _ => {
       http.serve(
         host,

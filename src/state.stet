@@ -187,7 +187,8 @@ pub fn State.check_quota(self) { check_room(@people.size(), @rights()) }
 
 pub const database = saved_state.Database<State>.new()
 
-// An account's rank. Each may do all that the lower ones may, and a team lead's is 0.
+// An account's rank. Each may do all that the lower ones may, and a team lead's is 0. An owner's
+// role is `owner_rank` or more, since each is made with a higher one than the last.
 pub const administrator_rank = 1
 pub const owner_rank = 2
 
