@@ -9,8 +9,8 @@ import ./rights { Bundle }
 import ./samples { right }
 import ./scenes {
   adopt, approve_all, approve_shown, ask, change, first_offer, role, rights_of, add_account, load,
-  log_in, new_user, owner_settings, proposal, proposed, reject, reject_first, set_name, split,
-  totals,
+  log_in, new_user, owner_settings, proposal, proposed, refusal, reject, reject_first, set_name,
+  split, totals,
 }
 
 with scenarios
@@ -373,6 +373,39 @@ test "a split that's refused changes nothing" {
 
     // A part may take over the name of the whole.
     expect split(olga, "abcd", "bc ad").status() == 200
+  })
+}
+
+// The repositories a to h stand for api, docs and six of Ops's.
+test "a split's part is for everyone who fits it, in the answer as in the list" {
+  (whole_holders, docs, ops) = each(
+    ("ann bo", "ab x5 saves 3", "cdefgh x2 saves 4"),
+    ("ann bo flo", "ab x6 saves 4", "cdefgh x3 saves 9"),
+  )
+
+  with_server(() => {
+    olga = log_in("olga")
+    _ = load(olga, whole_holders, "a b c d e f g h")
+    _ = load(olga, "cy di ed", "a b")
+    reply = split(olga, "abcdefgh", "ab cdefgh")
+    expect reply.status() == 200 and proposed(olga) == [docs, ops]
+    expect reply.json_at("parts") == olga.get("/proposals").json_at("proposals")
+
+    forecast = totals(olga)
+    expect forecast == if whole_holders == "ann bo" { (22, 15) } else { (30, 17) }
+    for part in ["ab", "cdefgh"] { expect adopt(olga, part).status() == 200 }
+    expect totals(olga).0 == forecast.1
+  })
+}
+
+test "a split is refused for a part that nobody else makes worth a role" {
+  with_server(() => {
+    olga = log_in("olga")
+    _ = load(olga, "ann bo", "a b c d e f g h")
+    reply = split(olga, "abcdefgh", "ab cdefgh")
+    expect refusal(reply) == "409 no_saving" and reply.text_at("field") == "parts[0].rights"
+    expect olga.get("/decisions").int_at("decisions.size") == 0
+    expect proposed(olga) == ["abcdefgh x2 saves 6"]
   })
 }
 
