@@ -24,6 +24,8 @@
 10. The changes in one request are all made or none is, even if the server crashes.
 11. A request that's refused leaves every role, person, history and waiting change as it was.
 12. Only a later owner can remove an owner, so one always remains.
+13. A split's answer agrees with the list of proposals straight afterward, unless something else changes
+    meanwhile.
 
 ## Other rules
 - For rule 7, a dated grant and one with no end don't end together. A membership can't replace the
@@ -59,7 +61,7 @@
   for that person. A grant that two proposals could replace counts for the one that's listed first.
 - No two roles or named proposals share a name, ignoring case.
 - A split counts as rejecting the whole. Rights that are in no part go back to the remainder. It's
-  refused if a part would save nothing, or is already named, adopted or rejected.
+  refused if the list of proposals wouldn't then have a part, or one is already named, adopted or rejected.
 - A rejection can't be undone, even by an administrator, and a lead may make any number of them. The
   search prefers what saves more, so the next proposal is often the rejected bundle less one right.
 - Adopting converts the proposal's members, and nobody else. When others come to fit a role, it's

@@ -376,6 +376,19 @@ test "a split that's refused changes nothing" {
   })
 }
 
+test "a role can't be split, and nor can a proposal into a role" {
+  with_server(() => {
+    olga = log_in("olga")
+    _ = load(olga, "ann bo cy", "a b c")
+    expect adopt(olga, "abc").status() == 200
+    _ = load(olga, "di", "a b c")
+    expect refusal(split(olga, "abc", "ab")) == "409 adopted"
+    _ = load(olga, "ann bo cy", "w x y z")
+    _ = load(olga, "ed flo gus hal", "a b c w x y z")
+    expect refusal(split(olga, "abcwxyz", "abc wx")) == "409 decided"
+  })
+}
+
 // The repositories a to h stand for api, docs and six of Ops's.
 test "a split's part is for everyone who fits it, in the answer as in the list" {
   (whole_holders, docs, ops) = each(
@@ -557,6 +570,22 @@ test "when an adoption, a rejection and a split race, just one of them happens" 
     expect statuses.all(status => status is 200 | 204 | 404 | 409)
     expect (lee.get(role("abcd")).status() == 200) == statuses[..2].has(200)
     expect rights_of(lee, "ann bo cy") == before
+  })
+}
+
+// A split works out its answer before its change begins.
+test "when two splits race to name the same part, one is refused and decides nothing" {
+  with_server(() => {
+    olga = log_in("olga")
+    _ = load(olga, "ann bo cy", "a b c d e")
+    _ = load(olga, "di ed flo", "a b x y z")
+    wholes = ["abcde", "abxyz"]
+    replies = simulate(only: [], () => tasks.map_index(2, i => split(olga, wholes[i], "ab")))
+
+    (made, refused) = if replies[0].status() == 200 { (0, 1) } else { (1, 0) }
+    expect replies[made].json_at("parts.0") == olga.get("/proposals").json_at("proposals.0")
+    expect refusal(replies[refused]) is "409 decided" | "404 not_found"
+    expect olga.get("/decisions").int_at("decisions.size") == 2
   })
 }
 

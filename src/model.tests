@@ -200,7 +200,8 @@ fn Model.act(edit self, action: Action) {
         @forget_name(proposal.id)
         @named.push(reply.text_at("parts.0.id"))
         listed = @plan().proposals.find_where(each => each.id == reply.text_at("parts.0.id"))
-        expect listed is some(place) and @client.get("/proposals").json_at("proposals.{place}") == reply.json_at("parts.0")
+        expect listed is some(place)
+          and @client.get("/proposals").json_at("proposals.{place}") == reply.json_at("parts.0")
       } else {
         expect reply.text_at("error") is "adopted" | "decided" | "no_saving"
       }

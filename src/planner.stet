@@ -16,9 +16,19 @@ pub data Choices {
 
 fn Choices.named(self) -> List<Bundle> { @drafts.map(draft => copy draft.bundle) }
 
+// Rejects the whole and names the parts, in place of anything that was decided about them.
+pub fn Choices.split(edit self, whole: Bundle, parts: [Bundle], people: Set<Text>) {
+  replaced = Set.of(parts + [whole])
+  @rejected.retain(bundle => not replaced.has(bundle))
+  @adopted.retain(bundle => not replaced.has(bundle))
+  @drafts.retain(draft => not replaced.has(draft.bundle))
+  @rejected.add(whole)
+  @drafts += parts.map(bundle => Draft { bundle, people })
+}
+
 // The named proposals alone. Each has first call on its own people's grants, but not on anyone
 // else's, or naming a small bundle would break up every larger one that contains it.
-pub fn plan_drafts(take people: Map<Text, Holdings>, choices: Choices, today: End) -> Plan {
+fn plan_drafts(take people: Map<Text, Holdings>, choices: Choices, today: End) -> Plan {
   claim result.is_for(old people, choices.rejected, choices.adopted, today)
 
   var plan = Plan(people, choices.rejected, choices.adopted, today)

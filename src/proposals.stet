@@ -229,20 +229,36 @@ fn withdraw_name(caller: SignedIn<Text>, request: Request, id: Str) -> Response 
   })
 }
 
-// The parts are planned inside the change, where thousands would hold up every other writer.
+// The parts are saved in one change, where thousands would hold up every other writer.
 const max_parts = 100
 
 data Part { name: GivenName, rights: List<Right> }
 data Split is Json { parts: List<Part> }
 data Parts is Json { parts: List<ProposalView> }
 
+// The proposal that's to be split, its people, and the proposals that would be listed afterward.
+data Forecast { whole: Bundle, people: Set<Text>, listed: Map<Bundle, Proposal> = Map() }
+
+// What a part saves depends on who else it takes in, which only the whole search can tell. So this
+// runs before the change, and like `find` leaves every refusal to that.
+fn forecast_split(state: State, id: Str, parts: [Part], today: End) -> Forecast? {
+  Found { bundle: whole, proposal } = try find_in(state, id, today)
+  people = Set.of(proposal.members.keys())
+  bundles = divide(whole, parts) catch _ { return Forecast { whole, people } }
+
+  var choices = choices_in(state)
+  choices.split(whole, bundles, people)
+  Forecast { whole, people, listed: planner.plan(holdings_in(state), choices, today).proposals }
+}
+
 // Each part becomes a named proposal for the same people, and the rights that are in no part go
 // back to the remainder. The whole counts as rejected, so that the search doesn't put it together
 // again.
 fn split(caller: SignedIn<Text>, request: Request, id: Str, split: Split) -> Response {
-  found = find(request, id)
+  today = day_of(Clock.now())
+  forecast = database.read(request, state => forecast_split(state, id, split.parts, today))
   database.write(request, caller, (state, tx) => {
-    Found { bundle: whole, proposal } = error.found(found)
+    Forecast { whole, people, listed } = error.found(forecast)
     check_open(state.status(whole))
     bundles = divide(whole, split.parts)
     state.decide(tx, whole, :rejected)
@@ -254,15 +270,13 @@ fn split(caller: SignedIn<Text>, request: Request, id: Str, split: Split) -> Res
         )
       }
 
-      people = Set.of(proposal.members.keys())
       naming = Naming { name: split.parts[at].name, people, order: tx.new_id() }
       state.decide(tx, bundle, :named(naming))
     }
 
-    drafts = planner.plan_drafts(holdings_in(state), choices_in(state), day_of(tx.now))
     var parts = List<ProposalView>()
     for at, bundle in bundles {
-      part = drafts.proposals.get(bundle) else fail about_part(
+      part = listed.get(bundle) else fail about_part(
         at,
         error.conflict("that part saves nothing, so leave it out", code: "no_saving"),
       )
