@@ -95,6 +95,19 @@ test "a name that ends in a no-break space isn't taken for another person's" {
   })
 }
 
+test "a name with an invisible character isn't taken for another person's" {
+  name = each("\u{feff}bo", "bo\u{200b}", "bo\u{2060}", "bo\u{200d}", "b\u{200b}o")
+  with_server(() => {
+    olga = log_in("olga")
+    reply = load(olga, "ann {name}", "api")
+    expect reply.status() == 400 and reply.text_at("field") == "grants[1].person"
+    expect olga.get("/people/ann").status() == 404
+    for visible in ["zoë", "mary ann", "ali\u{200c}reza"] {
+      expect load_one(olga, visible).int_at("added") == 1
+    }
+  })
+}
+
 // The status of each request that stores a name, when it's given this one.
 fn statuses_for(client: TestClient, name: Str) -> List<Int> {
   with_permission = json.object().put("person", "di").put("repository", "x").put("permission", name)
