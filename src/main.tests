@@ -108,11 +108,27 @@ test "a name with an invisible character isn't taken for another person's" {
   })
 }
 
-// The status of each request that stores a name, when it's given this one.
-fn statuses_for(client: TestClient, name: Str) -> List<Int> {
+// Enough for each request in `replies_for` to have something to name.
+fn set_up_names(client: TestClient) {
+  _ = load(client, "ann bo cy", "a b c")
+  _ = load(client, "flo gus", "p q r")
+  expect adopt(client, "pqr").status() == 200
+}
+
+// The reply to each request that stores a name, when it's given this one.
+fn replies_for(client: TestClient, name: Str) -> List<Reply> {
+  quoted = json.quote(name)
+  asked = [
+    "\{\"add_rights\":[\{\"repository\":{quoted},\"permission\":\"write\"}]}",
+    "\{\"add_rights\":[\{\"repository\":\"x\",\"permission\":{quoted}}]}",
+    "\{\"add_people\":[\{\"person\":{quoted},\"company\":\"Acme\"}]}",
+    "\{\"add_people\":[\{\"person\":\"hal\",\"company\":{quoted}}]}",
+    "\{\"name\":{quoted}}",
+  ].map(body => client.post("{role("pqr")}/changes", body))
+
   with_permission = json.object().put("person", "di").put("repository", "x").put("permission", name)
   part = json.object().put("name", name).put("rights", [right("a"), right("b")]).finish()
-  replies = [
+  asked + [
     load_one(client, name),
     load_one(client, "di", repository: name),
     client.post("/grants", "\{\"company\":\"Acme\",\"grants\":[{with_permission.finish()}]}"),
@@ -120,24 +136,58 @@ fn statuses_for(client: TestClient, name: Str) -> List<Int> {
     set_name(client, "abc", name),
     client.post("{proposal("abc")}/split", "\{\"parts\":[{part}]}"),
   ]
+}
 
-  replies.map(reply => Int(reply.status()))
+fn expect_refused(client: TestClient, name: Str) {
+  replies = replies_for(client, name)
+  expect replies.all(reply => refusal(reply) == "400 bad_request")
+  expect replies.map(reply => reply.text_at("field")).join(" ")
+    == "add_rights[0].repository add_rights[0].permission add_people[0].person add_people[0].company"
+      + " name grants[0].person grants[0].repository grants[0].permission company name parts[0].name"
+}
+
+fn expect_taken(client: TestClient, name: Str) {
+  expect replies_for(client, name).map(reply => Int(reply.status()))
+    == [201, 201, 201, 201, 201, 200, 200, 200, 200, 204, 200]
 }
 
 test "no name is stored with any kind of space at an end, or with a control character" {
   set_time_limit(120s)
   with_server(() => {
     olga = log_in("olga")
-    _ = load(olga, "ann bo cy", "a b c")
+    set_up_names(olga)
     for code in 0..=0x3000 {
       letter = Char.of(u32(code)) else continue
       var untidy = List<Text>()
       if letter.is_space() { untidy += ["{letter}x", "x{letter}"] }
       if code is 0..=0x1f | 0x7f..=0x9f { untidy.push("x{letter}x") }
-      for name in untidy { expect statuses_for(olga, name).all(status => status == 400) }
+      for name in untidy { expect_refused(olga, name) }
     }
 
-    expect statuses_for(olga, "Zoë\u{a0}山田\u{3000}à") == [200, 200, 200, 200, 204, 200]
+    expect_taken(olga, "Zoë\u{a0}山田\u{3000}à")
+  })
+}
+
+const invisible = "\u{ad}\u{200b}\u{200e}\u{200f}\u{202a}\u{202b}\u{202c}\u{202d}\u{202e}\u{feff}"
+  + "\u{2060}\u{2061}\u{2062}\u{2063}\u{2064}\u{2065}\u{2066}\u{2067}\u{2068}\u{2069}"
+
+const joiners = "\u{200c}\u{200d}"
+
+test "no name is stored with an invisible character, apart from a joiner inside it" {
+  set_time_limit(120s)
+  with_server(() => {
+    olga = log_in("olga")
+    set_up_names(olga)
+    for letter in invisible.chars { expect_refused(olga, "x{letter}x") }
+    for letter in (invisible + joiners).chars {
+      for name in ["{letter}", "{letter}x", "x{letter}"] { expect_refused(olga, name) }
+    }
+
+    // The characters on either side of those that are ruled out.
+    expect_taken(
+      olga,
+      "\u{ac}\u{ae}\u{200a}{joiners}\u{2010}\u{2029}\u{202f}\u{205f}\u{206a}\u{fefe}\u{ff00}",
+    )
   })
 }
 

@@ -1,13 +1,10 @@
 // Requests about an account that's in very many roles. Adopting those one by one would take
 // minutes, so they're saved before the server starts.
-import server/members
-import server/saved_state
 import server/scenarios { TestClient }
-import ./main
 import ./rights { Bundle, no_end }
 import ./samples { right }
-import ./scenes { log_in, owner_settings, totals }
-import ./state { owner_rank }
+import ./scenes { totals }
+import ./seeding { with_saved }
 
 with scenarios
 
@@ -26,7 +23,7 @@ fn all_repositories() -> List<Text> {
   List.filled_by(teams, team => team_repositories(team)).join([])
 }
 
-// A role with no members, which is saved too if LARGE_ROLE is set.
+// All the teams' own rights, and three more.
 fn large_role() -> Bundle {
   Bundle.of((all_repositories() + ["a", "b", "c"]).map(each => right(each)))
 }
@@ -56,53 +53,19 @@ fn load_teams(edit state: State, edit tx: Tx) {
   }
 }
 
-fn adopt_teams(edit state: State, tx: Tx, has_large_role: Bool) {
-  if has_large_role { state.decide(tx, large_role(), :adopted("Large")) }
+fn adopt_teams(edit state: State, edit tx: Tx) {
   for team in 0..teams { state.decide(tx, team_role(team), :adopted("Team {team}")) }
   for name, holdings in in_teams() { state.people.put(name, Person { company: "Acme", holdings }) }
 }
 
-// The store's rules want an administrator, and outside a request only a new account's change has
-// one.
-fn save_teams() {
-  has_large_role = Env.get("LARGE_ROLE") is not none
-  with saved_state.Store = database.open() {
-    members.add_admin_from_env_with(
-      "LOADER",
-      "OWNER_PASSWORD",
-      database,
-      owner_rank,
-      (draft, _) => { load_teams(edit draft.state, edit draft.tx) },
-    )
-
-    members.add_admin_from_env_with(
-      "OWNER_NAME",
-      "OWNER_PASSWORD",
-      database,
-      owner_rank,
-      (draft, _) => { adopt_teams(edit draft.state, draft.tx, has_large_role) },
-    )
-
-    database.close()
-  }
-}
-
-fn main_with_teams() -> u8 {
-  save_teams() catch e { panic("the teams weren't saved: {e}") }
-  main.main()
-}
-
-fn with_teams(settings: List<Text> = [], scene: fn(TestClient)) {
-  scenarios.run(
-    main_with_teams,
-    settings: owner_settings + ["LOADER=lena"] + settings,
-    () => scene(log_in("olga")),
-  )
+fn adopt_teams_and_large_role(edit state: State, edit tx: Tx) {
+  adopt_teams(edit state, edit tx)
+  state.decide(tx, large_role(), :adopted("Large"))
 }
 
 test "an account that's in 1,500 roles can lose a right that they all give" {
   set_time_limit(120s)
-  with_teams(olga => {
+  with_saved(load_teams, adopt_teams, olga => {
     others = olga.get("/people/ann0").body + olga.get("/people/bo1499").body
     expect totals(olga).0 == 36_000
     expect olga.post("/people/ci-bot/revoke", json.encode(wiki)).status() == 204
@@ -123,7 +86,7 @@ test "an account that's in 1,500 roles can lose a right that they all give" {
 
 test "an account that's in 1,500 roles can be removed" {
   set_time_limit(120s)
-  with_teams(olga => {
+  with_saved(load_teams, adopt_teams, olga => {
     expect olga.delete("/people/ci-bot").status() == 204
     expect totals(olga).0 == 34_500
   })
@@ -133,7 +96,7 @@ test "an account that's in 1,500 roles can be removed" {
 // account's roles once for each right.
 test "whatever gives or takes thousands of rights works for an account in 1,500 roles" {
   set_time_limit(120s)
-  with_teams(["LARGE_ROLE=yes"], olga => {
+  with_saved(load_teams, adopt_teams_and_large_role, olga => {
     large = "/roles/{large_role().id()}"
     expect scenes.load(olga, "ci-bot", "a b {all_repositories().join(" ")}").int_at("added") == 2
     approve_near_miss(olga, large, "addition", 1)
