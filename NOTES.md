@@ -26,6 +26,8 @@
 12. Only a later owner can remove an owner, so one always remains.
 13. A split's answer agrees with the list of proposals straight afterward, unless something else changes
     meanwhile.
+14. No new name of a person, company, repository, permission or role has U+00AD, U+200B, U+200E, U+200F,
+    U+202A to U+202E, U+2060 to U+2069 or U+FEFF, or begins or ends with U+200C or U+200D.
 
 ## Other rules
 - For rule 7, a dated grant and one with no end don't end together. A membership can't replace the
@@ -44,6 +46,8 @@
   gives for as long isn't added. To shorten a right, revoke it and load it again.
 - A new name can't have a control character, or any kind of space at its ends. A person's can't have a
   slash, or a part between backslashes or semicolons that's `.` or `..`, as `.\admin` has.
+- A name that's ruled out stays wherever it's saved already, and a proposal that has one keeps it as a
+  role. No request can give it again, even to load a right for that person or to add them to a role.
 - A person's name belongs to one company. A load that uses it for another is refused whole.
 - A name that's loaded again after a removal is the same person, even at the other company. They share
   one history, and a near miss stays declined if the company is the same.
@@ -102,7 +106,7 @@
 - These are refused in this order, on asking, showing and approving, and ahead of `stale`. A waiting
   change that's refused stays listed, and works again if the reason goes away.
   1. 400: it has a bad name, asks for nothing, names a right or a person twice, or names over 500 of
-     them in all.
+     them in all. So one that was saved with a name that's now ruled out can only be listed and dropped.
   2. 409 `does_not_fit`: it adds a right that the role has, removes a right or a member that it hasn't,
      leaves fewer than two rights, has an `until` before today, or adds someone unknown without a
      `company`.

@@ -83,6 +83,10 @@ changes with its rights.
 | `GET /accounts`, `POST /accounts`, `DELETE /accounts/:id` | administrator | Lists accounts, and adds `{name, password, rank}` or removes one, of a lower rank. The ranks are `lead`, `administrator` and `owner`. An owner can also remove an earlier owner |
 | `POST /login`, `/logout`, `/password` | | Take `{name, password}`, nothing, and `{old_password, password}` |
 
+A new name gets 400 if it has a control character, a space at either end, or one of the invisible
+characters that NOTES.md lists, such as a byte order mark. Other names that look alike are still different
+names: a Latin `o` isn't a Cyrillic one, and `ë` as one character isn't `e` with a combining mark.
+
 A change's `effects` has `{person, is_new, gains, loses}` for each person whose `effective` list would
 differ, in order of name. `saves` is how far the total of assignments would fall, and may be zero or
 negative. `request` is as it was sent, less any empty lists and nulls. NOTES.md says what a change does,

@@ -5,17 +5,18 @@ import time
 import ./rights { Bundle, GivenName, Name, Right }
 import ./state { PersonName }
 
-pub data NewRight { repository: GivenName, permission: GivenName }
+// A request is saved while it waits, so its names are checked by `validate` and not by their types.
+pub data NewRight { repository: Name, permission: Name }
 
 // `company` is needed only for someone who isn't known yet.
-pub data NewMember { person: PersonName, until: time.Date?, company: GivenName? }
+pub data NewMember { person: Name, until: time.Date?, company: Name? }
 
 pub data ChangeRequest {
   add_rights: List<NewRight> = [],
   remove_rights: List<Right> = [],
   add_people: List<NewMember> = [],
   remove_people: List<Name> = [],
-  name: GivenName? = none,
+  name: Name? = none,
 }
 
 pub ChangeRequest is Json { omits_defaults = true }
@@ -30,8 +31,36 @@ pub fn ChangeRequest.adds_anything(self) -> Bool {
   not @add_rights.is_empty() or not @add_people.is_empty()
 }
 
+fn check_given(name: Name, field: Str) {
+  _ = error.check_field(
+    field,
+    GivenName.of(name),
+    "can't have control or invisible characters, or any kind of space at its ends",
+  )
+}
+
+fn ChangeRequest.check_new_names(self) {
+  for at, new in @add_rights {
+    check_given(new.repository, "add_rights[{at}].repository")
+    check_given(new.permission, "add_rights[{at}].permission")
+  }
+
+  for at, new in @add_people {
+    check_given(new.person, "add_people[{at}].person")
+    _ = error.check_field(
+      "add_people[{at}].person",
+      PersonName.of(new.person),
+      "can't have a slash, or be . or .., even between backslashes or semicolons",
+    )
+    if new.company is some(company) { check_given(company, "add_people[{at}].company") }
+  }
+
+  if @name is some(name) { check_given(name, "name") }
+}
+
 // Fails if the request would make no sense for any role.
 pub fn ChangeRequest.validate(self) {
+  @check_new_names()
   rights = @added_rights() + @remove_rights
   people: List<Text> = @add_people.map(new => copy new.person) + @remove_people
   named = rights.size + people.size

@@ -62,6 +62,7 @@ pub fn work_out(state: State, was: Role, request: ChangeRequest, today: End) -> 
     result.role.bundle == was.bundle or state.status(result.role.bundle) is none
   }
 
+  request.validate()  // It may have been saved before some name was ruled out.
   role = Role { name: request.name else was.name, bundle: request.applied_to(was.bundle) }
   ends = membership_ends(state, was.bundle, request, today)
   if role.bundle != was.bundle and state.status(role.bundle) is not none {

@@ -17,13 +17,23 @@ fn is_tidy(text: Str) -> Bool {
     and text.bytes.all(byte => byte >= 32 and byte != 127)
 }
 
-// A name that a request asks to store, which is held to the same rule in all of Unicode. `Name`
-// isn't, so that whatever is stored already can still be read and revoked.
+// A name that a request asks to store, which is held to the same rule in all of Unicode. Saved
+// types use `Name`, so that whatever is stored already can still be read when this rule gets
+// stricter.
 pub type GivenName = Name
-  where is_tidy_in_unicode(it), "can't have control characters, or any kind of space at its ends"
+  where is_tidy_in_unicode(it) and not has_invisible(it),
+    "can't have control or invisible characters, or any kind of space at its ends"
 
 fn is_tidy_in_unicode(text: Str) -> Bool {
   unicode.trim(text) == text and not text.char_list().any(letter => Int(letter) is 0x80..=0x9f)
+}
+
+// Some languages need the two joiners, but only inside a name.
+fn has_invisible(text: Str) -> Bool {
+  ["\u{200c}", "\u{200d}"].any(joiner => text.starts_with(joiner) or text.ends_with(joiner))
+    or text.char_list().any(letter => {
+      Int(letter) is 0xad | 0x200b | 0x200e | 0x200f | 0x202a..=0x202e | 0x2060..=0x2069 | 0xfeff
+    })
 }
 
 pub data Right { repository: Name, permission: Name }
