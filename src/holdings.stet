@@ -75,7 +75,14 @@ pub fn Holdings.grant(edit self, terms: [Term]) -> List<Term> {
   claim if result.is_empty() { identical(self, old self) }
 
   var ends = @effective(), gained = List<Term>()
-  for term in terms {
+  for at, term in terms {
+    invariant @has_ends(ends)
+    invariant every right: Right, day: Int {
+      lasts(ends, right, day)
+        == ((old self).allows(right, day)
+          or terms[..at].any(done => done.right == right and day <= done.end))
+    }
+
     if ends.get(term.right) is some(held) and held >= term.end { continue }
     ends[term.right] = term.end
     @grants[term.right] = term.end
@@ -202,12 +209,30 @@ pub fn Holdings.leave(edit self, roles: [Bundle]) {
   }
 
   var freed = Map<Right, End>()
-  for role in roles {
+  for at, role in roles {
+    invariant every right: Right, day: Int {
+      (old self).allows(right, day) == (@allows(right, day) or lasts(freed, right, day))
+    }
+
+    invariant every other: Bundle {
+      @memberships.has(other) == ((old @memberships).has(other) and not roles[..at].has(other))
+    }
+
     if @memberships.swap_remove(role) is some(end) { extend(edit freed, role, end) }
   }
 
   kept = @effective()
+  spec without = self
   for right, end in freed {
+    invariant every other: Right {
+      if _rest.has(other) { @grants.get(other) == without.grants.get(other) }
+    }
+
+    invariant every other: Right, day: Int {
+      @allows(other, day)
+        == (without.allows(other, day) or (not _rest.has(other) and lasts(freed, other, day)))
+    }
+
     if kept.get(right) is some(held) and held >= end { continue }
     @grants[right] = end
   }
@@ -221,7 +246,18 @@ pub fn Holdings.revoke(edit self, rights: [Right]) {
 
   revoked = Set.of(rights)
   @leave(@memberships.keys().filter(role => role.rights.any(right => revoked.has(right))))
-  for right in rights { @grants.swap_remove(right) }
+  prove every role, _ in @memberships {
+    every right in rights { not role.rights.has(right) }
+  }
+
+  spec left = self
+  for at, right in rights {
+    invariant every other: Right {
+      @grants.get(other) == if rights[..at].has(other) { none } else { left.grants.get(other) }
+    }
+
+    @grants.swap_remove(right)
+  }
 }
 
 // What the person would be allowed if they weren't in either of these roles.

@@ -46,10 +46,26 @@ pub fn find(holdings: Holdings, role: Bundle, today: End) -> NearMiss? {
   }
 }
 
+fn rights_in_roles(holdings: Holdings) -> Set<Right> {
+  claim every role, _ in holdings.memberships {
+    every right in role.rights { result.has(right) }
+  }
+
+  var found = Set<Right>()
+  for role, _ in holdings.memberships { found.extend(role.rights) }
+  found
+}
+
 // The grants in force that are in none of the person's roles, if there are 1 to `limit` of them.
 fn strays(holdings: Holdings, limit: Int, today: End) -> List<Term>? {
-  var in_roles = Set<Right>(), found = List<Term>()
-  for role, _ in holdings.memberships { in_roles.extend(role.rights) }
+  claim if result is some(terms) {
+    every term in terms {
+      every role, _ in holdings.memberships { not role.rights.has(term.right) }
+    }
+  }
+
+  in_roles = rights_in_roles(holdings)
+  var found = List<Term>()
   for right, end in holdings.grants {
     if end < today or in_roles.has(right) { continue }
     if found.size == limit { return none }
