@@ -79,7 +79,8 @@ fn plan_greedily(take people: Map<Text, Holdings>, choices: Choices, today: End)
       plan.preview(rival, candidates(plan, pool, margins, rival)).saves
     })
 
-    bundle = best else found.map(each => widened(plan, pool, each.bundle, off_limits)) else break
+    bundle =
+      best else found.map(each => widened(plan, edit pool, each.bundle, off_limits)) else break
     added = plan.offer(bundle, candidates(plan, pool, margins, bundle))
       else panic("it was found to save something")
     margins.record(bundle, added)
@@ -96,20 +97,17 @@ fn candidates(plan: Plan, pool: Pool, margins: Margins, bundle: Bundle) -> Set<T
 
 // The search sees only grants that end together, so it misses a right that some of a bundle's
 // members hold for longer, or through another role. This adds each such right that saves more.
-fn widened(plan: Plan, pool: Pool, bundle: Bundle, off_limits: Set<Bundle>) -> Bundle {
+fn widened(plan: Plan, edit pool: Pool, bundle: Bundle, off_limits: Set<Bundle>) -> Bundle {
   members = plan.preview(bundle, pool.candidates(bundle)).members.into_list()
-  (leanest, _) =
-    members.min_by(((name, _)) => plan.ends[name].size) else panic("it was found to save something")
-
   var extras = List<(Int, Right)>()
-  for right, _ in plan.ends[leanest] {
+  for right in pool.replaced_twice(members) {
     is_shared = members.all(((name, conversion)) => {
       plan.ends[name].get(right) is some(end) and end >= conversion.end
     })
 
-    if not is_shared or bundle.has(right) { continue }
-    replaced = grants_replaced(plan, members, right)
-    if replaced > 1 { extras.push((replaced, right)) }
+    if is_shared and not bundle.has(right) {
+      extras.push((grants_replaced(plan, members, right), right))
+    }
   }
 
   with_extras(bundle, extras.sorted().map(((_, right)) => copy right), off_limits)
@@ -156,7 +154,8 @@ type Pool {
   search: Search,
   rights: Set<Right>,                // A right's number is its position.
   rows: Map<Text, Map<Size, Size>>,  // for each person, the row that has each of their rights
-  holders: Map<Right, Set<Text>>,    // by a grant or through a role
+  rows_by_end: Map<Text, Map<End, Size>>,
+  holders: Map<Right, Set<Text>>,  // by a grant or through a role
 }
 
 fn Pool.new(plan: Plan) -> Pool {
@@ -168,6 +167,7 @@ fn Pool.new(plan: Plan) -> Pool {
   // Sorted, so that ties in the search don't depend on the order in which grants were loaded.
   rights = Set.of(holders.keys().sorted())
   var search_rows = List<List<Size>>(), rows = Map<Text, Map<Size, Size>>()
+  var rows_by_end = Map<Text, Map<End, Size>>()
   for name, holdings in plan.people {
     var row_by_end = Map<End, Size>(), row_by_right = Map<Size, Size>()
     for right, end in holdings.grants {
@@ -183,6 +183,7 @@ fn Pool.new(plan: Plan) -> Pool {
     }
 
     rows[name] = row_by_right
+    rows_by_end[name] = row_by_end
   }
 
   refused = plan.rejected.filter_map(bundle => {
@@ -190,7 +191,13 @@ fn Pool.new(plan: Plan) -> Pool {
     some(bundle.rights.map(right => number_of(rights, right)))
   })
 
-  Pool { search: Search(search_rows, rights.size, Set.of(refused)), rights, rows, holders }
+  Pool {
+    search: Search(search_rows, rights.size, Set.of(refused)),
+    rights,
+    rows,
+    rows_by_end,
+    holders,
+  }
 }
 
 fn number_of(rights: Set<Right>, right: Right) -> Size {
@@ -209,6 +216,14 @@ fn Pool.next(edit self) -> Rival? {
 fn Pool.candidates(self, bundle: Bundle) -> Set<Text> {
   rarest = bundle.rights.min_by(right => @holders.get(right)?.size else 0) else return Set()
   @holders.get(rarest) else Set()
+}
+
+// The rights that two or more members have as grants which end with their membership. No other can
+// save anything, since a grant always outlasts the roles that also give its right. A bot's other
+// grants aren't looked at, as it may have 50,000 and be in thousands of proposals.
+fn Pool.replaced_twice(edit self, members: [(Text, Conversion)]) -> List<Right> {
+  rows = members.filter_map(((name, conversion)) => @rows_by_end[name].get(conversion.end))
+  @search.shared_by(rows).map(number => copy @rights.key_at(number))
 }
 
 fn Pool.cover(edit self, person: Str, replaced: [Right]) {

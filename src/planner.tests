@@ -344,3 +344,37 @@ test "after any history, named proposals come first, in order, and keep their pe
     }
   }
 }
+
+// Tries every right that anyone has.
+fn plainly_widened(plan: Plan, pool: Pool, role: Bundle, off_limits: Set<Bundle>) -> Bundle {
+  members = plan.preview(role, Set.of(plan.people.keys())).members.into_list()
+  var extras = List<(Int, Right)>()
+  for extra in pool.rights {
+    if role.has(extra) { continue }
+    if not members.all(
+      ((name, joined)) => plan.ends[name].get(extra) is some(end) and end >= joined.end
+    ) {
+      continue
+    }
+
+    replaced = members.count(
+      ((name, joined)) => plan.people[name].grants.get(extra) is some(end) and end <= joined.end
+    )
+    if replaced > 1 { extras.push((replaced, extra)) }
+  }
+
+  with_extras(role, extras.sorted().map(((_, extra)) => copy extra), off_limits)
+}
+
+test "after any history, a bundle is widened as if every right were tried" (seed: u64) {
+  for world in worlds(seed) {
+    var plan = plan_drafts(world.people, world.choices, today)
+    var pool = Pool(plan)
+    while pool.next() is some(found) {
+      role = widened(plan, edit pool, found.bundle, world.choices.rejected)
+      expect role == plainly_widened(plan, pool, found.bundle, world.choices.rejected)
+      added = plan.offer(role, pool.candidates(role)) else panic("it was found to save something")
+      for name, conversion in added.members { pool.cover(name, conversion.replaced) }
+    }
+  }
+}

@@ -17,7 +17,7 @@ pub type Search {
   refused: Set<List<Size>>,   // the bundles that it mustn't suggest, each in order
   seeds: Heap<Seed>,
   bases: Heap<Base>,
-  counts: List<Int>,  // Scratch space for `grow` and `vary`, which leave it all zero.
+  counts: List<Int>,  // Scratch space, which each use leaves all zero.
 }
 
 // `saves` is what the seed's bundle saved when it was last grown, or at first a limit on that.
@@ -69,6 +69,23 @@ pub fn Search.new(
 pub fn Search.cover(edit self, row: Size, rights: [Size]) {
   covered = rights.sorted()
   @rows[row].retain(right => not has(covered, right))
+}
+
+// The rights that two or more of these rows have.
+pub fn Search.shared_by(edit self, rows: [Size]) -> List<Size> {
+  var shared = List<Size>()
+  for row in rows {
+    for right in @rows[row] {
+      @counts[right] += 1
+      if @counts[right] == 2 { shared.push(right) }
+    }
+  }
+
+  for row in rows {
+    for right in @rows[row] { @counts[right] = 0 }
+  }
+
+  shared
 }
 
 // The bundle's rights are in order.
