@@ -10,11 +10,16 @@
 // right. That overlooks nothing: if three rows share a bundle that isn't refused, its smallest such
 // part is a refused bundle plus a right, or is a pair. A right of that pair is either varied too,
 // or is in no refused bundle and so grows freely.
+part wide
+
+import bitset { BitSet }
 
 pub type Search {
   rows: List<List<Size>>,     // each row's rights, in order
   holders: List<List<Size>>,  // each right's rows, including covered ones until it's next pruned
   refused: Set<List<Size>>,   // the bundles that it mustn't suggest, each in order
+  large_refused: Set<List<u64>>,
+  row_bits: Map<Size, BitSet> = Map(),  // a cache of `rows`, for wide.stet
   seeds: Heap<Seed>,
   bases: Heap<Base>,
   counts: List<Int>,  // Scratch space, which each use leaves all zero.
@@ -58,6 +63,7 @@ pub fn Search.new(
   Search {
     rows,
     holders,
+    large_refused: large_keys(refused, right_count),
     refused,
     seeds: Heap.of(seeds, is_better),
     bases: Heap.of(bases, is_better_base),
@@ -68,6 +74,7 @@ pub fn Search.new(
 // Takes rights out of a row, once a role accounts for them.
 pub fn Search.cover(edit self, row: Size, rights: [Size]) {
   covered = rights.sorted()
+  @row_bits.swap_remove(row)
   @rows[row].retain(right => not has(covered, right))
 }
 
@@ -111,8 +118,15 @@ fn Search.best_grown(edit self) -> Suggestion? {
   loop {
     right = (try @seeds.pop(is_better)).right
     @prune_holders(right)
+    var found: Suggestion? = none
     if not grown.has(@holders[right]) {
-      saves = @suggestion(right)?.saves else 0
+      saves = if @is_wide(right) {
+        @wide_saving(right)
+      } else {
+        found = @suggestion(right)
+        found?.saves else 0
+      }
+
       grown[@holders[right]] = Seed { right, saves }
     }
 
@@ -120,7 +134,7 @@ fn Search.best_grown(edit self) -> Suggestion? {
     if seed.saves == 0 { continue }
     is_best = @seeds.peek() is not some(rival) or seed.saves >= rival.saves
     @seeds.push(Seed { right, saves: seed.saves }, is_better)
-    if is_best { return @suggestion(seed.right) }
+    if is_best { return found else @suggestion(seed.right) }
   }
 }
 

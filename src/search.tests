@@ -1,3 +1,5 @@
+import random
+
 // Runs a search to its end. Each word is a row or a bundle, and each letter is a right.
 fn bundles_in(words: Str, refused: [Str] = []) -> List<Text> {
   var rows = words.words().map(word => numbered(word))
@@ -50,4 +52,41 @@ test "a bundle is found though every seed grows into refused ones" {
 
 test "dropping a right from a refused bundle counts the rows that lacked only that right" {
   expect bundles_in("abcd abcd abcd acd acd bx bx bx", ["abcd"]) == ["acd", "bx"]
+}
+
+// A few rows whose rights overlap and tie, numbered far enough apart to be in different words.
+fn drawn_rows(edit rng: random.Rng) -> List<List<Size>> {
+  rights = rng.sample(List.filled_by(400, at => Size(at)), Size(rng.between(3, 20)))
+  List.filled_by(
+    Size(rng.between(2, 10)),
+    _ => rng.sample(rights, Size(rng.between(1, rights.size))),
+  )
+}
+
+// Returns what each seed suggests.
+fn compare_ways(edit search: Search) -> List<Suggestion> {
+  var found = List<Suggestion>()
+  for seed in 0..400 {
+    search.prune_holders(seed)
+    plain = search.suggestion(seed)
+    expect search.wide_saving(seed) == (plain?.saves else 0)
+    if plain is some(suggestion) { found.push(suggestion) }
+  }
+
+  found
+}
+
+test "a seed saves the same on sets of bits, whatever was refused or covered" (seed: u64) {
+  var rng = random.new(seed), refused = Set<List<Size>>()
+  rows = drawn_rows(edit rng)
+  for _ in 0..8 {
+    var search = Search(rows, 400, refused)
+    for found in compare_ways(edit search) {
+      if rng.chance(0.5) { refused.add(found.bundle) }
+    }
+
+    row = rng.below(rows.size)
+    search.cover(Size(row), rows[row].filter(_ => rng.chance(0.3)))
+    _ = compare_ways(edit search)
+  }
 }
