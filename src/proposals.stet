@@ -16,6 +16,9 @@ import ./views { Paging }
 // allows 40 MB, and a split's body may list thousands.
 pub const searches = http.Options { cpu: 20s, memory: 1 << 30, max_body: 4 << 20 }
 
+// A split searches for its proposal, and again for those that would follow.
+const two_searches = http.Options { ..searches, cpu: 40s, time_limit: 60s }
+
 pub fn add_routes(edit router: http.Router<Text>) {
   router.read("GET /decisions", list_decisions)
   router.write("DELETE /proposals/:id/name", withdraw_name)
@@ -23,9 +26,10 @@ pub fn add_routes(edit router: http.Router<Text>) {
     group.read("GET /proposals", list)
     group.read("GET /proposals/:id", show)
     group.write("PUT /proposals/:id/name", set_name)
-    group.write("POST /proposals/:id/split", split)
     group.write("POST /proposals/:id/reject", reject)
   })
+
+  router.with(two_searches, group => group.write("POST /proposals/:id/split", split))
 }
 
 fn choices_in(state: State) -> Choices {
