@@ -1,11 +1,9 @@
 # Notes
 
 ## Open questions
-- **Should changes that alter each other's effects be approved together?** They aren't. Each is shown
-  alone, so making them in order could break rule 8. Adding `ci` to a role and adding gus to it would
-  give gus `ci`, which neither showed. The list gets 409 `stale`, and they have to be approved apart.
-  That also stops a move between two roles that share a right, since the removal shows that right as
-  lost. Allowing it would take a way to show a list's effects as a whole, with one fingerprint.
+- **Should a waiting change that was saved with an invisible character still be approved?** It isn't,
+  since that would make a new name that rule 14 rules out. Showing or approving it gets 400, even if the
+  name is of someone who is known already. It can be listed and dropped, and asked for again.
 
 ## Rules that must always hold
 1. Adopting or dissolving a role, changed or not, never changes what anyone can do, or until when.
@@ -65,7 +63,8 @@
   for that person. A grant that two proposals could replace counts for the one that's listed first.
 - No two roles or named proposals share a name, ignoring case.
 - A split counts as rejecting the whole. Rights that are in no part go back to the remainder. It's
-  refused if the list of proposals wouldn't then have a part, or one is already named, adopted or rejected.
+  refused if the list of proposals wouldn't then have a part, or if one is already named, adopted or
+  rejected.
 - A rejection can't be undone, even by an administrator, and a lead may make any number of them. The
   search prefers what saves more, so the next proposal is often the rejected bundle less one right.
 - Adopting converts the proposal's members, and nobody else. When others come to fit a role, it's
@@ -106,7 +105,7 @@
 - These are refused in this order, on asking, showing and approving, and ahead of `stale`. A waiting
   change that's refused stays listed, and works again if the reason goes away.
   1. 400: it has a bad name, asks for nothing, names a right or a person twice, or names over 500 of
-     them in all. So one that was saved with a name that's now ruled out can only be listed and dropped.
+     them in all.
   2. 409 `does_not_fit`: it adds a right that the role has, removes a right or a member that it hasn't,
      leaves fewer than two rights, has an `until` before today, or adds someone unknown without a
      `company`.
@@ -122,6 +121,8 @@
 - They're then made in the list's order, each with its own entries in people's history. One that those
   before it have made impossible gets the usual refusal for that.
 - By rule 8, one that would by then give or take anything more or less than it showed gets 409 `stale`.
+  So changes that alter each other's effects are approved apart. That includes a move between two roles
+  that share a right, since the removal shows that right as lost.
 - Someone unknown may be added by several changes in a list, though each showed them as new.
 - A refusal's `field` is `changes[N]`, counting from 0, in place of the one that it would have alone.
 - Each change is answered with the id that its role has once all of them are made.

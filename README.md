@@ -66,7 +66,7 @@ changes with its rights.
 | `DELETE /people/:name` | administrator | Removes someone, with all their rights |
 | `GET /proposals`, `/proposals/:id` | anyone signed in | The proposals and what they save, or one with its members |
 | `PUT /proposals/:id/name` | anyone signed in | Gives it a `{name}`. `DELETE` withdraws the name |
-| `POST /proposals/:id/split` | anyone signed in | Replaces it by up to 100 `{parts: [{name, rights}]}` |
+| `POST /proposals/:id/split` | anyone signed in | Replaces it by up to 100 `{parts: [{name, rights}]}`, and answers with them as they'll be listed |
 | `POST /proposals/:id/reject` | anyone signed in | Rejects that bundle for good |
 | `POST /proposals/:id/adopt` | administrator | Converts a named proposal's members to the role |
 | `GET /decisions` | anyone signed in | Each bundle that's named, adopted or rejected, and by whom |
@@ -102,10 +102,14 @@ A list that has a `next` is paged by `?from=NEXT&limit=N`. An error is `{error, 
 was over 1 MiB, as a large change's is, the retry gets 409 `already_done`.
 
 There's room for 10,000 people and 100,000 rights between them, and a load, a change or an approval that
-needs more is refused. At that size, working out the proposals took 0.2 s for people in teams, and 1 to 10 s
-for random grants. It's slowest when a few people have thousands of rights each. The longest seen was
-25 s, for two people whose 100,000 grants end on 200 different days. Each rejection adds a little for
-good: 5 ms for a bundle of 20,000 rights. A request fails after 30 s, or 20 s of CPU on a busy server.
+needs more is refused. At that size, working out the proposals took 0.2 to 0.5 s for people in teams, 0.4 s
+for two bots whose grants end on 120 different days, and 2 to 3 s for one bot among many people. The
+slowest shape that's known is 1,000 people who all have the same 100 rights, with each grant ending on one
+of 50 days at random. That took 3 to 4 s, or 13 to 23 s with the longest names. Each rejection adds a little
+for good: 5 ms for a bundle of 20,000 rights. A request fails after 30 s, or 20 s of CPU on a busy server.
+A split works the proposals out twice, and may take twice as long.
+
+Revoking a right from an account that has it through 1,500 roles took 0.03 s.
 
 Replacing all ten rights of a role with 10,000 members took 0.1 s to ask for and 0.3 s to approve. With
 the longest names it took 0.9 s and 1.5 s, and the server used 670 MB. Other writes wait meanwhile.
@@ -146,7 +150,7 @@ for it too.
 
 **What the proofs leave out**
 - A request that they say will work can still fail: for time, size or memory, on a disk fault, or by a
-  check below. REVIEWS.md has cases within the quota where adopting and dissolving fail.
+  check below. REVIEWS.md has a case within the quota where dissolving or changing a role fails.
 - They assume that the server library and its tables work as documented, and that different near
   misses or effects never have the same id or fingerprint. Those are 128 bits of SHA-256.
 - That a handler passes its request to these functions and sends back their answer is only tested. So
@@ -164,6 +168,8 @@ for it too.
   that three people share and nobody rejected. Tests look for one of any size, in drawn histories of
   up to 16 rights.
 - That named proposals come first, in the order that they were named, and keep their people.
+- That the search's shortcuts for large accounts give the same proposals as the plain way.
+- That a split is refused for a part only if the list wouldn't have it, and answers as the list does.
 - Naming, splitting, which near misses are offered, and that one can be approved until it has changed
   or been declined.
 - That a change does what it asked for: who is in the role afterward and until when, which grants are
@@ -172,9 +178,11 @@ for it too.
   changes follow their role, and who may drop one.
 - Which lists of changes are refused and at which place, that a refusal alters nothing, the order in
   which a list is made, and the roles' ids in its answer.
-- Which names are refused, and that whoever is loaded can be looked up, lose a right and be removed.
+- Which names are refused, and that whoever is loaded can be looked up, lose a right and be removed, even
+  with a name that was saved before it was ruled out.
 - That requests fit their time and memory at full size, for some shapes of grants. slow/ has more
-  shapes and the slowest lists of changes, which are run by hand.
+  shapes, the slowest one and the slowest lists of changes, which are run by hand.
+- That only a later owner can remove an owner, so that one remains.
 - Passwords and sessions, who can make an administrator or remove an account, which other routes a team
   lead may call, and that a guest learns nothing of who holds what, even from a refusal.
 - That acknowledged changes to people, roles, decisions and waiting requests survive crashes and disk

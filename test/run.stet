@@ -59,8 +59,7 @@ fn no_pattern() {
   stop(server)
 }
 
-// It's slowest when a few people have thousands of rights each. Twenty people take twice as long as
-// these, which is too near the route's limit to test on a slow machine.
+// A few people have thousands of rights each, so nearly every right is a seed with large rows.
 fn few_people_and_no_pattern() {
   server = start("few")
   api = log_in()
