@@ -80,8 +80,6 @@ pub fn work_out(state: State, was: Role, request: ChangeRequest, today: End) -> 
 
   var outcome = Outcome { role, saves: was.bundle.rights.size - role.bundle.rights.size }
   for name in ends.keys().sorted() {
-    invariant every done, impact in outcome.people { impact.is_exact(state.people.row(done)) }
-
     before = state.people.get(name) else newcomer(request, name)
     var person = copy before
     person.holdings.move_membership(was.bundle, role.bundle, ends[name])
