@@ -1,102 +1,92 @@
 # Notes
 
-## Open questions
-- **Should a waiting change that was saved with an invisible character still be approved?** It isn't,
-  since that would make a new name that rule 14 rules out. Showing or approving it gets 400, even if the
-  name is of someone who is known already. It can be listed and dropped, and asked for again.
-
 ## Rules that must always hold
-1. Adopting or dissolving a role, changed or not, never changes what anyone can do, or until when.
+1. Adopting or dissolving a role never changes what anyone can do, or until when.
 2. A role is proposed only if it reduces the total number of assignments.
-3. A bundle that was rejected is never proposed again unchanged.
-4. Nobody gains or loses a right unless an administrator loads it, revokes it or approves that exact
-   near miss or change to a role.
+3. A rejection, or a split, rules out that exact bundle for good, and no other. If every listed proposal
+   were adopted, no other bundle of two or more rights would still be held by three or more people as
+   direct grants in force, with each person's all ending on the same day or all having no end.
+4. Nobody gains or loses a right unless an administrator loads it, revokes it, or approves that exact
+   near miss or change to a role. A change alters no role until it's approved, and then gives and takes
+   exactly what was shown with its fingerprint, end dates included.
 5. Only people who were given an account can see who holds what.
-6. A change that was acknowledged survives a crash, and none is left half done.
-7. A rejection, or a split, rules out that exact bundle and no other. If every listed proposal were
-   adopted, no other bundle of two or more rights would still be held by three or more people as direct
-   grants in force, with each person's all ending on the same day or all having no end.
-8. An approved change gives and takes exactly what was shown with its fingerprint, end dates included,
-   and nothing else.
-9. Until an administrator approves it, a change alters no role and nobody's rights.
-10. The changes in one request are all made or none is, even if the server crashes.
-11. A request that's refused leaves every role, person, history and waiting change as it was.
-12. Only a later owner can remove an owner, so one always remains.
-13. A split's answer agrees with the list of proposals straight afterward, unless something else changes
-    meanwhile.
-14. No new name of a person, company, repository, permission or role has U+00AD, U+200B, U+200E, U+200F,
-    U+202A to U+202E, U+2060 to U+2069 or U+FEFF, or begins or ends with U+200C or U+200D.
+6. A request is carried out whole or not at all, even if the server crashes. One that was acknowledged
+   is kept, and one that's refused leaves every role, person, history and waiting change as it was.
+7. Only a later owner can remove an owner, so one always remains.
+8. A split's answer agrees with the list of proposals straight afterward, unless something else changes
+   meanwhile.
+9. No new name of a person, company, repository, permission or role has U+00AD, U+200B, U+200E, U+200F,
+   U+202A to U+202E, U+2060 to U+2069 or U+FEFF, or begins or ends with U+200C or U+200D.
 
 ## Other rules
-- For rule 7, a dated grant and one with no end don't end together. A membership can't replace the
-  grant that outlasts it, so a role of those two would save nothing and break rule 2.
-- Rule 7 adopts the proposals in the list's order. In another order, an overlapping role may no longer
-  be worth joining, and leave a few shared grants. The list is worked out again after each adoption, so
-  the rule then holds of the new list.
-- An assignment is a direct grant, a membership of a role, or a right in a role's definition. So three
-  people who share two rights are worth a role (6 become 5), and two people are not (4 stay 4).
-- No permission implies another, so `write` doesn't include `read`. Names are compared exactly as they
-  were loaded.
-- Only an administrator adopts a role or approves a near miss. Any team lead may name, split or reject
-  any proposal.
-- A near miss is off by one right, or by up to a fifth of the role if that's more.
-- Loading only adds. If a right is loaded twice, the later end date wins, and one that a role already
-  gives for as long isn't added. To shorten a right, revoke it and load it again.
-- A new name can't have a control character, or any kind of space at its ends. A person's can't have a
-  slash, or a part between backslashes or semicolons that's `.` or `..`, as `.\admin` has.
+
+### Names
+- A person's new name can't have a slash, or a part between backslashes or semicolons that's `.` or `..`,
+  as `.\admin` has.
 - A name that's ruled out stays wherever it's saved already, and a proposal that has one keeps it as a
   role. No request can give it again, even to load a right for that person or to add them to a role.
-- A person's name belongs to one company. A load that uses it for another is refused whole.
+- A waiting change that was saved with such a name gets 400 on showing and approving, even if the name is
+  of someone who is known already. It can be listed and dropped, and asked for again.
+- A person's name belongs to one company. A load that uses it for another is refused.
 - A name that's loaded again after a removal is the same person, even at the other company. They share
   one history, and a near miss stays declined if the company is the same.
-- A grant that has ended stays on record and counts as an assignment, but no role is built from it.
-  `effective` lists rights that have ended, with an `until` in the past.
-- When someone joins by an adoption or a near miss, their membership ends with the first of the role's
-  rights to end for them. Grants that outlast it stay as they are. They join only if that lowers their
-  own number of assignments.
-- Roles may overlap, and a right held through one counts toward joining another.
+- No two roles or named proposals share a name, ignoring case.
+
+### Grants
+- An assignment is a direct grant, a membership of a role, or a right in a role's definition. So three
+  people who share two rights are worth a role (6 become 5), and two people are not (4 stay 4).
+- No permission implies another, so `write` doesn't include `read`.
+- Loading only adds. If a right is loaded twice, the later end date wins, and one that a role already
+  gives for as long isn't added. To shorten a right, revoke it and load it again.
+- A grant that has ended stays on record, and counts as an assignment and toward the quota, but no role
+  is built from it. `effective` lists rights that have ended, with an `until` in the past.
+- Revoking a right takes the person out of any role that gives it, and they keep its other rights as
+  grants. They may then be offered as a near miss.
+
+### Proposals
 - Proposals are worked out again for each request, so `if_all_adopted` is a forecast: the list may
   change after each decision.
+- For rule 3, a dated grant and one with no end don't end together. A membership can't replace the
+  grant that outlasts it, so a role of those two would save nothing and break rule 2.
+- Rule 3 adopts the proposals in the list's order. In another order, an overlapping role may no longer
+  be worth joining, and leave a few shared grants. The rule then holds of the new list.
 - Named proposals come first, in the order that they were named, and keep the people that they had.
   One that no longer saves anything isn't proposed, but keeps its name until that's withdrawn.
 - A named proposal takes in others who fit, unless a later proposal could then save nothing, in all or
   for that person. A grant that two proposals could replace counts for the one that's listed first.
-- No two roles or named proposals share a name, ignoring case.
 - A split counts as rejecting the whole. Rights that are in no part go back to the remainder. It's
   refused if the list of proposals wouldn't then have a part, or if one is already named, adopted or
   rejected.
-- A rejection can't be undone, even by an administrator, and a lead may make any number of them. The
-  search prefers what saves more, so the next proposal is often the rejected bundle less one right.
+- A lead may make any number of rejections. The search prefers what saves more, so the next proposal is
+  often the rejected bundle less one right.
+
+### Roles and near misses
 - Adopting converts the proposal's members, and nobody else. When others come to fit a role, it's
   listed among the proposals again, and adopting that adds them.
-- A role's rights and name are altered only by an approved change. It stays until it's dissolved, even
-  with no members, and may then be proposed again.
-- Revoking a right takes the person out of any role that gives it, and they keep its other rights as
-  grants. They may then be offered as a near miss, which an administrator can decline.
+- When someone joins by an adoption or a near miss, their membership ends with the first of the role's
+  rights to end for them. Grants that outlast it stay as they are. They join only if that lowers their
+  own number of assignments.
+- Roles may overlap, and a right held through one counts toward joining another.
+- A role stays until it's dissolved, even with no members, and may then be proposed again.
+- A near miss is off by one right, or by up to a fifth of the role if that's more.
 - Near misses are offered for adopted roles only. An addition ends with the first of the role's rights
   that the person has, and is offered only if joining would replace two of their grants. A removal is
   all of a member's grants that are in force and in none of their roles.
-- A near miss that was declined isn't offered again unchanged.
-- Whoever adds an account chooses its first password, so its holder should change that, but doesn't
-  have to. Until they do, whoever added it can sign in as them, even after being removed.
-- Each new owner has a higher `role` in the reply to a login: 2, then 3, and so on. Earlier builds gave
-  every owner 2, and which of those is the later goes by the machine's clock when each was made.
+- A near miss that was declined isn't offered again unchanged, for that role or any other.
 
 ### Changes to a role
+- A role's rights and name are altered only by an approved change, which then makes the approver the `by`
+  of its decision. Its waiting changes follow it to its new id, and the old bundle isn't rejected.
 - Members hold the role's rights until their membership ends. One that has ended counts like any
   other, so it gains and loses rights with its past date.
 - Adding someone sets their membership's end to `until`, or to no end, even if they're a member
   already. Someone unknown is created, in `company`.
 - Members' direct grants of the role's rights are replaced, unless they outlast the membership.
-- Removing a right or a member takes only what no other grant or role gives. A grant that was replaced
-  doesn't come back, and someone who is left with no rights stays on record.
+- Someone who is left with no rights stays on record.
 - Each person's history gets their losses as `role_took`, and then their gains as `role_gave`, by the
   approver. A moved end date is in both.
-- A role whose rights change takes the new bundle's id, and its waiting changes follow it. The old
-  bundle isn't rejected. Proposals and near misses go by the role as it now is.
-- A change of a role's rights or name makes the approver the `by` of its decision.
-- Dissolving a role drops its waiting changes. Removing the asker's account doesn't, and a new account
-  of the same name isn't the asker.
+- A change goes on waiting when its asker's account is removed, and a new account of the same name isn't
+  the asker.
 - Accounts have no share of the 200 waiting changes. One lead can fill the list, and nobody can then
   ask until some are approved or dropped.
 - Roles don't count toward the quota, which counts each person's rights once. So approved changes can
@@ -115,14 +105,18 @@
      while 200 changes wait, for all roles together.
 
 ### Approving several changes
-- A list has 1 to 50 changes, and no id twice, or it gets 400.
+- A list gets 400 if it's empty or too long, or has an id twice.
 - Every change is first checked as if it were approved alone, as the request arrives. The first that
   couldn't be gets the refusal that it would get alone, even if those before it would make it possible.
-- They're then made in the list's order, each with its own entries in people's history. One that those
-  before it have made impossible gets the usual refusal for that.
-- By rule 8, one that would by then give or take anything more or less than it showed gets 409 `stale`.
-  So changes that alter each other's effects are approved apart. That includes a move between two roles
-  that share a right, since the removal shows that right as lost.
+- Each has its own entries in people's history. One that those before it have made impossible gets the
+  usual refusal for that.
+- A move between two roles that share a right can't be approved as one list, since the removal shows that
+  right as lost.
 - Someone unknown may be added by several changes in a list, though each showed them as new.
-- A refusal's `field` is `changes[N]`, counting from 0, in place of the one that it would have alone.
 - Each change is answered with the id that its role has once all of them are made.
+
+### Accounts
+- Whoever adds an account chooses its first password, so its holder should change that, but doesn't
+  have to. Until they do, whoever added it can sign in as them, even after being removed.
+- Each new owner has a higher `role` in the reply to a login: 2, then 3, and so on. Earlier builds gave
+  every owner 2, and which of those is the later goes by the machine's clock when each was made.
