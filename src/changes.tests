@@ -3,28 +3,14 @@
 import json { Json }
 import tasks
 import server/scenarios { Reply, TestClient, anonymous, kill, start, wait }
-import ./main
 import ./samples { bundle }
 import ./scenes {
   adopt, approve_shown, ask, first_offer, proposed, change, effects, load, log_in, new_user,
-  owner_settings, proposal, refusal, reject, rights_of, role, set_name, totals, waiting,
-  add_account, approve_all, approve_listed,
+  add_role, ask_with_body, with_staff, with_web, proposal, refusal, reject, rights_of, role,
+  set_name, totals, waiting, add_account, approve_all, approve_listed,
 }
 
 with scenarios
-
-// Ann, Bo and Cy are in the role Web, as Flo is until the end of 2030. The scene is given an
-// administrator and a team lead.
-fn with_web(scene: fn(TestClient, TestClient)) {
-  scenarios.run(main.main, settings: owner_settings, () => {
-    (ada, lee) = (new_user("ada", "administrator"), new_user("lee", "lead"))
-    _ = load(ada, "ann bo cy", "a d w")
-    _ = load(ada, "flo", "a d w", "2030-12-31")
-    expect set_name(lee, "adw", "Web").status() == 204
-    expect ada.post("{proposal("adw")}/adopt", "").status() == 200 and totals(lee).0 == 7
-    scene(ada, lee)
-  })
-}
 
 test "a change shows who would gain and lose what, and asking for it alters nothing" {
   with_web((ada, lee) => {
@@ -94,7 +80,7 @@ test "a change can't store a name that a load would refuse" {
       `{"add_people":[{"person":"a/b","company":"Acme"}]}`,
       `{"add_people":[{"person":"gus","company":"Acme\u00a0"}]}`,
     ] {
-      expect lee.post("{role("adw")}/changes", body).status() == 400
+      expect ask_with_body(lee, "adw", body).status() == 400
     }
   })
 }
@@ -341,15 +327,9 @@ test "when two changes race, nobody gets what neither of them showed" {
 
 // Ann, Bo and Cy are in the role Web, and Di, Ed and Hal are in Ops.
 fn with_web_and_ops(scene: fn(TestClient, TestClient)) {
-  scenarios.run(main.main, settings: owner_settings, () => {
-    (ada, lee) = (new_user("ada", "administrator"), new_user("lee", "lead"))
-    _ = load(ada, "ann bo cy", "a d w")
-    _ = load(ada, "di ed hal", "i o")
-    for (letters, name) in [("adw", "Web"), ("io", "Ops")] {
-      expect set_name(lee, letters, name).status() == 204
-      expect ada.post("{proposal(letters)}/adopt", "").status() == 200
-    }
-
+  with_staff((ada, lee) => {
+    add_role(ada, "Web", "ann bo cy", "a d w")
+    add_role(ada, "Ops", "di ed hal", "i o")
     expect totals(lee).0 == 11
     scene(ada, lee)
   })

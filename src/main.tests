@@ -4,18 +4,16 @@ import server/access_test { Customer }
 import server/request_search
 import server/scenarios { Reply, TestClient, anonymous, kill, start, wait }
 import server/two_worlds
+import ./change_request { ChangeRequest, NewRight }
 import ./model
-import ./rights { Bundle }
-import ./samples { right }
+import ./samples { bundle, change_of, right }
 import ./scenes {
   adopt, approve_all, approve_shown, ask, change, first_offer, role, rights_of, add_account, load,
-  log_in, new_user, owner_settings, proposal, proposed, refusal, reject, reject_first, set_name,
-  split, totals,
+  log_in, new_user, with_server, Grant, Part, load_grants, split_into, ask_with_body, proposal,
+  proposed, refusal, reject, reject_first, set_name, split, totals,
 }
 
 with scenarios
-
-fn with_server(scene: fn()) { scenarios.run(main, settings: owner_settings, scene) }
 
 test "a load survives a crash, and loading it again adds only what lasts longer" {
   with_server(() => {
@@ -62,18 +60,12 @@ fn texts_of(pieces: [Str]) -> List<Text> {
   Set.of(texts[1..]).keys()
 }
 
-fn load_one(client: TestClient, person: Str, repository: Str = "api") -> Reply {
-  grant =
-    json.object().put("person", person).put("repository", repository).put("permission", "write")
-  client.post("/grants", "\{\"company\":\"Acme\",\"grants\":[{grant.finish()}]}")
-}
-
 test "whoever can be loaded can be looked up, lose a right and be removed" {
   set_time_limit(120s)
   with_server(() => {
     olga = log_in("olga")
     for name in texts_of([".", "/", `\`, ";", "?", "%2e", " ", "é"]) {
-      status = load_one(olga, name).status()
+      status = load_grants(olga, [Grant { person: name }]).status()
       if status == 400 and (name.contains(".") or name.contains("/") or name.trim() != name) {
         continue
       }
@@ -90,8 +82,8 @@ test "whoever can be loaded can be looked up, lose a right and be removed" {
 test "a name that ends in a no-break space isn't taken for another person's" {
   with_server(() => {
     olga = log_in("olga")
-    expect load_one(olga, "ann").status() == 200
-    expect load_one(olga, "ann\u{a0}").status() == 400
+    expect load_grants(olga, [Grant { person: "ann" }]).status() == 200
+    expect load_grants(olga, [Grant { person: "ann\u{a0}" }]).status() == 400
   })
 }
 
@@ -103,7 +95,7 @@ test "a name with an invisible character isn't taken for another person's" {
     expect reply.status() == 400 and reply.text_at("field") == "grants[1].person"
     expect olga.get("/people/ann").status() == 404
     for visible in ["zoë", "mary ann", "ali\u{200c}reza"] {
-      expect load_one(olga, visible).int_at("added") == 1
+      expect load_grants(olga, [Grant { person: visible }]).int_at("added") == 1
     }
   })
 }
@@ -117,24 +109,25 @@ fn set_up_names(client: TestClient) {
 
 // The reply to each request that stores a name, when it's given this one.
 fn replies_for(client: TestClient, name: Str) -> List<Reply> {
-  quoted = json.quote(name)
+  // A ChangeRequest can't hold every bad name, so a question mark stands in for it.
+  with_permission = ChangeRequest { add_rights: [NewRight { repository: "x", permission: "?" }] }
   asked = [
-    "\{\"add_rights\":[\{\"repository\":{quoted},\"permission\":\"write\"}]}",
-    "\{\"add_rights\":[\{\"repository\":\"x\",\"permission\":{quoted}}]}",
-    "\{\"add_people\":[\{\"person\":{quoted},\"company\":\"Acme\"}]}",
-    "\{\"add_people\":[\{\"person\":\"hal\",\"company\":{quoted}}]}",
-    "\{\"name\":{quoted}}",
-  ].map(body => client.post("{role("pqr")}/changes", body))
+    change_of("+?"),
+    with_permission,
+    change_of(">?@Acme"),
+    change_of(">hal@?"),
+    change_of("=?"),
+  ].map(
+    request => ask_with_body(client, "pqr", json.encode(request).replace(`"?"`, json.quote(name)))
+  )
 
-  with_permission = json.object().put("person", "di").put("repository", "x").put("permission", name)
-  part = json.object().put("name", name).put("rights", [right("a"), right("b")]).finish()
   asked + [
-    load_one(client, name),
-    load_one(client, "di", repository: name),
-    client.post("/grants", "\{\"company\":\"Acme\",\"grants\":[{with_permission.finish()}]}"),
+    load_grants(client, [Grant { person: name }]),
+    load_grants(client, [Grant { person: "di", repository: name }]),
+    load_grants(client, [Grant { person: "di", repository: "x", permission: name }]),
     load(client, "ed", "y", company: name),
     set_name(client, "abc", name),
-    client.post("{proposal("abc")}/split", "\{\"parts\":[{part}]}"),
+    split_into(client, proposal("abc"), [Part { name, rights: bundle("ab").rights }]),
   ]
 }
 
@@ -797,13 +790,13 @@ fn set_up_roles(admin: TestClient, name: Str) {
   repositories = ["a", "b", "c", "d", "e", "f", "g", "h"].map(letter => "{name}-{letter}")
   _ = load(admin, "{name}-1 {name}-2", repositories.join(" "), company: name)
   parts = [repositories[..3], repositories[3..6]].map(part => {
-    json.object().put("name", part[0]).put("rights", part.map(each => right(each))).finish()
+    Part { name: part[0], rights: part.map(each => right(each)) }
   })
 
   // Another customer's proposal may be listed first, if someone has named it.
-  whole_id = Bundle.of(repositories.map(each => right(each))).id()
+  whole_id = scenes.id_of(repositories.join(" "))
   expect admin.get("/proposals").contains(whole_id)
-  split_up = admin.post("/proposals/{whole_id}/split", "\{\"parts\":[{parts.join(",")}]}")
+  split_up = split_into(admin, "/proposals/{whole_id}", parts)
   (kept, dissolved) = (split_up.text_at("parts.0.id"), split_up.text_at("parts.1.id"))
   for id in [kept, dissolved] {
     expect admin.post("/proposals/{id}/adopt", "").status() == 200

@@ -5,12 +5,10 @@ import server/members
 import server/saved_state
 import server/scenarios { Reply, TestClient, anonymous, kill, move_clock, start }
 import ./main
-import ./scenes { add_account, log_in, new_user, owner_settings, refusal }
+import ./scenes { add_account, log_in, new_user, owner_settings, refusal, with_server }
 import ./state { database, owner_rank }
 
 with scenarios
-
-fn with_server(scene: fn()) { scenarios.run(main.main, settings: owner_settings, scene) }
 
 fn restart_with_owner(name: Str) {
   kill()

@@ -1,14 +1,60 @@
 // Helpers for the tests that run the whole server, on a simulated network, disk and clock.
 import json { Json }
 import server/scenarios { Reply, TestClient, anonymous, as_user }
-import ./rights { Right }
-import ./samples { bundle, change_of, letters }
+import ./main
+import ./rights { Bundle, Right }
+import ./samples { bundle, change_of, letters, right }
 
 pub const owner_settings: List<Text> = ["OWNER_NAME=olga", "OWNER_PASSWORD=olga's own password"]
+
+pub fn with_server(scene: fn()) { scenarios.run(main.main, settings: owner_settings, scene) }
+
+// The scene is given Ada, who is an administrator, and Lee, who is a team lead.
+pub fn with_staff(scene: fn(TestClient, TestClient)) {
+  with_server(() => scene(new_user("ada", "administrator"), new_user("lee", "lead")))
+}
+
+// Ann, Bo and Cy are in the role Web, as Flo is until the end of 2030. Its letters stand for api,
+// docs and web.
+pub fn with_web(scene: fn(TestClient, TestClient)) {
+  with_staff((ada, lee) => {
+    _ = load(ada, "flo", "a d w", "2030-12-31")
+    add_role(ada, "Web", "ann bo cy", "a d w")
+    expect totals(lee).0 == 7
+    scene(ada, lee)
+  })
+}
+
+// Loads the repositories for these people, and adopts the role of that name for everyone who fits.
+pub fn add_role(admin: TestClient, name: Str, people: Str, repositories: Str) {
+  expect load(admin, people, repositories).status() == 200
+  path = "/proposals/{id_of(repositories)}"
+  expect admin.put("{path}/name", json.object().put("name", name).finish()).status() == 204
+  expect admin.post("{path}/adopt", "").status() == 200
+}
+
+// The id of the bundle whose repositories are these words.
+pub fn id_of(repositories: Str) -> Text {
+  Bundle.of(repositories.words().map(each => right(each))).id()
+}
 
 pub fn log_in(name: Str) -> TestClient {
   login = json.object().put("name", name).put("password", "{name}'s own password").finish()
   as_user(name).with_login(anonymous().post("/login", login))
+}
+
+// Its names are plain text, so that a test can send one that's ruled out.
+pub data Grant {
+  person: Text,
+  repository: Text = "api",
+  permission: Text = "write",
+  until: Text? = none,
+}
+
+data Load is Json { company: Text, grants: List<Grant> }
+
+pub fn load_grants(client: TestClient, grants: [Grant], company: Str = "Acme") -> Reply {
+  client.post("/grants", json.encode(Load { company, grants }))
 }
 
 // Gives each of `people` a permission on each of `repositories`. Both are lists of words.
@@ -20,20 +66,14 @@ pub fn load(
   company: Str = "Acme",
   permission: Str = "write",
 ) -> Reply {
-  var grants = List<Text>()
+  var grants = List<Grant>()
   for person in people.words() {
     for repository in repositories.words() {
-      grant = json.object()
-        .put("person", person)
-        .put("repository", repository)
-        .put("permission", permission)
-      grants.push(
-        if until is some(date) { grant.put("until", date).finish() } else { grant.finish() }
-      )
+      grants.push(Grant { person, repository, permission, until })
     }
   }
 
-  client.post("/grants", "\{\"company\":{json.quote(company)},\"grants\":[{grants.join(",")}]}")
+  load_grants(client, grants, company)
 }
 
 pub fn add_account(client: TestClient, name: Str, rank: Str) -> Reply {
@@ -81,11 +121,17 @@ pub fn set_name(client: TestClient, letters: Str, name: Str) -> Reply {
   client.put("{proposal(letters)}/name", json.object().put("name", name).finish())
 }
 
+pub data Part { name: Text, rights: List<Right> }
+data Split is Json { parts: List<Part> }
+
+pub fn split_into(client: TestClient, proposal_path: Str, parts: [Part]) -> Reply {
+  client.post("{proposal_path}/split", json.encode(Split { parts }))
+}
+
 // Each word is a part's repositories, and is also its name.
 pub fn split(client: TestClient, whole: Str, parts: Str) -> Reply {
-  listed = parts.words()
-    .map(part => json.object().put("name", part).put("rights", bundle(part).rights).finish())
-  client.post("{proposal(whole)}/split", "\{\"parts\":[{listed.join(",")}]}")
+  listed = parts.words().map(part => Part { name: part, rights: bundle(part).rights })
+  split_into(client, proposal(whole), listed)
 }
 
 pub fn role(letters: Str) -> Text { "/roles/{bundle(letters).id()}" }
@@ -107,9 +153,13 @@ pub fn first_offer(client: TestClient, letters: Str) -> Text {
   "{offers}/{client.get(offers).text_at("near_misses.0.id")}"
 }
 
+pub fn ask_with_body(client: TestClient, letters: Str, body: Str) -> Reply {
+  client.post("{role(letters)}/changes", body)
+}
+
 // Asks for a change to a role, in the words that `change_of` reads.
 pub fn ask(client: TestClient, letters: Str, words: Str) -> Reply {
-  client.post("{role(letters)}/changes", json.encode(change_of(words)))
+  ask_with_body(client, letters, json.encode(change_of(words)))
 }
 
 // The path of a change that was shown.

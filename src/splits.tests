@@ -2,10 +2,9 @@
 import random { Rng }
 import server/scenarios { TestClient }
 import ./histories { World }
-import ./main
 import ./planner { Draft }
 import ./samples { bundle, holder_of, letters }
-import ./scenes { load, log_in, owner_settings, refusal, split }
+import ./scenes { load, log_in, refusal, split, with_server }
 
 with scenarios
 
@@ -78,7 +77,7 @@ fn try_split(client: TestClient, edit world: World, edit rng: Rng) {
 test "a part is refused only if it wouldn't be listed, and is answered just as it's listed" {
   set_time_limit(120s)
   var rng = random.new(u64(each(0..40))), world = World {}
-  scenarios.run(main.main, settings: owner_settings, () => {
+  with_server(() => {
     olga = log_in("olga")
     hire(olga, edit world, edit rng)
     for _ in 0..6 { try_split(olga, edit world, edit rng) }
