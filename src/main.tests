@@ -5,9 +5,8 @@ import server/request_search
 import server/scenarios { Reply, TestClient, anonymous, kill, start, wait }
 import server/two_worlds
 import ./change_request { ChangeRequest, NewRight }
-import ./model
 import ./samples { bundle, change_of, right }
-import ./scenes {
+import ./scenes/helpers {
   adopt, approve_all, approve_shown, ask, change, first_offer, role, rights_of, add_account, load,
   log_in, new_user, with_server, Grant, Part, load_grants, split_into, ask_with_body, proposal,
   proposed, refusal, reject, reject_first, set_name, split, totals,
@@ -585,29 +584,6 @@ test "a near miss can't be approved once it has changed, or been declined" {
   })
 }
 
-test "the server agrees with a plain table of rights, whatever is done" (script: model.Script) {
-  set_time_limit(5m)
-  with_server(() => model.run(script.actions))
-}
-
-test "the server agrees with that table through long runs" {
-  set_time_limit(5m)
-  actions = model.long_script(each(0..6))
-  with_server(() => model.run(actions))
-}
-
-test "the server agrees with that table while roles are changed" {
-  set_time_limit(5m)
-  actions = model.script_of_changes(each(0..6))
-  with_server(() => model.run(actions))
-}
-
-test "the server agrees with that table while changes are approved in lists" {
-  set_time_limit(5m)
-  actions = model.script_of_lists(each(0..8))
-  with_server(() => model.run(actions))
-}
-
 // With `only: []` there are no faults, and just the order of the server's tasks changes. Each of
 // these routes finds its proposal before its change begins.
 test "when an adoption, a rejection and a split race, just one of them happens" {
@@ -794,7 +770,7 @@ fn set_up_roles(admin: TestClient, name: Str) {
   })
 
   // Another customer's proposal may be listed first, if someone has named it.
-  whole_id = scenes.id_of(repositories.join(" "))
+  whole_id = helpers.id_of(repositories.join(" "))
   expect admin.get("/proposals").contains(whole_id)
   split_up = split_into(admin, "/proposals/{whole_id}", parts)
   (kept, dissolved) = (split_up.text_at("parts.0.id"), split_up.text_at("parts.1.id"))

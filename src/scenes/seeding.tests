@@ -3,9 +3,9 @@ import error
 import server/members
 import server/saved_state { Tx }
 import server/scenarios { TestClient }
-import ./main
-import ./scenes { log_in, owner_settings }
-import ./state { State, database, owner_rank }
+import /src/main
+import /src/state { State, database, owner_rank }
+import ./helpers { log_in, owner_settings }
 
 pub type Step = fn(edit State, edit Tx) fails error.Error
 

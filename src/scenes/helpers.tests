@@ -1,9 +1,9 @@
 // Helpers for the tests that run the whole server, on a simulated network, disk and clock.
 import json { Json }
 import server/scenarios { Reply, TestClient, anonymous, as_user }
-import ./main
-import ./rights { Bundle, Right }
-import ./samples { bundle, change_of, letters, right }
+import /src/main
+import /src/rights { Bundle, Right }
+import /src/samples { bundle, change_of, letters, right }
 
 pub const owner_settings: List<Text> = ["OWNER_NAME=olga", "OWNER_PASSWORD=olga's own password"]
 

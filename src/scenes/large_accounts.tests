@@ -1,9 +1,13 @@
 // Requests about an account that's in very many roles. Adopting those one by one would take
 // minutes, so they're saved before the server starts.
+import json
+import server/saved_state { Tx }
 import server/scenarios { TestClient }
-import ./rights { Bundle, no_end }
-import ./samples { right }
-import ./scenes { totals }
+import /src/holdings { Holdings }
+import /src/rights { Bundle, no_end, terms }
+import /src/samples { right }
+import /src/state { Person, State }
+import ./helpers { load, totals }
 import ./seeding { with_saved }
 
 with scenarios
@@ -98,11 +102,11 @@ test "whatever gives or takes thousands of rights works for an account in 1,500 
   set_time_limit(120s)
   with_saved(load_teams, adopt_teams_and_large_role, olga => {
     large = "/roles/{large_role().id()}"
-    expect scenes.load(olga, "ci-bot", "a b {all_repositories().join(" ")}").int_at("added") == 2
+    expect load(olga, "ci-bot", "a b {all_repositories().join(" ")}").int_at("added") == 2
     approve_near_miss(olga, large, "addition", 1)
 
     strays = List.filled_by(6_000, at => "stray-{at}")
-    expect scenes.load(olga, "ci-bot", strays.join(" ")).int_at("added") == 6_000
+    expect load(olga, "ci-bot", strays.join(" ")).int_at("added") == 6_000
     approve_near_miss(olga, large, "removal", 6_000)
 
     expect olga.delete(large).status() == 204

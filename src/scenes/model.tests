@@ -6,8 +6,10 @@ import json { Json }
 import random
 import time
 import server/scenarios { Reply, TestClient, kill, start, wait }
-import ./samples { bundle, change_of }
-import ./scenes { approve_listed, load, log_in, refusal }
+import /src/samples { bundle, change_of }
+import ./helpers { approve_listed, load, log_in, refusal, with_server }
+
+with scenarios
 
 const people = ["ann", "bo", "cy", "di", "ed"]
 const repositories = ["a", "b", "c", "d", "e", "f"]
@@ -24,7 +26,7 @@ table Until | date: Str {
 type Subset = Int where 0 <= it < 64
 type Pick = Int where 0 <= it < 6
 
-pub type Action =
+type Action =
   | load(Subset, Subset, Until)
   | revoke(Pick, Pick)
   | remove(Pick)
@@ -43,7 +45,7 @@ pub type Action =
   | let_days_pass
   | crash
 
-pub data Script { actions: List<Action> } where actions.size <= 14
+data Script { actions: List<Action> } where actions.size <= 14
 
 data Held is Json { repository: Text, permission: Text, until: Text? }
 data Membership { id: Text, until: Text? }
@@ -92,7 +94,7 @@ type Model {
   waiting: List<(Wish, Shown)> = [],  // as each was first shown
 }
 
-pub fn run(actions: [Action]) {
+fn run(actions: [Action]) {
   var model = Model { client: log_in("olga") }
 
   // Enough in common that there's something to propose from the start.
@@ -591,7 +593,7 @@ fn Model.replayed_history(self) -> Map<(Text, Text), Text> {
 
 // Generated scripts are too short to reach many near misses, so this one takes every kind of action
 // many times over.
-pub fn long_script(seed: Int) -> List<Action> {
+fn long_script(seed: Int) -> List<Action> {
   var rng = random.new(u64(seed))
   List.filled_by(92, _ => {
     (at, other) = (Pick(rng.below(6)), Pick(rng.below(6)))
@@ -616,7 +618,7 @@ pub fn long_script(seed: Int) -> List<Action> {
 }
 
 // The same, with changes to roles asked for and settled between its actions.
-pub fn script_of_changes(seed: Int) -> List<Action> {
+fn script_of_changes(seed: Int) -> List<Action> {
   var rng = random.new(u64(seed)), actions: List<Action> = [:adopt(0), :adopt(1)]
   for action in long_script(seed + 100)[..50] {
     actions.push(action)
@@ -634,7 +636,7 @@ pub fn script_of_changes(seed: Int) -> List<Action> {
 }
 
 // The same, with several changes asked for at a time, and approved in lists.
-pub fn script_of_lists(seed: Int) -> List<Action> {
+fn script_of_lists(seed: Int) -> List<Action> {
   var rng = random.new(u64(seed)), actions: List<Action> = [:adopt(0), :adopt(1)]
   for action in long_script(seed + 200)[..20] {
     actions.push(action)
@@ -657,4 +659,27 @@ fn few(edit rng: random.Rng, most: Int) -> Subset {
   }
 
   Subset(subset)
+}
+
+test "the server agrees with a plain table of rights, whatever is done" (script: Script) {
+  set_time_limit(5m)
+  with_server(() => run(script.actions))
+}
+
+test "the server agrees with that table through long runs" {
+  set_time_limit(5m)
+  actions = long_script(each(0..6))
+  with_server(() => run(actions))
+}
+
+test "the server agrees with that table while roles are changed" {
+  set_time_limit(5m)
+  actions = script_of_changes(each(0..6))
+  with_server(() => run(actions))
+}
+
+test "the server agrees with that table while changes are approved in lists" {
+  set_time_limit(5m)
+  actions = script_of_lists(each(0..8))
+  with_server(() => run(actions))
 }

@@ -4,9 +4,9 @@ import tasks
 import server/members
 import server/saved_state
 import server/scenarios { Reply, TestClient, anonymous, kill, move_clock, start }
-import ./main
-import ./scenes { add_account, log_in, new_user, owner_settings, refusal, with_server }
-import ./state { database, owner_rank }
+import /src/main
+import /src/state { database, owner_rank }
+import ./helpers { add_account, log_in, new_user, owner_settings, refusal, with_server }
 
 with scenarios
 

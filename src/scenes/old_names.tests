@@ -2,11 +2,11 @@
 import json
 import server/saved_state { Tx }
 import server/scenarios
-import ./rights { no_end }
-import ./samples { bundle, change_of, right, term }
-import ./scenes { approve_listed, approve_shown, ask, refusal, waiting }
+import /src/rights { no_end }
+import /src/samples { bundle, change_of, right, term }
+import /src/state { Person, State, WaitingChange }
+import ./helpers { approve_listed, approve_shown, ask, refusal, waiting }
 import ./seeding { with_saved }
-import ./state { Person, State, WaitingChange }
 
 with scenarios
 

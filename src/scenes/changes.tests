@@ -3,11 +3,11 @@
 import json { Json }
 import tasks
 import server/scenarios { Reply, TestClient, anonymous, kill, start, wait }
-import ./samples { bundle }
-import ./scenes {
-  adopt, approve_shown, ask, first_offer, proposed, change, effects, load, log_in, new_user,
-  add_role, ask_with_body, with_staff, with_web, proposal, refusal, reject, rights_of, role,
-  set_name, totals, waiting, add_account, approve_all, approve_listed,
+import /src/samples { bundle }
+import ./helpers {
+  add_account, add_role, adopt, approve_all, approve_listed, approve_shown, ask, ask_with_body,
+  change, effects, first_offer, load, log_in, new_user, proposal, proposed, refusal, reject,
+  rights_of, role, set_name, totals, waiting, with_staff, with_web,
 }
 
 with scenarios

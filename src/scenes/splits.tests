@@ -1,10 +1,10 @@
 // Splits drawn proposals on the server, and compares each answer with the list that would follow.
 import random { Rng }
 import server/scenarios { TestClient }
-import ./histories { World }
-import ./planner { Draft }
-import ./samples { bundle, holder_of, letters }
-import ./scenes { load, log_in, refusal, split, with_server }
+import /src/histories { World }
+import /src/planner { Draft }
+import /src/samples { bundle, holder_of, letters }
+import ./helpers { load, log_in, refusal, split, with_server }
 
 with scenarios
 
