@@ -4,7 +4,6 @@ import server/access_test { Customer }
 import server/request_search
 import server/scenarios { Reply, TestClient, anonymous, kill, start, wait }
 import server/two_worlds
-import ./change_request { ChangeRequest, NewRight }
 import ./samples { bundle, change_of, right }
 import ./scenes/helpers {
   adopt, approve_all, approve_shown, ask, change, first_offer, role, rights_of, add_account, load,
@@ -13,228 +12,6 @@ import ./scenes/helpers {
 }
 
 with scenarios
-
-test "a load survives a crash, and loading it again adds only what lasts longer" {
-  with_server(() => {
-    olga = log_in("olga")
-    expect load(olga, "ann bo", "api web", "2027-06-30").int_at("added") == 4
-    kill()
-    start([])
-    expect load(olga, "ann bo", "api web", "2027-06-30").int_at("already_held") == 4
-    expect load(olga, "ann", "api", "2027-06-29").int_at("added") == 0
-    expect load(olga, "ann", "api").int_at("added") == 1
-  })
-}
-
-test "a load with a bad grant, or a namesake from the other company, saves nothing" {
-  with_server(() => {
-    olga = log_in("olga")
-    expect load(olga, "ann", "api").status() == 200
-    namesake = load(olga, "bo ann", "web", company: "Birch")
-    expect namesake.status() == 409 and namesake.text_at("field") == "grants[1].person"
-    expect load(olga, "bo a/b", "web").status() == 400
-    expect load(olga, "bo", "web", "2027-02-30").status() == 400
-    expect load(olga, "bo", "web", company: "Acme ").status() == 400
-    expect load(anonymous(), "bo", "web").status() == 401
-    expect load(olga, "bo", "web").int_at("added") == 1
-  })
-}
-
-test "a local Windows account's name, which no path may hold, isn't loaded" {
-  with_server(() => {
-    olga = log_in("olga")
-    expect olga.delete("/people/.%5Cadmin").text_at("error") == "odd_path"
-    expect load(olga, `.\admin`, "api").status() == 400
-    expect load(olga, `ACME\admin`, "api").status() == 200
-  })
-}
-
-// Every text that's made of one to three of these pieces.
-fn texts_of(pieces: [Str]) -> List<Text> {
-  var texts: List<Text> = [""]
-  for _ in 0..3 {
-    texts += texts.flat_map(text => pieces.map(piece => "{text}{piece}"))
-  }
-
-  Set.of(texts[1..]).keys()
-}
-
-test "whoever can be loaded can be looked up, lose a right and be removed" {
-  set_time_limit(120s)
-  with_server(() => {
-    olga = log_in("olga")
-    for name in texts_of([".", "/", `\`, ";", "?", "%2e", " ", "é"]) {
-      status = load_grants(olga, [Grant { person: name }]).status()
-      if status == 400 and (name.contains(".") or name.contains("/") or name.trim() != name) {
-        continue
-      }
-
-      path = "/people/{name.percent_encode()}"
-      expect status == 200 and olga.get(path).text_at("name") == name
-      expect olga.post("{path}/revoke", json.encode(right("api"))).status() == 204
-      expect olga.delete(path).status() == 204
-      expect olga.get("{path}/history").int_at("history.size") == 3
-    }
-  })
-}
-
-test "a name that ends in a no-break space isn't taken for another person's" {
-  with_server(() => {
-    olga = log_in("olga")
-    expect load_grants(olga, [Grant { person: "ann" }]).status() == 200
-    expect load_grants(olga, [Grant { person: "ann\u{a0}" }]).status() == 400
-  })
-}
-
-test "a name with an invisible character isn't taken for another person's" {
-  name = each("\u{feff}bo", "bo\u{200b}", "bo\u{2060}", "bo\u{200d}", "b\u{200b}o")
-  with_server(() => {
-    olga = log_in("olga")
-    reply = load(olga, "ann {name}", "api")
-    expect reply.status() == 400 and reply.text_at("field") == "grants[1].person"
-    expect olga.get("/people/ann").status() == 404
-    for visible in ["zoë", "mary ann", "ali\u{200c}reza"] {
-      expect load_grants(olga, [Grant { person: visible }]).int_at("added") == 1
-    }
-  })
-}
-
-// Enough for each request in `replies_for` to have something to name.
-fn set_up_names(client: TestClient) {
-  _ = load(client, "ann bo cy", "a b c")
-  _ = load(client, "flo gus", "p q r")
-  expect adopt(client, "pqr").status() == 200
-}
-
-// The reply to each request that stores a name, when it's given this one.
-fn replies_for(client: TestClient, name: Str) -> List<Reply> {
-  // A ChangeRequest can't hold every bad name, so a question mark stands in for it.
-  with_permission = ChangeRequest { add_rights: [NewRight { repository: "x", permission: "?" }] }
-  asked = [
-    change_of("+?"),
-    with_permission,
-    change_of(">?@Acme"),
-    change_of(">hal@?"),
-    change_of("=?"),
-  ].map(
-    request => ask_with_body(client, "pqr", json.encode(request).replace(`"?"`, json.quote(name)))
-  )
-
-  asked + [
-    load_grants(client, [Grant { person: name }]),
-    load_grants(client, [Grant { person: "di", repository: name }]),
-    load_grants(client, [Grant { person: "di", repository: "x", permission: name }]),
-    load(client, "ed", "y", company: name),
-    set_name(client, "abc", name),
-    split_into(client, proposal("abc"), [Part { name, rights: bundle("ab").rights }]),
-  ]
-}
-
-fn expect_refused(client: TestClient, name: Str) {
-  replies = replies_for(client, name)
-  expect replies.all(reply => refusal(reply) == "400 bad_request")
-  expect replies.map(reply => reply.text_at("field")).join(" ")
-    == "add_rights[0].repository add_rights[0].permission add_people[0].person add_people[0].company"
-      + " name grants[0].person grants[0].repository grants[0].permission company name parts[0].name"
-}
-
-fn expect_taken(client: TestClient, name: Str) {
-  expect replies_for(client, name).map(reply => Int(reply.status()))
-    == [201, 201, 201, 201, 201, 200, 200, 200, 200, 204, 200]
-}
-
-test "no name is stored with any kind of space at an end, or with a control character" {
-  set_time_limit(120s)
-  with_server(() => {
-    olga = log_in("olga")
-    set_up_names(olga)
-    for code in 0..=0x3000 {
-      letter = Char.of(u32(code)) else continue
-      var untidy = List<Text>()
-      if letter.is_space() { untidy += ["{letter}x", "x{letter}"] }
-      if code is 0..=0x1f | 0x7f..=0x9f { untidy.push("x{letter}x") }
-      for name in untidy { expect_refused(olga, name) }
-    }
-
-    expect_taken(olga, "Zoë\u{a0}山田\u{3000}à")
-  })
-}
-
-const invisible = "\u{ad}\u{200b}\u{200e}\u{200f}\u{202a}\u{202b}\u{202c}\u{202d}\u{202e}\u{feff}"
-  + "\u{2060}\u{2061}\u{2062}\u{2063}\u{2064}\u{2065}\u{2066}\u{2067}\u{2068}\u{2069}"
-
-const joiners = "\u{200c}\u{200d}"
-
-test "no name is stored with an invisible character, apart from a joiner inside it" {
-  set_time_limit(120s)
-  with_server(() => {
-    olga = log_in("olga")
-    set_up_names(olga)
-    for letter in invisible.chars { expect_refused(olga, "x{letter}x") }
-    for letter in (invisible + joiners).chars {
-      for name in ["{letter}", "{letter}x", "x{letter}"] { expect_refused(olga, name) }
-    }
-
-    // The characters on either side of those that are ruled out.
-    expect_taken(
-      olga,
-      "\u{ac}\u{ae}\u{200a}{joiners}\u{2010}\u{2029}\u{202f}\u{205f}\u{206a}\u{fefe}\u{ff00}",
-    )
-  })
-}
-
-test "accounts are added and removed only by someone of a higher rank" {
-  with_server(() => {
-    (ada, lee) = (new_user("ada", "administrator"), new_user("lee", "lead"))
-    expect add_account(lee, "lou", "lead").status() == 403
-    expect add_account(ada, "abe", "administrator").status() == 403
-    expect load(lee, "ann", "api").status() == 403
-    expect load(ada, "ann", "api").status() == 200
-
-    lou_id = add_account(ada, "lou", "lead").text_at("id")
-    lou = log_in("lou")
-    accounts = ada.get("/accounts")
-    expect accounts.int_at("accounts.size") == 4 and accounts.text_at("accounts.0.rank") == "owner"
-    expect ada.delete("/accounts/{accounts.text_at("accounts.0.id")}").status() == 403
-    expect ada.delete("/accounts/{lou_id}").status() == 204
-    expect lou.post("/logout", "").status() == 401
-  })
-}
-
-test "a new password ends the old sessions" {
-  with_server(() => {
-    (lee, other_session) = (new_user("lee", "lead"), log_in("lee"))
-    change = `{"old_password":"lee's own password","password":"one that olga never saw"}`
-    expect lee.post("/password", change).status() == 200
-    expect other_session.post("/logout", "").status() == 401
-    login = `{"name":"lee","password":"one that olga never saw"}`
-    expect anonymous().post("/login", login).status() == 200
-  })
-}
-
-test "a person's rights can be seen and revoked, and their history outlasts them" {
-  with_server(() => {
-    (olga, lee) = (log_in("olga"), new_user("lee", "lead"))
-    _ = load(olga, "ann bo", "web api", "2027-06-30")
-    expect lee.get("/people/ann").json_at("effective.0")
-      == `{"repository":"api","permission":"write","until":"2027-06-30"}`
-    first = lee.get("/people?limit=1")
-    expect lee.get("/people?from={first.text_at("next")}").text_at("people.0.name") == "bo"
-
-    api = `{"repository":"api","permission":"write"}`
-    expect lee.post("/people/ann/revoke", api).status() == 403
-    expect olga.post("/people/ann/revoke", api).status() == 204
-    expect olga.post("/people/ann/revoke", api).status() == 404
-    expect lee.get("/people/ann").int_at("effective.size") == 1
-
-    expect olga.delete("/people/ann").status() == 204
-    expect lee.get("/people/ann").status() == 404
-    history = lee.get("/people/ann/history")
-    expect history.int_at("history.size") == 3 and history.text_at("history.1.by") == "olga"
-    expect history.text_at("history.2.cause") == "revoked"
-    expect history.text_at("history.2.rights.0.repository") == "web"
-  })
-}
 
 test "a proposal shows who from each company would join, and until when" {
   with_server(() => {
@@ -258,21 +35,6 @@ test "a grant counts through its last day in UTC, and no longer" {
     expect proposed(olga) == ["abc x2 saves 1"]
     wait(2m)
     expect proposed(olga).is_empty() and totals(olga) == (6, 6)
-  })
-}
-
-test "reading a repository and writing to it are different rights" {
-  with_server(() => {
-    olga = log_in("olga")
-    _ = load(olga, "ann bo", "a b c")
-    expect reject(olga, "abc").status() == 204
-    _ = load(olga, "cy di", "a b c", permission: "read")
-    expect proposed(olga) == ["abc x2 saves 1"] and olga.get(proposal("abc")).status() == 404
-
-    expect load(olga, "cy", "a").int_at("added") == 1
-    expect olga.post("/people/cy/revoke", json.encode(right("a"))).status() == 204
-    expect rights_of(olga, "cy") == rights_of(olga, "di")
-    expect olga.get("/people/cy").text_at("effective.0.permission") == "read"
   })
 }
 

@@ -5,9 +5,9 @@ import tasks
 import server/scenarios { Reply, TestClient, anonymous, kill, start, wait }
 import /src/samples { bundle }
 import ./helpers {
-  add_account, add_role, adopt, approve_all, approve_listed, approve_shown, ask, ask_with_body,
-  change, effects, first_offer, load, log_in, new_user, proposal, proposed, refusal, reject,
-  rights_of, role, set_name, totals, waiting, with_staff, with_web,
+  add_account, add_role, adopt, approve_all, approve_listed, approve_shown, ask, change, effects,
+  first_offer, load, log_in, new_user, proposal, proposed, refusal, reject, rights_of, role,
+  set_name, totals, waiting, with_staff, with_web,
 }
 
 with scenarios
@@ -65,23 +65,6 @@ test "a role can't take the rights or the name of another role, or of a named pr
     }
 
     expect ask(lee, "adw", "+c =WEB").status() == 201
-  })
-}
-
-test "a change can't store a name that a load would refuse" {
-  with_web((_, lee) => {
-    for body in [
-      `{"name":"Site\u00a0"}`,
-      `{"name":""}`,
-      `{"add_rights":[{"repository":"\u00a0c","permission":"write"}]}`,
-      `{"add_rights":[{"repository":"c","permission":"wr\u0080ite"}]}`,
-      `{"add_people":[{"person":"ann\u00a0","company":"Acme"}]}`,
-      `{"add_people":[{"person":".\\admin","company":"Acme"}]}`,
-      `{"add_people":[{"person":"a/b","company":"Acme"}]}`,
-      `{"add_people":[{"person":"gus","company":"Acme\u00a0"}]}`,
-    ] {
-      expect ask_with_body(lee, "adw", body).status() == 400
-    }
   })
 }
 

@@ -1,4 +1,4 @@
-// Replacing an owner, by starting the server with another's name.
+// Adding and removing accounts, passwords, and replacing an owner.
 import json { Json }
 import tasks
 import server/members
@@ -6,10 +6,40 @@ import server/saved_state
 import server/scenarios { Reply, TestClient, anonymous, kill, move_clock, start }
 import /src/main
 import /src/state { database, owner_rank }
-import ./helpers { add_account, log_in, new_user, owner_settings, refusal, with_server }
+import ./helpers { add_account, load, log_in, new_user, owner_settings, refusal, with_server }
 
 with scenarios
 
+test "accounts are added and removed only by someone of a higher rank" {
+  with_server(() => {
+    (ada, lee) = (new_user("ada", "administrator"), new_user("lee", "lead"))
+    expect add_account(lee, "lou", "lead").status() == 403
+    expect add_account(ada, "abe", "administrator").status() == 403
+    expect load(lee, "ann", "api").status() == 403
+    expect load(ada, "ann", "api").status() == 200
+
+    lou_id = add_account(ada, "lou", "lead").text_at("id")
+    lou = log_in("lou")
+    accounts = ada.get("/accounts")
+    expect accounts.int_at("accounts.size") == 4 and accounts.text_at("accounts.0.rank") == "owner"
+    expect ada.delete("/accounts/{accounts.text_at("accounts.0.id")}").status() == 403
+    expect ada.delete("/accounts/{lou_id}").status() == 204
+    expect lou.post("/logout", "").status() == 401
+  })
+}
+
+test "a new password ends the old sessions" {
+  with_server(() => {
+    (lee, other_session) = (new_user("lee", "lead"), log_in("lee"))
+    change = `{"old_password":"lee's own password","password":"one that olga never saw"}`
+    expect lee.post("/password", change).status() == 200
+    expect other_session.post("/logout", "").status() == 401
+    login = `{"name":"lee","password":"one that olga never saw"}`
+    expect anonymous().post("/login", login).status() == 200
+  })
+}
+
+// An owner is replaced by starting the server with another's name.
 fn restart_with_owner(name: Str) {
   kill()
   start(["OWNER_NAME={name}", "OWNER_PASSWORD={name}'s own password"])
