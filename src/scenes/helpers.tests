@@ -153,6 +153,14 @@ pub fn first_offer(client: TestClient, letters: Str) -> Text {
   "{offers}/{client.get(offers).text_at("near_misses.0.id")}"
 }
 
+// Leaves Cy one right short of the role abc, and returns the path of that near miss.
+pub fn set_up_near_miss(admin: TestClient) -> Text {
+  _ = load(admin, "ann bo", "a b c")
+  expect adopt(admin, "abc").status() == 200
+  _ = load(admin, "cy", "a b", "2027-06-30")
+  first_offer(admin, "abc")
+}
+
 pub fn ask_with_body(client: TestClient, letters: Str, body: Str) -> Reply {
   client.post("{role(letters)}/changes", body)
 }
