@@ -1,4 +1,7 @@
 // Helpers for the tests that run the whole server, on a simulated network, disk and clock.
+//
+// Most of them name a bundle by its letters, each of which is a repository. Where a test tells a
+// story, a is api, c is ci, d is docs, i is infra, k is wiki, o is ops and w is web.
 import json { Json }
 import server/scenarios { Reply, TestClient, anonymous, as_user }
 import /src/main
@@ -14,8 +17,7 @@ pub fn with_staff(scene: fn(TestClient, TestClient)) {
   with_server(() => scene(new_user("ada", "administrator"), new_user("lee", "lead")))
 }
 
-// Ann, Bo and Cy are in the role Web, as Flo is until the end of 2030. Its letters stand for api,
-// docs and web.
+// Ann, Bo and Cy are in the role Web, as Flo is until the end of 2030.
 pub fn with_web(scene: fn(TestClient, TestClient)) {
   with_staff((ada, lee) => {
     _ = load(ada, "flo", "a d w", "2030-12-31")
@@ -225,3 +227,11 @@ fn marked(sign: Str, terms: [Held]) -> Text {
 
 // A refusal's status and code.
 pub fn refusal(reply: Reply) -> Text { "{reply.status()} {reply.text_at("error")}" }
+
+data Entry { cause: Text, by: Text }
+data History is Json { history: List<Entry> }
+
+pub fn history_of(client: TestClient, name: Str) -> List<Text> {
+  json.decode<History>(client.get("/people/{name}/history").body).history
+    .map(entry => "{entry.cause} by {entry.by}")
+}
