@@ -3,8 +3,9 @@ import tasks
 import server/scenarios { kill, start, wait }
 import /src/samples { bundle }
 import ./helpers {
-  adopt, approve_shown, ask, change, effects, first_offer, history_of, load, log_in, new_user,
-  proposal, proposed, refusal, rights_of, role, set_name, totals, waiting, with_web,
+  add_role, adopt, approve_shown, ask, change, effects, first_offer, history_of, load, log_in,
+  new_user, proposal, proposed, refusal, rights_of, role, set_name, totals, waiting, with_staff,
+  with_web,
 }
 
 with scenarios
@@ -61,6 +62,16 @@ test "one change can shorten a membership, create a member and rename the role" 
     expect site.json_at("members.4") == `{"person":"gus","company":"Birch","until":null}`
     expect lee.get("/people/flo").json_at("grants")
       == `[{"repository":"a","permission":"write","until":null}]`
+  })
+}
+
+test "a role's decision is by whoever last approved its name or rights, and not its members" {
+  with_staff((ada, lee) => {
+    add_role(log_in("olga"), "Web", "ann bo cy", "a d w")
+    for (words, by) in [("<bo", "olga"), ("=Site", "ada")] {
+      expect approve_shown(ada, ask(lee, "adw", words)).status() == 200
+      expect lee.get("/decisions").text_at("decisions.0.by") == by
+    }
   })
 }
 

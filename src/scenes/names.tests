@@ -7,8 +7,8 @@ import /src/rights { no_end }
 import /src/samples { bundle, change_of, right, term }
 import /src/state { Person, State, WaitingChange }
 import ./helpers {
-  Grant, Part, adopt, approve_listed, approve_shown, ask, ask_with_body, load, load_grants, log_in,
-  proposal, refusal, set_name, split_into, waiting, with_server, with_web,
+  Grant, Part, add_role, adopt, approve_listed, approve_shown, ask, ask_with_body, load,
+  load_grants, log_in, proposal, refusal, set_name, split_into, waiting, with_server, with_web,
 }
 import ./seeding { with_saved }
 
@@ -174,6 +174,29 @@ test "a change can't store a name that a load would refuse" {
   })
 }
 
+const untidy_message =
+  "can't have control or invisible characters, or any kind of space at its ends"
+
+test "a load and a change say the same of a name that's ruled out" {
+  (name, message) = each(
+    ("a/b", "can't have a slash, or be . or .., even between backslashes or semicolons"),
+    ("bo\u{200b}", untidy_message),
+    ("a/b\u{200b}", untidy_message),
+  )
+
+  with_server(() => {
+    olga = log_in("olga")
+    add_role(olga, "Web", "ann bo cy", "a d w")
+    for (reply, field) in [
+      (load(olga, name, "a"), "grants[0].person"),
+      (ask(olga, "adw", ">{name}@Acme"), "add_people[0].person"),
+    ] {
+      expect refusal(reply) == "400 bad_request" and reply.text_at("field") == field
+      expect reply.text_at("message") == "{field}: {message}"
+    }
+  })
+}
+
 // The rest is about data that an earlier build saved, with names that can no longer be given.
 const bo = "\u{feff}bo"
 const prod = "prod\u{200b}"
@@ -181,7 +204,7 @@ const prod = "prod\u{200b}"
 // A change for each place where one can have a new name.
 const old_changes = [">gus\u{200b}@Acme", ">hal@\u{feff}Acme", "+\u{2060}", "=Ops\u{200d}"]
 
-fn add_people(edit state: State, edit tx: Tx) {
+fn save_people(edit state: State, edit tx: Tx) {
   for (name, repositories) in [
     (bo, "api {prod}"),
     ("ann", "a b c"),
@@ -195,7 +218,7 @@ fn add_people(edit state: State, edit tx: Tx) {
   }
 }
 
-fn add_role(edit state: State, edit tx: Tx) {
+fn save_role(edit state: State, edit tx: Tx) {
   state.decide(tx, bundle("abc"), :adopted("Web\u{200b}"))
   for name in ["ann", "cy", "di"] {
     _ = state.people.update(name, person => { _ = person.holdings.join(bundle("abc"), 0) })
@@ -214,7 +237,7 @@ fn add_role(edit state: State, edit tx: Tx) {
 }
 
 test "someone who was saved with such a name can be looked up, lose a right and be removed" {
-  with_saved(add_people, add_role, olga => {
+  with_saved(save_people, save_role, olga => {
     path = "/people/{bo.percent_encode()}"
     expect olga.get(path).int_at("effective.size") == 2
     expect olga.post("{path}/revoke", json.encode(right(prod))).status() == 204
@@ -223,7 +246,7 @@ test "someone who was saved with such a name can be looked up, lose a right and 
 }
 
 test "a role that was saved with such a name is listed, and can be changed and renamed" {
-  with_saved(add_people, add_role, olga => {
+  with_saved(save_people, save_role, olga => {
     expect approve_shown(olga, ask(olga, "abc", "<ann")).status() == 200
     expect olga.get("/roles").text_at("roles.0.name") == "Web\u{200b}"
     expect approve_shown(olga, ask(olga, "abc", "=Web")).status() == 200
@@ -231,7 +254,7 @@ test "a role that was saved with such a name is listed, and can be changed and r
 }
 
 test "a waiting change that has such a name can be listed and dropped, but not made" {
-  with_saved(add_people, add_role, olga => {
+  with_saved(save_people, save_role, olga => {
     expect olga.get("/changes").text_at("changes.0.request.add_people.0.person") == "gus\u{200b}"
     expect waiting(olga).size == old_changes.size
     for path in waiting(olga) {

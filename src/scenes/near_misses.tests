@@ -2,7 +2,8 @@
 import tasks
 import server/scenarios
 import ./helpers {
-  adopt, first_offer, load, log_in, new_user, rights_of, role, set_up_near_miss, with_server,
+  add_role, adopt, first_offer, history_of, load, log_in, new_user, rights_of, role,
+  set_up_near_miss, with_server,
 }
 
 with scenarios
@@ -54,6 +55,24 @@ test "a near miss can't be approved once it has changed, or been declined" {
     expect olga.post("{offer}/approve", "").status() == 404
     expect olga.get("{role("abc")}/near-misses").int_at("near_misses.size") == 0
     expect olga.get("/people/cy").int_at("effective.size") == 2
+  })
+}
+
+test "a near miss stays declined for someone who is loaded again, unless it's at another company" {
+  with_server(() => {
+    olga = log_in("olga")
+    add_role(olga, "Web", "ann bo cy", "a d w")
+    _ = load(olga, "flo", "a d")
+    expect olga.post("{first_offer(olga, "adw")}/decline", "").status() == 204
+
+    offers = "{role("adw")}/near-misses"
+    expect olga.delete("/people/flo").status() == 204 and load(olga, "flo", "a d").status() == 200
+    expect olga.get(offers).int_at("near_misses.size") == 0
+    expect olga.delete("/people/flo").status() == 204
+    expect load(olga, "flo", "a d", company: "Birch").status() == 200
+    expect olga.get(offers).text_at("near_misses.0.kind") == "addition"
+    expect history_of(olga, "flo")
+      == ["loaded", "revoked", "loaded", "revoked", "loaded"].map(cause => "{cause} by olga")
   })
 }
 

@@ -1,8 +1,8 @@
 // Listing, rejecting and naming proposals.
 import server/scenarios { kill, start, wait }
 import ./helpers {
-  adopt, load, log_in, new_user, proposal, proposed, reject, reject_first, rights_of, set_name,
-  totals, with_server,
+  add_role, adopt, id_of, load, log_in, new_user, proposal, proposed, refusal, reject, reject_first,
+  rights_of, set_name, totals, with_server,
 }
 
 with scenarios
@@ -135,5 +135,43 @@ test "a named proposal stands until its name is withdrawn, and no two share a na
     // Withdrawing a name is no way to undo a rejection.
     expect lee.post("{proposal("abcde")}/reject", "").status() == 204
     expect lee.delete("{proposal("abcde")}/name").status() == 409
+  })
+}
+
+test "a named proposal that no longer saves anything keeps its name until that's withdrawn" {
+  with_server(() => {
+    olga = log_in("olga")
+    _ = load(olga, "ann bo cy", "a d")
+    expect set_name(olga, "ad", "Docs").status() == 204
+      and olga.delete("/people/cy").status() == 204
+    expect proposed(olga).is_empty() and olga.post("{proposal("ad")}/adopt", "").status() == 404
+    decisions = olga.get("/decisions")
+    expect decisions.text_at("decisions.0.name") == "Docs"
+    expect decisions.text_at("decisions.0.status") == "named"
+
+    _ = load(olga, "di ed hal", "i o")
+    expect refusal(set_name(olga, "io", "docs")) == "409 name_taken"
+    expect olga.delete("{proposal("ad")}/name").status() == 204
+    expect set_name(olga, "io", "docs").status() == 204
+  })
+}
+
+test "each decision is listed as named, adopted or rejected" {
+  with_server(() => {
+    olga = log_in("olga")
+    add_role(olga, "Web", "ann bo cy", "a d w")
+    _ = load(olga, "di ed hal", "i o")
+    _ = load(olga, "flo gus ivy", "c k")
+    expect olga.get(proposal("io")).text_at("status") == "found"
+    expect set_name(olga, "io", "Ops").status() == 204 and reject(olga, "ck").status() == 204
+    expect olga.get(proposal("io")).text_at("status") == "named"
+
+    decisions = olga.get("/decisions")
+    statuses = Map.of(
+      [0, 1, 2],
+      at => (decisions.text_at("decisions.{at}.id"), decisions.text_at("decisions.{at}.status")),
+    )
+    expect ["i o", "a d w", "c k"].map(each => statuses[id_of(each)])
+      == ["named", "adopted", "rejected"]
   })
 }

@@ -2,7 +2,8 @@
 import tasks
 import server/scenarios
 import ./helpers {
-  adopt, load, log_in, new_user, proposal, proposed, rights_of, role, set_name, split, with_server,
+  add_role, adopt, approve_shown, ask, load, log_in, new_user, proposal, proposed, refusal,
+  rights_of, role, set_name, split, totals, with_server,
 }
 
 with scenarios
@@ -61,6 +62,23 @@ test "a role lists its members, and revoking one of its rights takes just that p
     expect bo.int_at("roles.size") == 0 and bo.int_at("effective.size") == 2
     expect lee.get("/roles").int_at("roles.0.people") == 1
     expect lee.get("/people/ann").int_at("effective.size") == 3
+  })
+}
+
+test "a role stays with no members, and is proposed again for someone who fits" {
+  with_server(() => {
+    olga = log_in("olga")
+    add_role(olga, "Web", "ann bo cy", "a d w")
+    expect approve_shown(olga, ask(olga, "adw", "<ann <bo <cy")).status() == 200
+    expect olga.get("/roles").int_at("roles.0.people") == 0 and totals(olga).0 == 3
+
+    _ = load(olga, "di", "a d w")
+    web = olga.get(proposal("adw"))
+    expect proposed(olga) == ["adw x1 saves 2"]
+    expect web.text_at("name") == "Web" and web.text_at("status") == "adopted"
+    expect refusal(olga.delete("{proposal("adw")}/name")) == "409 adopted"
+    expect olga.post("{proposal("adw")}/adopt", "").body == `{"joined":1,"saved":2}`
+    expect totals(olga).0 == 4
   })
 }
 

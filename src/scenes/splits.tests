@@ -68,6 +68,7 @@ test "a role can't be split, and nor can a proposal into a role" {
     expect adopt(olga, "abc").status() == 200
     _ = load(olga, "di", "a b c")
     expect refusal(split(olga, "abc", "ab")) == "409 adopted"
+    expect refusal(split(olga, "abc", "xy")) == "409 adopted"  // That comes ahead of a bad part.
     _ = load(olga, "ann bo cy", "w x y z")
     _ = load(olga, "ed flo gus hal", "a b c w x y z")
     expect refusal(split(olga, "abcwxyz", "abc wx")) == "409 decided"
