@@ -10,8 +10,8 @@ import server/http
 import server/members
 import server/saved_state
 import ./accounts
-import ./approvals
 import ./changes
+import ./near_miss_routes
 import ./people
 import ./proposals
 import ./roles
@@ -29,7 +29,7 @@ fn add_routes(edit router: http.Router<Text>) {
   people.add_routes(edit router)
   proposals.add_routes(edit router)
   roles.add_routes(edit router)
-  approvals.add_routes(edit router)
+  near_miss_routes.add_routes(edit router)
   changes.add_routes(edit router)
   router.health("/healthz", () => true)
 }

@@ -21,13 +21,13 @@ pub fn add_routes(edit router: http.Router<Text>) {
 }
 
 // All that an approver is shown of a near miss.
-data Change is Json { person: Text, company: Text, kind: Kind, rights: List<TermView> }
+data NearMissView is Json { person: Text, company: Text, kind: Kind, rights: List<TermView> }
 
-// The id covers the whole change, so an approval can't apply to anything but what the approver saw.
-fn Change.id(self) -> Text { fingerprint(json.encode(self)) }
+// The id covers all of it, so an approval can't apply to anything but what the approver saw.
+fn NearMissView.id(self) -> Text { fingerprint(json.encode(self)) }
 
 // Its person gains or loses just the rights that it lists, and nobody else is touched.
-spec fn Change.is_made(self, before: State, after: State) -> Bool {
+spec fn NearMissView.is_made(self, before: State, after: State) -> Bool {
   after.people.differs_only_at(before.people, @person)
     and before.people.row(@person) is some(was)
     and after.people.row(@person) is some(now)
@@ -40,21 +40,21 @@ spec fn Change.is_made(self, before: State, after: State) -> Bool {
     }
 }
 
-type Offer { id: Text, change: Change, miss: NearMiss }
-  claim @id == @change.id()
-  claim @change.kind == @miss.kind and shows(@change.rights, @miss.terms)
+type Offer { id: Text, view: NearMissView, miss: NearMiss }
+  claim @id == @view.id()
+  claim @view.kind == @miss.kind and shows(@view.rights, @miss.terms)
 
 fn offer_to(state: State, name: Str, person: Person, role: Bundle, today: End) -> Offer? {
   miss = try near_miss.find(person.holdings, role, today)
-  change = Change {
+  view = NearMissView {
     person: name,
     company: person.company,
     kind: miss.kind,
     rights: term_views(miss.terms),
   }
 
-  id = change.id()
-  if state.declined.has(id) { none } else { Offer { id, change, miss } }
+  id = view.id()
+  if state.declined.has(id) { none } else { Offer { id, view, miss } }
 }
 
 fn find_offer(state: State, role: Bundle, id: Str, today: End) -> Offer {
@@ -69,8 +69,8 @@ fn find_offer(state: State, role: Bundle, id: Str, today: End) -> Offer {
   fail error.not_found("that isn't on offer, perhaps because the person's rights have changed")
 }
 
-type OfferView { id: Text, change: format.Flat<Change> }
-  claim @id == @change.value.id()
+type OfferView { id: Text, view: format.Flat<NearMissView> }
+  claim @id == @view.value.id()
 
 OfferView is Json
 
@@ -83,7 +83,7 @@ fn list(_: SignedIn<Text>, request: Request, id: Str, paging: Paging) -> Offers 
     role = find_role(state, id).bundle
     page = state.people.all().page(paging.from, paging.limit, (name, person) => {
       offer = try offer_to(state, name, person, role, today)
-      OfferView { id: offer.id, change: format.Flat { value: offer.change } }
+      OfferView { id: offer.id, view: format.Flat { value: offer.view } }
     })
 
     Offers { near_misses: page.items, next: page.next }
@@ -97,18 +97,18 @@ table cause_of(kind: Kind) -> Cause {
 
 fn apply_offer(edit state: State, edit tx: Tx, role: Bundle, id: Str) {
   claim if succeeds {
-    any change: Change { change.id() == id and change.is_made(old state, state) }
+    any view: NearMissView { view.id() == id and view.is_made(old state, state) }
   }
 
   today = day_of(tx.now)
-  Offer { change, miss, .. } = find_offer(state, role, id, today)
-  name = change.person
+  Offer { view, miss, .. } = find_offer(state, role, id, today)
+  name = view.person
   var person = state.people.get(name) else panic("an offer is made to a person")
   near_miss.apply(edit person.holdings, miss, role, today)
   state.people.put(name, person)
   state.record(edit tx, name, cause_of(miss.kind), miss.terms)
   if miss.kind is :addition { state.check_quota() }
-  prove change.id() == id and change.is_made(old state, state)
+  prove view.id() == id and view.is_made(old state, state)
 }
 
 fn approve(caller: Staff<Text>, request: Request, id: Str, offer_id: Str) -> Response {
