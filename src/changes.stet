@@ -6,29 +6,26 @@ import server/http { Request, Response, SignedIn, Staff }
 import server/saved_state { Tx }
 import server/verbs { Verbs }
 import ./change_request { ChangeRequest }
+import ./limits
 import ./outcome { Impact, Outcome, work_out }
 import ./rights { End, Right, day_of, end_of, fingerprint }
 import ./roles { Role, find_role }
 import ./state { State, WaitingChange, administrator_rank, database, signature }
 import ./views { Paging, TermView, shows, term_views }
 
-// A change may take away every right that the quota allows and give as many, which is 80 MB of
-// names.
-const large_effects = http.Options { cpu: 20s, memory: 1 << 30, max_body: 4 << 20 }
-
-// Each change in a list may rewrite every member of its role, and is worked out twice.
-const long_lists = http.Options { ..large_effects, cpu: 60s, time_limit: 90s }
-
 pub fn add_routes(edit router: http.Router<Text>) {
   router.read("GET /changes", list)
   router.write("DELETE /changes/:id", remove)
-  router.with(large_effects, group => {
+  router.with(limits.working_out, group => {
     group.write("POST /roles/:id/changes", add)
     group.read("GET /changes/:id", show)
     group.write("POST /changes/:id/approve", approve)
   })
 
-  router.with(long_lists, group => group.write("POST /changes/approve", approve_several))
+  router.with(
+    limits.approving_a_list,
+    group => group.write("POST /changes/approve", approve_several),
+  )
 }
 
 const max_waiting = 200

@@ -11,6 +11,7 @@ import server/members
 import server/saved_state
 import ./accounts
 import ./changes
+import ./limits
 import ./near_miss_routes
 import ./people
 import ./proposals
@@ -42,11 +43,8 @@ fn main() {
   system.private_file_modes()  // so that this machine's other users can't read what it saves
   host = settings.host("HOST") else "127.0.0.1"
   port = settings.port("PORT") else 8080
-  http_config = http.Config { max_body: 65_536, staff_role: administrator_rank }
-
-  // An approval may write the quota's 40 MB of names three times: as people's rights, and as their
-  // losses and gains. The waiting changes that follow the role may be as much again.
-  store_options = saved_state.Options { max_change_bytes: 256 << 20 }
+  http_config = http.Config { max_body: limits.max_body, staff_role: administrator_rank }
+  store_options = saved_state.Options { max_change_bytes: limits.max_change_bytes }
 
   // Check the settings first, since opening the data may upgrade it, and that can't be undone.
   http_config.validate(host)

@@ -5,8 +5,8 @@ import json { Json }
 import server/http { Request, Response, SignedIn, Staff }
 import server/saved_state { Tx }
 import server/verbs { Verbs }
+import ./limits
 import ./near_miss { Kind, NearMiss }
-import ./people { large_holdings }
 import ./rights { Bundle, End, Right, day_of, end_of, fingerprint }
 import ./roles { find_role }
 import ./state { Cause, Person, State, database, signature }
@@ -14,7 +14,7 @@ import ./views { Paging, TermView, shows, term_views }
 
 pub fn add_routes(edit router: http.Router<Text>) {
   router.read("GET /roles/:id/near-misses", list)
-  router.with(large_holdings, group => {
+  router.with(limits.rewriting_one_person, group => {
     group.write("POST /roles/:id/near-misses/:offer_id/approve", approve)
     group.write("POST /roles/:id/near-misses/:offer_id/decline", decline)
   })

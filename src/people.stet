@@ -6,27 +6,21 @@ import server/http { Request, Response, SignedIn, Staff }
 import server/saved_state { Tx }
 import server/verbs { Verbs }
 import ./holdings { Holdings }
+import ./limits
 import ./rights { GivenName, Name, Right, Term, end_of, last_day, terms }
 import ./state { Cause, Person, PersonName, State, database }
 import ./views { Paging, TermView, term_views }
-
-// For a change that may rewrite everyone. With the longest names, that takes half of the second
-// that a change usually gets.
-pub const large_changes = http.Options { cpu: 5s, max_body: 4 << 20 }
-
-// For a change that rewrites one person, who may hold the whole quota through thousands of roles.
-pub const large_holdings = http.Options { cpu: 20s, memory: 1 << 30 }
 
 pub fn add_routes(edit router: http.Router<Text>) {
   router.read("GET /people", list)
   router.read("GET /people/:name", show)
   router.read("GET /people/:name/history", show_history)
-  router.with(large_holdings, group => {
+  router.with(limits.rewriting_one_person, group => {
     group.write("POST /people/:name/revoke", revoke)
     group.write("DELETE /people/:name", remove)
   })
 
-  router.with(large_changes, group => group.write("POST /grants", load))
+  router.with(limits.rewriting_everyone, group => group.write("POST /grants", load))
 }
 
 data NewGrant {

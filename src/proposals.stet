@@ -6,30 +6,24 @@ import time
 import server/http { Request, Response, SignedIn }
 import server/verbs { Verbs }
 import ./holdings { Holdings }
+import ./limits
 import ./plan { Plan, Proposal }
 import ./planner { Choices, Draft }
 import ./rights { Bundle, End, GivenName, Right, day_of, last_day }
 import ./state { Decision, Naming, State, Status, database }
 import ./views { Paging }
 
-// For a route that runs the search. A plan has several copies of each right, of which the quota
-// allows 40 MB, and a split's body may list thousands.
-pub const searches = http.Options { cpu: 20s, memory: 1 << 30, max_body: 4 << 20 }
-
-// A split searches for its proposal, and again for those that would follow.
-const two_searches = http.Options { ..searches, cpu: 40s, time_limit: 60s }
-
 pub fn add_routes(edit router: http.Router<Text>) {
   router.read("GET /decisions", list_decisions)
   router.write("DELETE /proposals/:id/name", withdraw_name)
-  router.with(searches, group => {
+  router.with(limits.working_out, group => {
     group.read("GET /proposals", list)
     group.read("GET /proposals/:id", show)
     group.write("PUT /proposals/:id/name", set_name)
     group.write("POST /proposals/:id/reject", reject)
   })
 
-  router.with(two_searches, group => group.write("POST /proposals/:id/split", split))
+  router.with(limits.splitting, group => group.write("POST /proposals/:id/split", split))
 }
 
 fn choices_in(state: State) -> Choices {

@@ -7,7 +7,7 @@ import server/http { Request, Response, SignedIn, Staff }
 import server/saved_state { Tx }
 import server/verbs { Verbs }
 import ./holdings { Conversion }
-import ./people { large_changes }
+import ./limits
 import ./plan { Proposal }
 import ./proposals { Found, is_sound }
 import ./rights { Bundle, End, Name, Right, day_of, last_day }
@@ -15,10 +15,10 @@ import ./state { Person, State, database }
 import ./views { Paging }
 
 pub fn add_routes(edit router: http.Router<Text>) {
-  router.with(proposals.searches, group => group.write("POST /proposals/:id/adopt", adopt))
+  router.with(limits.working_out, group => group.write("POST /proposals/:id/adopt", adopt))
   router.read("GET /roles", list)
   router.read("GET /roles/:id", show)
-  router.with(large_changes, group => group.write("DELETE /roles/:id", dissolve))
+  router.with(limits.rewriting_everyone, group => group.write("DELETE /roles/:id", dissolve))
 }
 
 spec fn has_same_rights(was: Person?, now: Person?) -> Bool {
