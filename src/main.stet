@@ -10,6 +10,8 @@ import server/http
 import server/members
 import server/saved_state
 import ./accounts
+import ./approval_lists
+import ./approvals
 import ./changes
 import ./limits
 import ./near_miss_routes
@@ -32,6 +34,8 @@ fn add_routes(edit router: http.Router<Text>) {
   roles.add_routes(edit router)
   near_miss_routes.add_routes(edit router)
   changes.add_routes(edit router)
+  approvals.add_routes(edit router)
+  approval_lists.add_routes(edit router)
   router.health("/healthz", () => true)
 }
 
