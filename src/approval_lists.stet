@@ -4,8 +4,9 @@ import json { Json }
 import server/http { Request, Response, Staff }
 import server/saved_state { Tx }
 import server/verbs { Verbs }
-import ./approvals { confirm, has_settled, make_change, role_of }
-import ./effects { Effect, fingerprint_of }
+import ./approvals { carry_out, confirm, has_settled }
+import ./changes { prospect_of }
+import ./effects { Effect, are_made, effects_of, fingerprint_of }
 import ./limits
 import ./rights { Right, day_of, end_of }
 import ./state { State, database }
@@ -50,7 +51,7 @@ spec fn lists(effects: [Effect], name: Str, right: Right, day: Int, is_gain: Boo
 fn make_changes(edit state: State, edit tx: Tx, changes: [ShownChange]) -> List<MadeChange> {
   claim if succeeds {
     every change in changes {
-      make_change(id: change.id, shown: change.fingerprint) returned _
+      make_in_turn(id: change.id, shown: change.fingerprint) returned _
     }
   }
 
@@ -67,11 +68,11 @@ fn make_changes(edit state: State, edit tx: Tx, changes: [ShownChange]) -> List<
 
   var newcomers = Set<Text>()
   for at, change in changes {
-    outcome = confirm(state, change.id, change.fingerprint, day_of(tx.now)) catch e {
+    prospect = confirm(state, change.id, change.fingerprint, day_of(tx.now)) catch e {
       fail error.with_field(e, "changes[{at}]")
     }
 
-    for name, impact in outcome.people {
+    for name, impact in prospect.outcome.people {
       if impact.is_new { newcomers.add(name) }
     }
   }
@@ -86,8 +87,8 @@ fn make_changes(edit state: State, edit tx: Tx, changes: [ShownChange]) -> List<
     }
 
     old_id = role_of(state, change.id)
-    new_id = make_change(edit state, edit tx, change.id, change.fingerprint, newcomers) catch e {
-      fail error.with_field(if e.code == "stale" { altered() } else { e }, "changes[{at}]")
+    new_id = make_in_turn(edit state, edit tx, change.id, change.fingerprint, newcomers) catch e {
+      fail error.with_field(e, "changes[{at}]")
     }
 
     for edit earlier in made {
@@ -100,9 +101,49 @@ fn make_changes(edit state: State, edit tx: Tx, changes: [ShownChange]) -> List<
   made
 }
 
-// Looking again wouldn't help, since the change would be shown just as it was.
-fn altered() -> error.Error {
-  error.conflict("those before it would alter its effects, so approve it apart", code: "stale")
+fn role_of(state: State, id: Str) -> Text {
+  state.changes.read(id, change => copy change.role) else panic("the change is waiting")
+}
+
+// Makes a change that was confirmed alone, unless those before it have altered its effects. Returns
+// the role's id. `newcomers` were unknown when the list arrived, though they may be known by now.
+fn make_in_turn(edit state: State, edit tx: Tx, id: Str, shown: Str, newcomers: Set<Text>) -> Text {
+  claim if succeeds {
+    any effects: List<Effect> {
+      fingerprint_of(effects) == shown
+        and are_made(effects, old state, state)
+        and every effect in effects {
+          effect.is_new
+            == ((old state).people.row(effect.person) is none or newcomers.has(effect.person))
+        }
+    }
+  }
+
+  claim if succeeds { has_settled(1, old state, state) }
+
+  prospect = prospect_of(state, id, day_of(tx.now))
+  if fingerprint_of(marked_as_new(effects_of(prospect.outcome), newcomers)) != shown {
+    // Looking again wouldn't help, since the change would be shown just as it was.
+    fail error.conflict(
+      "those before it would alter its effects, so approve it apart",
+      code: "stale",
+    )
+  }
+
+  carry_out(edit state, edit tx, prospect)
+}
+
+fn marked_as_new(take effects: List<Effect>, people: Set<Text>) -> List<Effect> {
+  claim result.size == (old effects).size
+  claim every at, was in old effects {
+    identical(result[at], Effect { ..was, is_new: was.is_new or people.has(was.person) })
+  }
+
+  for edit effect in effects {
+    if people.has(effect.person) { effect.is_new = true }
+  }
+
+  effects
 }
 
 fn approve_several(caller: Staff<Text>, request: Request, approvals: Approvals) -> Response {

@@ -4,11 +4,12 @@ import json { Json }
 import server/http { Request, Response, Staff }
 import server/saved_state { Tx }
 import server/verbs { Verbs }
+import ./changes { Prospect, prospect_of }
 import ./effects { Effect, are_made, effects_of, fingerprint_of, storing_makes_effect }
 import ./limits
-import ./outcome { Impact, Outcome, work_out }
+import ./outcome { Impact }
 import ./rights { End, day_of }
-import ./roles { Role, find_role }
+import ./roles { Role }
 import ./state { State, database }
 
 pub fn add_routes(edit router: http.Router<Text>) {
@@ -16,24 +17,17 @@ pub fn add_routes(edit router: http.Router<Text>) {
 }
 
 // What a waiting change would do. Fails unless its effects are those that were `shown`.
-pub fn confirm(
-  state: State,
-  id: Str,
-  shown: Str,
-  today: End,
-  newcomers: Set<Text> = Set(),
-) -> Outcome {
+pub fn confirm(state: State, id: Str, shown: Str, today: End) -> Prospect {
   claim if succeeds {
-    every name, impact in result.people { impact.is_exact(state.people.row(name)) }
+    result.is_current(state) and fingerprint_of(effects_of(result.outcome)) == shown
   }
 
-  change = error.found(state.changes.get(id))
-  outcome = work_out(state, find_role(state, change.role), change.request, today)
-  if fingerprint_of(effects_of(outcome, newcomers)) != shown {
+  prospect = prospect_of(state, id, today)
+  if fingerprint_of(effects_of(prospect.outcome)) != shown {
     fail error.conflict("its effects aren't those that were shown, so look again", code: "stale")
   }
 
-  outcome
+  prospect
 }
 
 // What the store's rules need to know of `count` approvals: that many changes have stopped waiting,
@@ -49,39 +43,39 @@ pub spec fn has_settled(count: Int, before: State, after: State) -> Bool {
 }
 
 // Makes a waiting change, if its effects are still those that were `shown`. Returns the role's id.
-pub fn make_change(
-  edit state: State,
-  edit tx: Tx,
-  id: Str,
-  shown: Str,
-  newcomers: Set<Text> = Set(),
-) -> Text {
+fn make_change(edit state: State, edit tx: Tx, id: Str, shown: Str) -> Text {
   claim if succeeds {
     any effects: List<Effect> {
-      fingerprint_of(effects) == shown and are_made(effects, old state, state, newcomers)
+      fingerprint_of(effects) == shown
+        and are_made(effects, old state, state)
+        and every effect in effects {
+          effect.is_new == ((old state).people.row(effect.person) is none)
+        }
     }
   }
 
   claim if succeeds { has_settled(1, old state, state) }
 
-  outcome = confirm(state, id, shown, day_of(tx.now), newcomers)
-  spec effects = effects_of(outcome, newcomers)
-  old_id = role_of(state, id)
-  was = find_role(state, old_id)
-  if was.bundle.id() != old_id { panic("a decision is stored under its bundle's id") }
-  state.changes.remove(id)
-  if outcome.role != was { replace_role(edit state, tx, old_id, outcome.role) }
-  update_people(edit state, edit tx, outcome.people)
-  prove every effect in effects { effect.is_made(old state, state, newcomers) } by {
-    storing_makes_effect(effect, outcome.people[effect.person], old state, state, newcomers)
-  }
-
-  prove fingerprint_of(effects) == shown and are_made(effects, old state, state, newcomers)
-  outcome.role.bundle.id()
+  prospect = confirm(state, id, shown, day_of(tx.now))
+  carry_out(edit state, edit tx, prospect)
 }
 
-pub fn role_of(state: State, id: Str) -> Text {
-  state.changes.read(id, change => copy change.role) else panic("the change is waiting")
+// Stores the role and its people as they were worked out, and returns the role's id.
+pub fn carry_out(edit state: State, edit tx: Tx, prospect: Prospect) -> Text {
+  proved require prospect.is_current(state)
+  claim if succeeds { are_made(effects_of(prospect.outcome), old state, state) }
+  claim if succeeds { has_settled(1, old state, state) }
+
+  Prospect { id, change, role, outcome } = prospect
+  if role.bundle.id() != change.role { panic("a decision is stored under its bundle's id") }
+  state.changes.remove(id)
+  if outcome.role != role { replace_role(edit state, tx, change.role, outcome.role) }
+  update_people(edit state, edit tx, outcome.people)
+  prove every effect in effects_of(outcome) { effect.is_made(old state, state) } by {
+    storing_makes_effect(effect, outcome.people[effect.person], old state, state)
+  }
+
+  outcome.role.bundle.id()
 }
 
 fn replace_role(edit state: State, tx: Tx, old_id: Str, role: Role) {

@@ -8,9 +8,9 @@ import server/verbs { Verbs }
 import ./change_request { ChangeRequest }
 import ./effects { Effect, effects_of, fingerprint_of }
 import ./limits
-import ./outcome { work_out }
+import ./outcome { Outcome, work_out }
 import ./rights { End, day_of }
-import ./roles { find_role }
+import ./roles { Role, find_role }
 import ./state { State, WaitingChange, administrator_rank, database, signature }
 import ./views { Paging }
 
@@ -42,6 +42,26 @@ fn list(_: SignedIn<Text>, request: Request, paging: Paging) -> Changes {
   })
 }
 
+// A waiting change, its role as it is now, and what approving it would do.
+pub data Prospect { id: Text, change: WaitingChange, role: Role, outcome: Outcome }
+
+// It was worked out from this state.
+pub spec fn Prospect.is_current(self, state: State) -> Bool {
+  state.changes.row(@id) is not none
+    and state.decisions.row(@change.role)?.status is some(:adopted(_))
+    and (@outcome.role.bundle == @role.bundle or state.status(@outcome.role.bundle) is none)
+    and every name, impact in @outcome.people { impact.is_exact(state.people.row(name)) }
+}
+
+pub fn prospect_of(state: State, id: Str, today: End) -> Prospect {
+  claim if succeeds { result.id == id and result.is_current(state) }
+
+  change = error.found(state.changes.get(id))
+  role = find_role(state, change.role)
+  outcome = work_out(state, role, change.request, today)
+  Prospect { id, change, role, outcome }
+}
+
 data Preview is Json {
   change: format.Flat<ChangeView>,
   effects: List<Effect>,
@@ -52,8 +72,7 @@ data Preview is Json {
 fn preview(state: State, id: Str, today: End) -> Preview {
   claim if succeeds { result.fingerprint == fingerprint_of(result.effects) }
 
-  change = error.found(state.changes.get(id))
-  outcome = work_out(state, find_role(state, change.role), change.request, today)
+  Prospect { change, outcome, .. } = prospect_of(state, id, today)
   effects = effects_of(outcome)
   Preview {
     change: format.Flat { value: change_view(id, change) },
