@@ -2,17 +2,15 @@
 import error
 import json { Json }
 import time
-import ./rights { Bundle, GivenName, Name, Right }
-import ./state { PersonName }
-
-// A request is saved while it waits, so its names are checked by `validate` and not by their types.
-pub data NewRight { repository: Name, permission: Name }
+import ./names { GivenName, Name, PersonName }
+import ./rights { Bundle, Right }
 
 // `company` is needed only for someone who isn't known yet.
 pub data NewMember { person: Name, until: time.Date?, company: Name? }
 
+// A request is saved while it waits, so its names are checked by `validate` and not by their types.
 pub data ChangeRequest {
-  add_rights: List<NewRight> = [],
+  add_rights: List<Right> = [],
   remove_rights: List<Right> = [],
   add_people: List<NewMember> = [],
   remove_people: List<Name> = [],
@@ -23,45 +21,28 @@ pub ChangeRequest is Json { omits_defaults = true }
 
 const max_named = 500
 
-fn ChangeRequest.added_rights(self) -> List<Right> {
-  @add_rights.map(new => Right { repository: new.repository, permission: new.permission })
-}
-
 pub fn ChangeRequest.adds_anything(self) -> Bool {
   not @add_rights.is_empty() or not @add_people.is_empty()
 }
 
-fn check_given(name: Name, field: Str) {
-  _ = error.check_field(
-    field,
-    GivenName.of(name),
-    "can't have control or invisible characters, or any kind of space at its ends",
-  )
-}
-
 fn ChangeRequest.check_new_names(self) {
   for at, new in @add_rights {
-    check_given(new.repository, "add_rights[{at}].repository")
-    check_given(new.permission, "add_rights[{at}].permission")
+    names.check<GivenName>(new.repository, "add_rights[{at}].repository")
+    names.check<GivenName>(new.permission, "add_rights[{at}].permission")
   }
 
   for at, new in @add_people {
-    check_given(new.person, "add_people[{at}].person")
-    _ = error.check_field(
-      "add_people[{at}].person",
-      PersonName.of(new.person),
-      "can't have a slash, or be . or .., even between backslashes or semicolons",
-    )
-    if new.company is some(company) { check_given(company, "add_people[{at}].company") }
+    names.check<PersonName>(new.person, "add_people[{at}].person")
+    if new.company is some(company) { names.check<GivenName>(company, "add_people[{at}].company") }
   }
 
-  if @name is some(name) { check_given(name, "name") }
+  if @name is some(name) { names.check<GivenName>(name, "name") }
 }
 
 // Fails if the request would make no sense for any role.
 pub fn ChangeRequest.validate(self) {
   @check_new_names()
-  rights = @added_rights() + @remove_rights
+  rights = @add_rights + @remove_rights
   people: List<Text> = @add_people.map(new => copy new.person) + @remove_people
   named = rights.size + people.size
   if named == 0 and @name is none { fail error.bad_request("it asks for nothing") }
@@ -79,13 +60,11 @@ pub fn ChangeRequest.applied_to(self, role: Bundle) -> Bundle {
   claim if succeeds {
     every right: Right {
       result.rights.has(right)
-        == (@added_rights().has(right)
-          or (role.rights.has(right) and not @remove_rights.has(right)))
+        == (@add_rights.has(right) or (role.rights.has(right) and not @remove_rights.has(right)))
     }
   }
 
-  added = @added_rights()
-  if added.find_where(right => role.has(right)) is some(at) {
+  if @add_rights.find_where(right => role.has(right)) is some(at) {
     fail misfit("the role has that right already", "add_rights[{at}]")
   }
 
@@ -94,7 +73,7 @@ pub fn ChangeRequest.applied_to(self, role: Bundle) -> Bundle {
   }
 
   removed = Set.of(@remove_rights)
-  changed = Bundle.of(role.rights.filter(right => not removed.has(right)) + added)
+  changed = Bundle.of(role.rights.filter(right => not removed.has(right)) + @add_rights)
   if changed.rights.size < 2 {
     fail misfit("a role has at least two rights", "remove_rights")
   }

@@ -7,8 +7,9 @@ import server/saved_state { Tx }
 import server/verbs { Verbs }
 import ./holdings { Holdings }
 import ./limits
-import ./rights { GivenName, Name, Right, Term, end_of, last_day, terms }
-import ./state { Cause, Person, PersonName, State, database }
+import ./names { GivenName, Name, PersonName }
+import ./rights { Right, Term, end_of, last_day, terms }
+import ./state { Cause, Person, State, database }
 import ./views { Paging, TermView, term_views }
 
 pub fn add_routes(edit router: http.Router<Text>) {

@@ -7,9 +7,10 @@ import server/http { Request, Response, SignedIn }
 import server/verbs { Verbs }
 import ./holdings { Holdings }
 import ./limits
+import ./names { GivenName }
 import ./plan { Plan, Proposal }
 import ./planner { Choices, Draft }
-import ./rights { Bundle, End, GivenName, Right, day_of, last_day }
+import ./rights { Bundle, End, Right, day_of, last_day }
 import ./state { Decision, Naming, State, Status, database }
 import ./views { Paging }
 

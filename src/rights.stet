@@ -3,38 +3,8 @@ import codec
 import json { Json }
 import sha256
 import time
-import unicode
 import server/store
-
-// A name from one of the companies' systems, or a role's. It's compared exactly, so one with stray
-// spaces around it is refused rather than taken for a different name.
-pub type Name = Text
-  where is_tidy(it), "must be 1 to 200 bytes, with no control characters or spaces at its ends"
-
-fn is_tidy(text: Str) -> Bool {
-  1 <= text.size <= 200
-    and text.trim() == text
-    and text.bytes.all(byte => byte >= 32 and byte != 127)
-}
-
-// A name that a request asks to store, which is held to the same rule in all of Unicode. Saved
-// types use `Name`, so that whatever is stored already can still be read when this rule gets
-// stricter.
-pub type GivenName = Name
-  where is_tidy_in_unicode(it) and not has_invisible(it),
-    "can't have control or invisible characters, or any kind of space at its ends"
-
-fn is_tidy_in_unicode(text: Str) -> Bool {
-  unicode.trim(text) == text and not text.char_list().any(letter => Int(letter) is 0x80..=0x9f)
-}
-
-// Some languages need the two joiners, but only inside a name.
-fn has_invisible(text: Str) -> Bool {
-  ["\u{200c}", "\u{200d}"].any(joiner => text.starts_with(joiner) or text.ends_with(joiner))
-    or text.char_list().any(letter => {
-      Int(letter) is 0xad | 0x200b | 0x200e | 0x200f | 0x202a..=0x202e | 0x2060..=0x2069 | 0xfeff
-    })
-}
+import ./names { Name }
 
 pub data Right { repository: Name, permission: Name }
 pub Right is Ordered

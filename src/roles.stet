@@ -8,9 +8,10 @@ import server/saved_state { Tx }
 import server/verbs { Verbs }
 import ./holdings { Conversion }
 import ./limits
+import ./names { Name }
 import ./plan { Proposal }
 import ./proposals { Found, is_sound }
-import ./rights { Bundle, End, Name, Right, day_of, last_day }
+import ./rights { Bundle, End, Right, day_of, last_day }
 import ./state { Person, State, database }
 import ./views { Paging }
 

@@ -1,6 +1,6 @@
 // Short ways to write rights in tests. Each letter is write access to a repository of that name.
 import time
-import ./change_request { ChangeRequest, NewMember, NewRight }
+import ./change_request { ChangeRequest, NewMember }
 import ./holdings { Holdings }
 import ./rights { Bundle, End, Right, Term, no_end }
 
@@ -31,8 +31,7 @@ pub fn change_of(words: Str) -> ChangeRequest {
   for word in words.words() {
     rest = word[1..]
     match word[0] {
-      '+' => request.add_rights += rest.char_list()
-        .map(letter => NewRight { repository: "{letter}", permission: "write" })
+      '+' => request.add_rights += rest.char_list().map(letter => right("{letter}"))
       '-' => request.remove_rights += rest.char_list().map(letter => right("{letter}"))
       '>' => request.add_people.push(new_member(rest))
       '<' => request.remove_people.push(rest)

@@ -5,7 +5,8 @@ import server/saved_state { Tx }
 import server/store
 import ./change_request { ChangeRequest }
 import ./holdings { Holdings }
-import ./rights { Bundle, End, GivenName, Name, Right, Term }
+import ./names { Name }
+import ./rights { Bundle, End, Right, Term }
 
 // Someone who holds rights. They needn't have an account here.
 pub data Person { company: Name, holdings: Holdings = Holdings() }
@@ -17,18 +18,6 @@ pub PersonIndexes is store.Indexes<Text, Person> {
     for role, _ in person.holdings.memberships { @role.add(role.id()) }
   }
 }
-
-// A person's name goes in a URL's path. The server refuses one with a dot segment, and takes \ and
-// ; to end a segment too, as some proxies do.
-pub type PersonName = GivenName
-  where fits_a_path(it), "can't have a slash, or be . or .., even between backslashes or semicolons"
-
-fn fits_a_path(name: Str) -> Bool {
-  not name.contains("/")
-    and name.split_in(segment_ends).all(segment => segment != "." and segment != "..")
-}
-
-const segment_ends = ascii_set(`\;`)
 
 // Who made a change, by their account's name, and when.
 pub data Signature { by: Text, at: Moment }

@@ -2,8 +2,8 @@
 import json
 import server/saved_state { Tx }
 import server/scenarios { Reply, TestClient }
-import /src/change_request { ChangeRequest, NewRight }
-import /src/rights { no_end }
+import /src/change_request { ChangeRequest }
+import /src/rights { Right, no_end }
 import /src/samples { bundle, change_of, right, term }
 import /src/state { Person, State, WaitingChange }
 import ./helpers {
@@ -83,7 +83,7 @@ fn set_up_names(client: TestClient) {
 // The reply to each request that stores a name, when it's given this one.
 fn replies_for(client: TestClient, name: Str) -> List<Reply> {
   // A ChangeRequest can't hold every bad name, so a question mark stands in for it.
-  with_permission = ChangeRequest { add_rights: [NewRight { repository: "x", permission: "?" }] }
+  with_permission = ChangeRequest { add_rights: [Right { repository: "x", permission: "?" }] }
   asked = [
     change_of("+?"),
     with_permission,

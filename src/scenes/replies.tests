@@ -1,15 +1,14 @@
 // What callers rely on in the replies of several routes: ids, pages and repeats.
 import json
 import server/scenarios { Reply, TestClient }
-import /src/change_request { ChangeRequest, NewRight }
+import /src/change_request { ChangeRequest }
+import /src/samples { right }
 import ./helpers { add_role, id_of, load, log_in, refusal, role, waiting, with_server }
 
 with scenarios
 
 fn ask_to_add_ci(client: TestClient, role_id: Str) -> Reply {
-  client.post("/roles/{role_id}/changes", json.encode(ChangeRequest {
-    add_rights: [NewRight { repository: "ci", permission: "write" }],
-  }))
+  client.post("/roles/{role_id}/changes", json.encode(ChangeRequest { add_rights: [right("ci")] }))
 }
 
 // Decisions and declined near misses are saved under these ids, and an approver may have been shown
