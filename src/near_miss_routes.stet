@@ -7,6 +7,7 @@ import server/saved_state { Tx }
 import server/verbs { Verbs }
 import ./limits
 import ./near_miss { Kind, NearMiss }
+import ./quota
 import ./rights { Bundle, End, Right, day_of, end_of, fingerprint }
 import ./roles { find_role }
 import ./state { Cause, Person, State, database, signature }
@@ -107,7 +108,7 @@ fn apply_offer(edit state: State, edit tx: Tx, role: Bundle, id: Str) {
   near_miss.apply(edit person.holdings, miss, role, today)
   state.people.put(name, person)
   state.record(edit tx, name, cause_of(miss.kind), miss.terms)
-  if miss.kind is :addition { state.check_quota() }
+  if miss.kind is :addition { quota.check(state.usage()) }
   prove view.id() == id and view.is_made(old state, state)
 }
 

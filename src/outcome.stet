@@ -3,9 +3,10 @@ import error
 import ./change_request { ChangeRequest, misfit }
 import ./holdings { Holdings }
 import ./people { refuse_namesake }
+import ./quota { Usage }
 import ./rights { Bundle, End, Right, Term, end_of, terms }
 import ./roles { Role }
-import ./state { Person, State, check_room }
+import ./state { Person, State }
 
 // Someone as they'd be afterward, with the entries that would appear among their effective rights
 // and those that would go.
@@ -76,7 +77,9 @@ pub fn work_out(state: State, was: Role, request: ChangeRequest, today: End) -> 
 
   // The role alone may be far over the quota, with millions of effects to work out.
   members = ends.count((_, end) => end is not none)
-  if request.adds_anything() { check_room(members, members * role.bundle.rights.size) }
+  if request.adds_anything() {
+    quota.check(Usage { people: members, rights: members * role.bundle.rights.size })
+  }
 
   var outcome = Outcome { role, saves: was.bundle.rights.size - role.bundle.rights.size }
   for name in ends.keys().sorted() {
@@ -88,18 +91,18 @@ pub fn work_out(state: State, was: Role, request: ChangeRequest, today: End) -> 
     outcome.people[name] = impact_on(before.holdings, person, not state.people.has(name))
   }
 
-  if request.adds_anything() { outcome.check_quota(state) }
+  if request.adds_anything() { quota.check(outcome.usage_after(state)) }
   outcome
 }
 
-fn Outcome.check_quota(self, state: State) {
-  var people: Int = state.people.size(), rights = state.rights()
+fn Outcome.usage_after(self, state: State) -> Usage {
+  var usage = state.usage()
   for _, impact in @people {
-    if impact.is_new { people += 1 }
-    rights += impact.gains.size - impact.loses.size
+    if impact.is_new { usage.people += 1 }
+    usage.rights += impact.gains.size - impact.loses.size
   }
 
-  check_room(people, rights)
+  usage
 }
 
 // When each member's membership would end, or none for one who would be taken out.

@@ -8,6 +8,7 @@ import server/verbs { Verbs }
 import ./holdings { Holdings }
 import ./limits
 import ./names { GivenName, Name, PersonName }
+import ./quota
 import ./rights { Right, Term, end_of, last_day, terms }
 import ./state { Cause, Person, State, database }
 import ./views { Paging, TermView, term_views }
@@ -42,7 +43,7 @@ fn load(caller: Staff<Text>, request: Request, load: Load) -> Response {
     }
 
     added = add_grants(edit state, edit tx, load.company, by_person)
-    state.check_quota()
+    quota.check(state.usage())
     http.json_of(200, Loaded { added, already_held: load.grants.size - added })
   })
 }

@@ -6,6 +6,7 @@ import server/store
 import ./change_request { ChangeRequest }
 import ./holdings { Holdings }
 import ./names { Name }
+import ./quota { Usage }
 import ./rights { Bundle, End, Right, Term }
 
 // Someone who holds rights. They needn't have an account here.
@@ -148,31 +149,14 @@ pub fn State.assignments(self) -> Int {
     + @decisions.all().map(row => row.value().assignments()).sum()
 }
 
-// Generous for two companies, and small enough that a search for roles takes seconds at most.
-const max_people = 10_000
-const max_rights = 100_000
-
-// This counts effective rights, so that dissolving a role can't take the service over its quota.
 fn Person.rights(self) -> Int { @holdings.effective().size }
 
-pub fn State.rights(self) -> Int {
-  @people.all().map(row => row.read(person => person.rights())).sum()
-}
-
-fn has_room_for(people: Int, rights: Int) -> Bool { people <= max_people and rights <= max_rights }
-
-fn State.is_within_quota(self) -> Bool { has_room_for(@people.size(), @rights()) }
-
-pub fn check_room(people: Int, rights: Int) {
-  if not has_room_for(people, rights) {
-    fail error.conflict(
-      "there's room for {max_people} people and {max_rights} rights",
-      code: "over_quota",
-    )
+pub fn State.usage(self) -> Usage {
+  Usage {
+    people: @people.size(),
+    rights: @people.all().map(row => row.read(person => person.rights())).sum(),
   }
 }
-
-pub fn State.check_quota(self) { check_room(@people.size(), @rights()) }
 
 pub const database = saved_state.Database<State>.new()
 
@@ -260,7 +244,7 @@ pub State is saved_state.Stored {
 
     grows = people.size() > before.people.size()
       or people.total_change(before.people, person => person.rights()) > 0
-    tx.guard_rule("nothing is added beyond the quota", not grows or after.is_within_quota())
+    tx.guard_rule("nothing is added beyond the quota", not grows or quota.allows(after.usage()))
 
     if not tx.skips_proof {
       proved require if before.is_valid() { after.is_valid() }
