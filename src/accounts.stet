@@ -5,7 +5,8 @@ import server/account
 import server/http { Anyone, Created, NoLimit, Reply, Request, Response, SignedIn, Staff }
 import server/members
 import server/verbs { Verbs }
-import ./state { administrator_rank, database, owner_rank }
+import ./ranks { Rank, owner_rank, rank_of }
+import ./state { database }
 
 pub fn add_routes(edit router: http.Router<Text>) {
   router.write("POST /logout", log_out)
@@ -37,18 +38,8 @@ fn change_password(caller: SignedIn<Text>, request: Request, new: NewPassword) -
   })
 }
 
-table Rank      | number: Int {
-  lead          | 0
-  administrator | administrator_rank
-  owner         | owner_rank
-}
-
 data AccountView is Json { id: Text, name: Text, rank: Rank }
 data Accounts is Json { accounts: List<AccountView> }
-
-fn rank_of(role: Int) -> Rank {
-  Rank.all.last_where(rank => rank.number <= role) else panic("a role is 0 or more")
-}
 
 fn account_view(member: members.Member) -> AccountView {
   AccountView { id: member.id, name: member.name, rank: rank_of(member.role) }

@@ -9,9 +9,10 @@ import ./change_request { ChangeRequest }
 import ./effects { Effect, effects_of, fingerprint_of }
 import ./limits
 import ./outcome { Outcome, work_out }
+import ./ranks { administrator_rank }
 import ./rights { End, day_of }
 import ./roles { Role, find_role }
-import ./state { State, WaitingChange, administrator_rank, database, signature }
+import ./state { State, WaitingChange, database, signature }
 import ./views { Paging }
 
 pub fn add_routes(edit router: http.Router<Text>) {

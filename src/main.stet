@@ -17,8 +17,9 @@ import ./limits
 import ./near_miss_routes
 import ./people
 import ./proposals
+import ./ranks { administrator_rank }
 import ./roles
-import ./state { administrator_rank, database }
+import ./state { database }
 
 fn add_routes(edit router: http.Router<Text>) {
   // Every route needs an account, apart from logging in and the health check.

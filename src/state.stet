@@ -1,4 +1,6 @@
-// The stored data, and the rules that every change to it has to pass.
+// The stored data. Every change to it has to pass the rules in rules.stet.
+part replay, rules
+
 import error
 import unicode
 import server/saved_state { Tx }
@@ -159,140 +161,3 @@ pub fn State.usage(self) -> Usage {
 }
 
 pub const database = saved_state.Database<State>.new()
-
-// An account's rank. Each may do all that the lower ones may, and a team lead's is 0. An owner's
-// role is `owner_rank` or more, since each is made with a higher one than the last.
-pub const administrator_rank = 1
-pub const owner_rank = 2
-
-pub State is saved_state.Stored {
-  keeps_members = true
-
-  fn rules(before: State, after: State, edit tx: Tx) {
-    State { people, history, decisions, declined: _, changes } = after
-
-    is_by_administrator = tx.keeps_rule(
-      "only an administrator changes what people hold",
-      tx.role >= administrator_rank or people.all_changes(before.people, (_, _, _) => false),
-    )
-    proved require is_by_administrator
-
-    roles_are_guarded = tx.keeps_rule(
-      "only an administrator adopts, changes or dissolves a role",
-      tx.role >= administrator_rank
-        or decisions.all_changes(
-          before.decisions,
-          (_, was, now) => not is_role(was) and not is_role(now),
-        ),
-    )
-    proved require roles_are_guarded
-
-    tx.guard_rule(
-      "a person's history says just what they gain or lose",
-      history_matches(before, after),
-    )
-
-    history_is_kept =
-      tx.keeps_rule("history is only added to", history.all_old_rows(before.history, _ => false))
-    proved require history_is_kept
-
-    rejections_are_kept = tx.keeps_rule(
-      "a rejection is final",
-      decisions.all_old_rows(before.decisions, decision => decision.status is not :rejected),
-    )
-    proved require rejections_are_kept
-
-    saved = -people.total_change(before.people, person => person.holdings.assignments())
-      - decisions.total_change(before.decisions, decision => decision.assignments())
-
-    // A role whose rights are changed moves to another id, which doesn't make it a new one.
-    is_approval = changes.size() < before.changes.size()
-      and decisions.total_change(before.decisions, decision => decision.roles()) == 0
-    new_role_saves = tx.keeps_rule(
-      "a new role reduces the total number of assignments",
-      saved > 0
-        or is_approval
-        or decisions.all_changes(
-          before.decisions,
-          (_, was, now) => is_role(was) or not is_role(now),
-        ),
-    )
-    proved require new_role_saves
-
-    tx.guard_rule(
-      "people are members only of adopted roles",
-      people.all_changes(before.people, (_, _, now) => {
-        now is not some(person)
-          or person.holdings.memberships.all((role, _) => is_role(decisions.get(role.id())))
-      })
-        and decisions.all_changes(before.decisions, (id, _, now) => {
-          is_role(now) or people.count_by(it => it.role, id) == 0
-        }),
-    )
-
-    tx.guard_rule(
-      "changes wait only for adopted roles",
-      changes.all_new_values(
-        before.changes,
-        change => change.role,
-        id => is_role(decisions.get(id)),
-      )
-        and decisions.all_changes(before.decisions, (id, _, now) => {
-          is_role(now) or changes.count_by(it => it.role, id) == 0
-        }),
-    )
-
-    grows = people.size() > before.people.size()
-      or people.total_change(before.people, person => person.rights()) > 0
-    tx.guard_rule("nothing is added beyond the quota", not grows or quota.allows(after.usage()))
-
-    if not tx.skips_proof {
-      proved require if before.is_valid() { after.is_valid() }
-    }
-  }
-}
-
-// For everyone whose row or history has changed, the new entries lead from the rights that they had
-// to those that they have.
-fn history_matches(before: State, after: State) -> Bool {
-  var new_entries = Map<Text, List<(Text, Entry)>>()
-  _ = after.people.all_changes(before.people, (name, _, _) => {
-    new_entries[name] = []
-    true
-  })
-
-  _ = after.history.all_changes(before.history, ((name, id), _, now) => {
-    if now is some(entry) { new_entries.get_or_insert(name, []).push((id, entry)) }
-    true
-  })
-
-  new_entries.all((name, entries) => {
-    var held = rights_of(before.people.get(name))
-    for (_, entry) in entries.sorted_by(((id, _)) => copy id) {
-      held = entry.applied_to(held) else return false
-    }
-
-    held == rights_of(after.people.get(name))
-  })
-}
-
-// Returns none if the entry lists a gain that adds nothing, or a loss of what wasn't held.
-fn Entry.applied_to(self, take held: Map<Right, End>) -> Map<Right, End>? {
-  for Term { right, end } in @terms {
-    match @cause {
-      :loaded | :addition_approved | :role_gave => if held.put(right, end) is some(was)
-          and was >= end {
-        return none
-      }
-      :revoked | :removal_approved | :role_took => if held.swap_remove(right) != end { return none }
-    }
-  }
-
-  held
-}
-
-fn rights_of(person: Person?) -> Map<Right, End> {
-  if person is some(found) { found.holdings.effective() } else { Map() }
-}
-
-fn is_role(decision: Decision?) -> Bool { decision?.status is some(:adopted(_)) }

@@ -1,5 +1,6 @@
-// These break each rule in `State.rules` on purpose. The routes never do, so nothing else would
+// These break each rule in rules.stet on purpose. The routes never do, so nothing else would
 // notice if a rule were weakened or removed.
+import ./ranks { owner_rank }
 import ./samples { bundle, change_of, right, term }
 
 const signed = Signature { by: "olga", at: Moment.epoch() }

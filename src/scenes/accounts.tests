@@ -5,7 +5,8 @@ import server/members
 import server/saved_state
 import server/scenarios { Reply, TestClient, anonymous, kill, move_clock, start }
 import /src/main
-import /src/state { database, owner_rank }
+import /src/ranks { owner_rank }
+import /src/state { database }
 import ./helpers { add_account, load, log_in, new_user, owner_settings, refusal, with_server }
 
 with scenarios

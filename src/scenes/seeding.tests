@@ -4,7 +4,8 @@ import server/members
 import server/saved_state { Tx }
 import server/scenarios { TestClient }
 import /src/main
-import /src/state { State, database, owner_rank }
+import /src/ranks { owner_rank }
+import /src/state { State, database }
 import ./helpers { log_in, owner_settings }
 
 pub type Step = fn(edit State, edit Tx) fails error.Error
