@@ -93,3 +93,41 @@ test "a membership can be cut short" {
   holdings.move_membership(bundle("abc"), bundle("abc"), 150)
   expect holdings.effective() == holding([("a", 201), ("b", 150), ("c", 150)]).grants
 }
+
+type Letters = ab | bc | abc | cd
+type Ending = Int where 0 <= it <= 2
+
+type Step =
+  | grant(Letters, Ending)
+  | join(Letters)
+  | leave(Letters)
+  | revoke(Letters)
+  | move(Letters, Letters, Ending?)
+
+// The planner's pool relies on this, to keep the grants that a conversion replaces in one row.
+test "whatever is done, a conversion replaces only grants that end with its membership" (
+  steps: List<Step>,
+) {
+  var holdings = Holdings()
+  for step in steps {
+    match step {
+      :grant(given, ending) => _ = holdings.grant(bundle(given.name).rights
+        .map(each => Term { right: each, end: today + ending }))
+      :join(role) => _ = holdings.join(bundle(role.name), today)
+      :leave(role) => holdings.leave([bundle(role.name)])
+      :revoke(taken) => holdings.revoke(bundle(taken.name).rights[..1])
+      :move(was, now, ending) => holdings.move_membership(
+        bundle(was.name),
+        bundle(now.name),
+        ending.map(days => End(today + days)),
+      )
+    }
+
+    ends = holdings.effective()
+    expect holdings.grants.all((held, end) => ends[held] == end)
+    for role in Letters.all {
+      conversion = holdings.conversion(ends, bundle(role.name), today) else continue
+      expect conversion.replaced.all(held => holdings.grants[held] == conversion.end)
+    }
+  }
+}

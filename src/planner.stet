@@ -2,8 +2,8 @@
 import ./holdings { Conversion, Holdings }
 import ./margins { Margins }
 import ./plan { Plan }
+import ./pool { Pool, Rival }
 import ./rights { Bundle, End, Right }
-import ./search { Search }
 
 // A proposal that a team lead has named, and the people whom it was for at the time.
 pub data Draft { bundle: Bundle, people: Set<Text> }
@@ -84,7 +84,7 @@ fn plan_greedily(take people: Map<Text, Holdings>, choices: Choices, today: End)
     added = plan.offer(bundle, candidates(plan, pool, margins, bundle))
       else panic("it was found to save something")
     margins.record(bundle, added)
-    for name, conversion in added.members { pool.cover(name, conversion.replaced) }
+    pool.cover(added.members)
   }
 
   plan
@@ -131,9 +131,6 @@ fn with_extras(bundle: Bundle, take extras: List<Right>, off_limits: Set<Bundle>
   }
 }
 
-// A bundle, and the most that it could still save.
-data Rival { bundle: Bundle, saves: Int }
-
 fn is_better(a: Rival, b: Rival) -> Bool { a.saves > b.saves }
 
 // Removes and returns the bundle that would save the most, if that's at least `floor`.
@@ -146,90 +143,4 @@ fn take_best(edit rivals: Heap<Rival>, floor: Int, saving: fn(Bundle) -> Int) ->
   }
 
   none
-}
-
-// The grants that are still in force and that no proposal accounts for, numbered for the search.
-// A person has a row for each end date, since one membership can replace grants that end together.
-type Pool {
-  search: Search,
-  rights: Set<Right>,                // A right's number is its position.
-  rows: Map<Text, Map<Size, Size>>,  // for each person, the row that has each of their rights
-  rows_by_end: Map<Text, Map<End, Size>>,
-  holders: Map<Right, Set<Text>>,  // by a grant or through a role
-}
-
-fn Pool.new(plan: Plan) -> Pool {
-  var holders = Map<Right, Set<Text>>()
-  for name, ends in plan.ends {
-    for right, _ in ends { holders.get_or_insert(right, Set()).add(name) }
-  }
-
-  // Sorted, so that ties in the search don't depend on the order in which grants were loaded.
-  rights = Set.of(holders.keys().sorted())
-  var search_rows = List<List<Size>>(), rows = Map<Text, Map<Size, Size>>()
-  var rows_by_end = Map<Text, Map<End, Size>>()
-  for name, holdings in plan.people {
-    var row_by_end = Map<End, Size>(), row_by_right = Map<Size, Size>()
-    for right, end in holdings.grants {
-      if end < plan.today { continue }
-      if not row_by_end.has(end) {
-        row_by_end[end] = search_rows.size
-        search_rows.push([])
-      }
-
-      number = number_of(rights, right)
-      search_rows[row_by_end[end]].push(number)
-      row_by_right[number] = row_by_end[end]
-    }
-
-    rows[name] = row_by_right
-    rows_by_end[name] = row_by_end
-  }
-
-  refused = plan.rejected.filter_map(bundle => {
-    if not bundle.rights.all(right => rights.has(right)) { return none }
-    some(bundle.rights.map(right => number_of(rights, right)))
-  })
-
-  Pool {
-    search: Search(search_rows, rights.size, Set.of(refused)),
-    rights,
-    rows,
-    rows_by_end,
-    holders,
-  }
-}
-
-fn number_of(rights: Set<Right>, right: Right) -> Size {
-  Size(rights.position(right) else panic("every right that's held has a number"))
-}
-
-fn Pool.next(edit self) -> Rival? {
-  found = try @search.next()
-  Rival {
-    bundle: Bundle.of(found.bundle.map(number => copy @rights.key_at(number))),
-    saves: found.saves,
-  }
-}
-
-// The holders of the bundle's rarest right, who include everyone that could join it.
-fn Pool.candidates(self, bundle: Bundle) -> Set<Text> {
-  rarest = bundle.rights.min_by(right => @holders.get(right)?.size else 0) else return Set()
-  @holders.get(rarest) else Set()
-}
-
-// The rights that two or more members have as grants which end with their membership. No other can
-// save anything, since a grant always outlasts the roles that also give its right. A bot's other
-// grants aren't looked at, as it may have 50,000 and be in thousands of proposals.
-fn Pool.replaced_twice(edit self, members: [(Text, Conversion)]) -> List<Right> {
-  rows = members.filter_map(((name, conversion)) => @rows_by_end[name].get(conversion.end))
-  @search.shared_by(rows).map(number => copy @rights.key_at(number))
-}
-
-fn Pool.cover(edit self, person: Str, replaced: [Right]) {
-  numbers = replaced.map(right => number_of(@rights, right))
-  for place, in_row in numbers.group_by(number => @rows[person].get(number)) {
-    // A grant that has ended is in no row.
-    if place is some(row) { @search.cover(row, in_row) }
-  }
 }

@@ -374,7 +374,7 @@ test "after any history, a bundle is widened as if every right were tried" (seed
       role = widened(plan, edit pool, found.bundle, world.choices.rejected)
       expect role == plainly_widened(plan, pool, found.bundle, world.choices.rejected)
       added = plan.offer(role, pool.candidates(role)) else panic("it was found to save something")
-      for name, conversion in added.members { pool.cover(name, conversion.replaced) }
+      pool.cover(added.members)
     }
   }
 }
