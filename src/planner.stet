@@ -1,7 +1,7 @@
 // Works out the proposals from who holds what, around the choices that people have made.
 import ./holdings { Conversion, Holdings }
 import ./margins { Margins }
-import ./plan { Plan }
+import ./plan { Plan, Proposal }
 import ./pool { Pool, Rival }
 import ./rights { Bundle, End, Right }
 
@@ -46,10 +46,25 @@ pub fn plan(take people: Map<Text, Holdings>, choices: Choices, today: End) -> P
     proposal.stands_alone(bundle, old people, choices.adopted.has(bundle), today)
   }
 
+  // With nothing named, proposals are found in the order that they're listed.
   if choices.drafts.is_empty() { return plan_greedily(people, choices, today) }
 
-  // A named proposal may have taken in people out of its turn.
   found = plan_greedily(people, choices, today).proposals
+  plan_in_listed_order(people, choices, today, found)
+}
+
+// A named proposal is listed first, but the greedy plan may add people to it after it has planned
+// others, and then counts a grant that both could replace for the wrong one. This offers each
+// proposal again, to the same people, in the order of the list. Each then says what it would save
+// if they were adopted in that order.
+fn plan_in_listed_order(
+  take people: Map<Text, Holdings>,
+  choices: Choices,
+  today: End,
+  found: Map<Bundle, Proposal>,
+) -> Plan {
+  claim result.is_for(old people, choices.rejected, choices.adopted, today)
+
   var plan = Plan(people, choices.rejected, choices.adopted, today)
   for bundle in Set.of(choices.named() + found.keys()) {
     if found.get(bundle) is some(proposal) {

@@ -1,6 +1,5 @@
 import random
 import ./histories { today, worlds }
-import ./plan { Proposal }
 import ./samples { bundle, holder_of, letters, term }
 
 // Each word is what one person holds.

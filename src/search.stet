@@ -112,29 +112,49 @@ fn Search.prune_holders(edit self, right: Size) {
 fn Search.best_grown(edit self) -> Suggestion? {
   // Rights that are in just the same rows grow alike, so the first stands for the rest. Otherwise
   // a few people with thousands of rights in common would take time in the square of that number.
-  var grown = Map<List<Size>, Seed>()
+  var grown = Map<List<Size>, Growth>()
 
   // Covering seldom makes a seed better, so only those that might still be the best are regrown.
   loop {
     right = (try @seeds.pop(is_better)).right
     @prune_holders(right)
-    var found: Suggestion? = none
     if not grown.has(@holders[right]) {
-      saves = if @is_wide(right) {
-        @wide_saving(right)
-      } else {
-        found = @suggestion(right)
-        found?.saves else 0
-      }
-
-      grown[@holders[right]] = Seed { right, saves }
+      fresh = @growth(right)
+      grown[@holders[right]] = fresh
     }
 
-    seed = grown[@holders[right]]
-    if seed.saves == 0 { continue }
-    is_best = @seeds.peek() is not some(rival) or seed.saves >= rival.saves
-    @seeds.push(Seed { right, saves: seed.saves }, is_better)
-    if is_best { return found else @suggestion(seed.right) }
+    growth = grown[@holders[right]]
+    saves = growth.saves()
+    if saves == 0 { continue }
+    is_best = @seeds.peek() is not some(rival) or saves >= rival.saves
+    @seeds.push(Seed { right, saves }, is_better)
+    if is_best { return @suggestion_of(growth) }
+  }
+}
+
+// What's known of a seed's bundle. A wide seed's is only measured, and isn't built unless it's the
+// best.
+type Growth = built(Suggestion?) | measured(Seed)
+
+fn Search.growth(edit self, seed: Size) -> Growth {
+  if @is_wide(seed) {
+    :measured(Seed { right: seed, saves: @wide_saving(seed) })
+  } else {
+    :built(@suggestion(seed))
+  }
+}
+
+fn Growth.saves(self) -> Int {
+  match self {
+    :built(found) => found?.saves else 0
+    :measured(seed) => seed.saves
+  }
+}
+
+fn Search.suggestion_of(edit self, growth: Growth) -> Suggestion? {
+  match growth {
+    :built(found) => found
+    :measured(seed) => @suggestion(seed.right)
   }
 }
 
