@@ -105,7 +105,16 @@ pub fn find(request: Request, id: Str) -> Found? {
 }
 
 // A role that's `adopted` is proposed again when more people could join it.
-type Standing = found | named | adopted
+type Standing = found | named | adopted | rejected
+
+fn standing_of(status: Status?) -> Standing {
+  match status {
+    none => :found
+    some(:named(_)) => :named
+    some(:adopted(_)) => :adopted
+    some(:rejected) => :rejected
+  }
+}
 
 data ProposalView {
   id: Text,
@@ -129,14 +138,10 @@ spec fn ProposalView.is_sound(self, state: State, today: End) -> Bool {
 
 fn proposal_view(state: State, bundle: Bundle, proposal: Proposal) -> ProposalView {
   status = state.status(bundle)
+  if status is some(:rejected) { panic("a rejected bundle isn't proposed") }
   ProposalView {
     id: bundle.id(),
-    status: match status {
-      none => :found
-      some(:named(_)) => :named
-      some(:adopted(_)) => :adopted
-      some(:rejected) => panic("a rejected bundle isn't proposed")
-    },
+    status: standing_of(status),
     name: status?.role_name(),
     rights: bundle.rights,
     people: proposal.members.size,
@@ -235,19 +240,26 @@ data Part { name: GivenName, rights: List<Right> }
 data Split is Json { parts: List<Part> }
 data Parts is Json { parts: List<ProposalView> }
 
-// The proposal that's to be split, its people, and the proposals that would be listed afterward.
-data Forecast { whole: Bundle, people: Set<Text>, listed: Map<Bundle, Proposal> = Map() }
+// The proposal that's to be split, its people, and what would come of dividing it.
+data Forecast { whole: Bundle, people: Set<Text>, division: Division }
+
+// `listed` is the proposals that would follow the split.
+data Divided { bundles: List<Bundle>, listed: Map<Bundle, Proposal> }
+type Division = divided(Divided) | refused(error.Error)
 
 // What a part saves depends on who else it takes in, which only the whole search can tell. So this
-// runs before the change, and like `find` leaves every refusal to that.
+// runs before the change. Like `find`, it leaves that to send any refusal, in its turn.
 fn forecast_split(state: State, id: Str, parts: [Part], today: End) -> Forecast? {
   Found { bundle: whole, proposal } = try find_in(state, id, today)
   people = Set.of(proposal.members.keys())
-  bundles = divide(whole, parts) catch _ { return Forecast { whole, people } }
+  bundles = divide(whole, parts) catch e {
+    return Forecast { whole, people, division: :refused(e) }
+  }
 
   var choices = choices_in(state)
   choices.split(whole, bundles, people)
-  Forecast { whole, people, listed: planner.plan(holdings_in(state), choices, today).proposals }
+  listed = planner.plan(holdings_in(state), choices, today).proposals
+  Forecast { whole, people, division: :divided(Divided { bundles, listed }) }
 }
 
 // Each part becomes a named proposal for the same people, and the rights that are in no part go
@@ -257,9 +269,13 @@ fn split(caller: SignedIn<Text>, request: Request, id: Str, split: Split) -> Res
   today = day_of(Clock.now())
   forecast = database.read(request, state => forecast_split(state, id, split.parts, today))
   database.write(request, caller, (state, tx) => {
-    Forecast { whole, people, listed } = error.found(forecast)
+    Forecast { whole, people, division } = error.found(forecast)
     check_open(state.status(whole))
-    bundles = divide(whole, split.parts)
+    Divided { bundles, listed } = match division {
+      :divided(divided) => divided
+      :refused(refusal) => fail refusal
+    }
+
     state.decide(tx, whole, :rejected)
     for at, bundle in bundles {
       if state.status(bundle) is not none {
@@ -325,7 +341,15 @@ fn reject(caller: SignedIn<Text>, request: Request, id: Str) -> Response {
   })
 }
 
-data DecisionView { id: Text, status: Text, name: Text?, rights: List<Right>, by: Text, at: Moment }
+data DecisionView {
+  id: Text,
+  status: Standing,
+  name: Text?,
+  rights: List<Right>,
+  by: Text,
+  at: Moment,
+}
+
 DecisionView is Json { writes_null = true }
 
 data Decisions { decisions: List<DecisionView>, next: Text? }
@@ -335,11 +359,7 @@ fn list_decisions(_: SignedIn<Text>, request: Request, paging: Paging) -> Decisi
   database.read(request, state => {
     page = state.decisions.all().page(paging.from, paging.limit, (id, decision) => DecisionView {
       id,
-      status: match decision.status {
-        :named(_) => "named"
-        :adopted(_) => "adopted"
-        :rejected => "rejected"
-      },
+      status: standing_of(decision.status),
       name: decision.status.role_name(),
       rights: decision.bundle.rights,
       by: decision.signed.by,
