@@ -3,7 +3,9 @@
 //
 //     PROGRAM=$project/tmp/main PORT=8099 URL=http://127.0.0.1:8099 stet run $project/slow/shapes.stet
 import random
-import /test/server { Plan, load, log_in, promptly, start, stop }
+import /test/helpers/grants { load }
+import /test/helpers/proposals { Plan }
+import /test/helpers/server { log_in, promptly, start, stop }
 
 // Spreads half of the quota over a team of any size, whose rights overlap a little or wholly, and
 // end on one day or on many.

@@ -2,14 +2,12 @@
 // so after a change to the planner, build the server and run this from an empty folder:
 //
 //     PROGRAM=$project/tmp/main PORT=8099 URL=http://127.0.0.1:8099 stet run $project/slow/slowest.stet
-import json { Json }
+import json
 import random
 import time
-import /test/server { Grant, log_in, send, send_grants, start, stop }
-
-data Right is Json { repository: Text, permission: Text }
-data Proposal { id: Text, rights: List<Right> }
-data Plan is Json { proposals: List<Proposal> }
+import /test/helpers/grants { Grant, send_grants }
+import /test/helpers/proposals { Plan }
+import /test/helpers/server { log_in, send, start, stop }
 
 // 1,000 people have the same 100 rights, with the longest names, and each grant ends on one of 50
 // days.

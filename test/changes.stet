@@ -1,35 +1,15 @@
 // Changes roles on the built server when it holds the most that it accepts.
 import json { Json }
 import web
-import ./server {
-  Grant, Plan, adopt_first, load, log_in, promptly, send, send_grants, start, stop, with_json,
+import ./helpers/changes {
+  Approved, Change, Member, Shown, adopt_longest, ask, expect_no_room, fetch, new_rights,
 }
+import ./helpers/grants { Right, load, long_name, long_right }
+import ./helpers/proposals { Plan, adopt_first }
+import ./helpers/server { log_in, promptly, send, start, stop }
 
-pub data Right is Json { repository: Text, permission: Text = "write" }
-pub data Member { person: Text, until: Text? = none, company: Text = "Acme" }
-
-pub data Change is Json {
-  add_rights: List<Right> = [],
-  remove_rights: List<Right> = [],
-  add_people: List<Member> = [],
-  remove_people: List<Text> = [],
-}
-
-pub data Effect { person: Text }
-pub data Shown is Json { id: Text, effects: List<Effect>, saves: Int, fingerprint: Text }
 data Waiting { role: Text }
 data Changes is Json { changes: List<Waiting>, next: Text? }
-pub data Approved is Json { role: Text }
-data Refusal is Json { error: Text, field: Text = "" }
-
-// Sends a request whose reply may be far larger than the client usually takes.
-fn fetch(api: web.Client, method: Str, path: Url, body: Str = "") -> web.Response {
-  promptly(() => api.request(path, web.Request { ..with_json(method, body), max_body: 1 << 30 }))
-}
-
-pub fn ask(api: web.Client, role: Str, change: Change) -> Shown {
-  json.decode<Shown>(fetch(api, "POST", "/roles/{role}/changes", json.encode(change)).body)
-}
 
 fn approval(shown: Shown) -> Text { json.object().put("fingerprint", shown.fingerprint).finish() }
 
@@ -38,20 +18,8 @@ fn approve(api: web.Client, shown: Shown) -> Text {
   promptly(() => api.post_json<Approved>("/changes/{shown.id}/approve", approval(shown))).role
 }
 
-pub fn expect_no_room(api: web.Client, method: Str, path: Url, body: Str = "", field: Str = "") {
-  reply = promptly(() => api.send(path, with_json(method, body)))
-  if reply is not :response(refusal)
-      or json.decode<Refusal>(refusal.body) != Refusal { error: "over_quota", field } {
-    panic("there's no quota")
-  }
-}
-
 fn refuse(api: web.Client, role: Str, change: Change) {
   expect_no_room(api, "POST", "/roles/{role}/changes", json.encode(change))
-}
-
-pub fn new_rights(name: Str, count: Size) -> List<Right> {
-  List.filled_by(count, at => Right { repository: "{name}-{at}" })
 }
 
 fn everyone_gains_a_right() {
@@ -92,24 +60,6 @@ fn last_right() {
   swap = Change { add_people: [Member { person: "new" }], remove_people: ["user0@acme.example"] }
   _ = approve(api, ask(api, role, swap))
   stop(server)
-}
-
-// JSON writes each of these letters as two.
-pub fn long_name(number: Int) -> Text { "{number}".pad_start(200, '"') }
-
-pub fn long_right(number: Int) -> Right {
-  Right { repository: long_name(number), permission: long_name(0) }
-}
-
-// Fills the quota with one role that has the longest names, and returns its id.
-pub fn adopt_longest(api: web.Client, people: Size) -> Text {
-  send_grants(api, List.filled_by(100_000, at => Grant {
-    person: long_name(at % people),
-    repository: long_name(at / people),
-    permission: long_name(0),
-  }))
-
-  adopt_first(api).id
 }
 
 // Every right that the quota allows is taken and given, with the longest names.

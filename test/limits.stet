@@ -1,7 +1,11 @@
 // Makes decisions on the built server when it holds the most that it accepts.
-import ./server {
-  Grant, Offers, Plan, adopt_first, load, log_in, send, send_grants, start, stop, with_json,
-}
+import json { Json }
+import ./helpers/grants { Grant, load, send_grants }
+import ./helpers/proposals { Plan, adopt_first }
+import ./helpers/server { log_in, send, start, stop, with_json }
+
+data Offer { id: Text }
+data Offers is Json { near_misses: List<Offer> }
 
 // The most bytes that the quota lets in, shared by a few people or by many. Whatever is decided
 // about them, the next decision can still be made.

@@ -2,9 +2,9 @@
 import exec
 import json
 import random
-import ./server {
-  Grant, Load, Plan, adopt_first, load, log_in, promptly, send, start, stop, with_json,
-}
+import ./helpers/grants { Grant, Load, load }
+import ./helpers/proposals { Plan, adopt_first }
+import ./helpers/server { log_in, promptly, send, start, stop, with_json }
 
 // One role for 10,000 people, who each have three other grants at random.
 fn many_people() {
