@@ -3,9 +3,7 @@
 //
 //     PROGRAM=$project/tmp/main PORT=8099 URL=http://127.0.0.1:8099 stet run $project/slow/slowest.stet
 import json
-import random
-import time
-import /test/helpers/grants { Grant, send_grants }
+import /test/helpers/grants { fill_with_longest_names }
 import /test/helpers/proposals { Plan }
 import /test/helpers/server { log_in, send, start, stop }
 
@@ -14,15 +12,7 @@ import /test/helpers/server { log_in, send, start, stop }
 fn main() {
   server = start("slowest")
   api = log_in()
-  var rng = random.new(5)
-  permission = "w".repeat(200)
-  send_grants(api, List.filled_by(100_000, at => Grant {
-    person: (at / 100).zero_pad(200),
-    repository: (at % 100).zero_pad(200),
-    permission,
-    until: time.Date.of(2100 + rng.below(50), 12, 31),
-  }))
-
+  fill_with_longest_names(api, 1_000, days: 50)
   started = Clock.monotonic()
   proposals = api.get_json<Plan>("/proposals").proposals
   Console.print("the list took {Clock.monotonic() - started}")

@@ -1,10 +1,8 @@
 // Changes roles on the built server when it holds the most that it accepts.
 import json { Json }
 import web
-import ./helpers/changes {
-  Approved, Change, Member, Shown, adopt_longest, ask, expect_no_room, fetch, new_rights,
-}
-import ./helpers/grants { Right, load, long_name, long_right }
+import ./helpers/changes { Approved, Change, Member, Shown, ask, expect_no_room, fetch, new_rights }
+import ./helpers/grants { Right, fill_with_longest_names, load, long_name, long_right }
 import ./helpers/proposals { Plan, adopt_first }
 import ./helpers/server { log_in, promptly, send, start, stop }
 
@@ -67,7 +65,8 @@ fn everything_changes(people: Size) {
   server = start("long-{people}")
   api = log_in()
   size = Size(100_000 / people)
-  first = adopt_longest(api, people)
+  fill_with_longest_names(api, people)
+  first = adopt_first(api).id
   swapped = Size(min(size, 240))
   change = Change {
     add_rights: List.filled_by(swapped, at => long_right(size + at)),

@@ -1,8 +1,7 @@
 // Asks for changes to roles.
 import json { Json }
 import web
-import ./grants { Grant, Right, long_name, send_grants }
-import ./proposals { adopt_first }
+import ./grants { Right }
 import ./server { promptly, with_json }
 
 pub data Member { person: Text, until: Text? = none, company: Text = "Acme" }
@@ -38,15 +37,4 @@ pub fn expect_no_room(api: web.Client, method: Str, path: Url, body: Str = "", f
 
 pub fn new_rights(name: Str, count: Size) -> List<Right> {
   List.filled_by(count, at => Right { repository: "{name}-{at}" })
-}
-
-// Fills the quota with one role that has the longest names, and returns its id.
-pub fn adopt_longest(api: web.Client, people: Size) -> Text {
-  send_grants(api, List.filled_by(100_000, at => Grant {
-    person: long_name(at % people),
-    repository: long_name(at / people),
-    permission: long_name(0),
-  }))
-
-  adopt_first(api).id
 }

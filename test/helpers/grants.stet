@@ -45,24 +45,25 @@ pub fn load(api: web.Client, people: Int, holds: fn(Int) -> List<Int>, ends: Int
   send_grants(api, grants)
 }
 
+// One of the next `days` at random, or no end if that's 0.
+fn drawn_end(edit rng: random.Rng, days: Int) -> time.Date? {
+  if days == 0 { return none }
+  time.Date.from_day_number(time.date(Clock.now()).day_number() + rng.between(1, days))
+}
+
 // `count` accounts, who each have `rights` of the first `among` repositories. Each grant ends on
 // one of the next `days`, or has no end if that's 0.
 pub data Group { count: Int, rights: Size, among: Size, days: Int = 0 }
 
 pub fn load_group(api: web.Client, name: Str, group: Group) {
   var grants = List<Grant>(), rng = random.new(u64(group.count))
-  today = time.date(Clock.now()).day_number()
   repositories = List.filled_by(group.among, at => at)
   for account in 0..group.count {
     for repository in rng.sample(repositories, group.rights) {
       grants.push(Grant {
         person: "{name}{account}",
         repository: "acme/repo-{repository}",
-        until: if group.days == 0 {
-          none
-        } else {
-          time.Date.from_day_number(today + rng.between(1, group.days))
-        },
+        until: drawn_end(edit rng, group.days),
       })
     }
   }
@@ -75,4 +76,20 @@ pub fn long_name(number: Int) -> Text { "{number}".pad_start(200, '"') }
 
 pub fn long_right(number: Int) -> Right {
   Right { repository: long_name(number), permission: long_name(0) }
+}
+
+// Fills the quota with the most bytes that it lets in, as rights that all of `people` share. Each
+// grant ends on one of the next `days`, or has no end if that's 0.
+pub fn fill_with_longest_names(api: web.Client, people: Int, days: Int = 0) {
+  var rng = random.new(5)
+  rights_each = 100_000 / people
+  send_grants(api, List.filled_by(100_000, at => {
+    Right { repository, permission } = long_right(at % rights_each)
+    Grant {
+      person: long_name(at / rights_each),
+      repository,
+      permission,
+      until: drawn_end(edit rng, days),
+    }
+  }))
 }

@@ -1,9 +1,9 @@
 // Approves lists of changes.
 import json { Json }
 import web
-import ./changes { Approved, Change, Member, Shown, adopt_longest, ask }
-import ./grants { long_name, long_right }
-import ./proposals { Plan }
+import ./changes { Approved, Change, Member, Shown, ask }
+import ./grants { fill_with_longest_names, long_name, long_right }
+import ./proposals { Plan, adopt_first }
 import ./server { log_in, promptly, start, stop }
 
 data AllApproved is Json { approved: List<Approved> }
@@ -33,7 +33,8 @@ pub fn longest_list(people: Size) {
   server = start("list-{people}")
   api = log_in()
   size = Size(100_000 / people)
-  role = adopt_longest(api, people)
+  fill_with_longest_names(api, people)
+  role = adopt_first(api).id
   (count, swapped) = (Size(min(size, 50)), Size(min(size.ceil_div(50), 250)))
   asked = List.filled_by(count, number => ask(api, role, Change {
     add_rights: List.filled_by(swapped, at => long_right(size + number * swapped + at)),

@@ -1,4 +1,5 @@
-// Runs the built server with as much data as its quota allows, on real sockets and files.
+// Has the built server search for roles among people's grants of several shapes, most of which fill
+// the quota, and checks what it finds.
 import exec
 import json
 import random
@@ -48,7 +49,7 @@ fn many_rights() {
   stop(server)
 }
 
-// The search's hardest case is a lot of overlap with no pattern to it.
+// Any two people share about half of their rights, with no pattern to which.
 fn no_pattern() {
   server = start("dense")
   api = log_in()

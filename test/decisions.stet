@@ -1,6 +1,7 @@
-// Makes decisions on the built server when it holds the most that it accepts.
+// Rejects, adopts and dissolves roles with the longest names, and settles near misses in a crowd,
+// on the built server when it holds the most that it accepts.
 import json { Json }
-import ./helpers/grants { Grant, load, send_grants }
+import ./helpers/grants { fill_with_longest_names, load }
 import ./helpers/proposals { Plan, adopt_first }
 import ./helpers/server { log_in, send, start, stop, with_json }
 
@@ -13,12 +14,7 @@ fn longest_names() {
   for people in [5, 10_000] {
     server = start("long-{people}")
     api = log_in()
-    send_grants(api, List.filled_by(100_000, at => Grant {
-      person: (at % people).zero_pad(200),
-      repository: (at / people).zero_pad(200),
-      permission: "w".repeat(200),
-    }))
-
+    fill_with_longest_names(api, people)
     for _ in 0..5 {
       first = api.get_json<Plan>("/proposals").proposals[0]
       send(api, "POST", "/proposals/{first.id}/reject", "\{}")
