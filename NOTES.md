@@ -33,8 +33,6 @@
 - No two roles or named proposals share a name, ignoring case.
 
 ### Grants
-- An assignment is a direct grant, a membership of a role, or a right in a role's definition. So three
-  people who share two rights are worth a role (6 become 5), and two people are not (4 stay 4).
 - No permission implies another, so `write` doesn't include `read`.
 - Loading only adds. If a right is loaded twice, the later end date wins, and one that a role already
   gives for as long isn't added. To shorten a right, revoke it and load it again.

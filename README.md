@@ -1,45 +1,69 @@
 # Roles From Tangled Grants
 
-An HTTP service that finds shared roles in two companies' piles of individual repository grants, and
-converts people to them without changing what anyone can do. Administrators load who holds what, team
-leads name, split or reject the proposed roles, and administrators adopt them. Near misses are
-offered separately, and change nothing until they're approved. So are the changes that leads ask for
-in a role's rights, members or name.
+When two software companies merge, they have thousands of one-off grants to code repositories, and no
+roles in common. This HTTP service finds the sets of rights that many people share, and turns them into
+roles without changing what anyone can do.
+
+Administrators load who holds what, and the service proposes roles. Team leads name, split or reject
+those proposals, and an administrator adopts the ones that have a name. Later, anyone with an account can
+ask for a change to a role's rights, members or name, and an administrator approves it.
+
+The service uses these terms:
+- A *right* is a permission on a repository, such as `write` on `acme/api`.
+- A *grant* gives one right directly to one person. It may have a last day.
+- A *bundle* is a set of rights. A *proposal* is a bundle that the service suggests, and it becomes a
+  *role* when it's adopted. The role's members then hold its rights in place of their grants.
+- An *assignment* is a grant, a membership of a role, or a right in a role's definition. A role is
+  proposed only if it *saves* assignments. So three people who share two rights are worth a role, since 6
+  assignments become 5, but two people are not, since 4 stay 4.
+- A *near miss* is someone who lacks a few of a role's rights, or a member who has a few grants besides.
+  The service offers to add or remove those, and nothing changes until an administrator approves.
 
 ## Running it
+
+Build the service, and start it with a name and a password for its owner:
 
     stet build
     OWNER_NAME=olga OWNER_PASSWORD='a long password' tmp/main
 
-It listens on 127.0.0.1:8080 (`HOST`, `PORT`) and keeps its data in `data/` (`DATA`). The owner's
-account is made on the first start. In another shell, with curl and jq:
+It makes the owner's account on the first start, listens on 127.0.0.1:8080 and keeps its data in `data/`.
+Set `HOST`, `PORT` or `DATA` to change those. Then run this example in another shell. It needs bash, curl
+and jq.
 
 ```sh
 token=$(curl -s 127.0.0.1:8080/login --json '{"name":"olga","password":"a long password"}' | jq -r .token)
-api() { route=$1; shift; curl -s "127.0.0.1:8080$route" -H "Authorization: Bearer $token" "$@"; }
+api() { route=$1; shift; curl -s "127.0.0.1:8080$route" -H "Authorization: Bearer $token" "$@" | jq -c; }
 
 # Five people can write to three repositories. Flo has two of them, until the end of 2030.
 jq -n '{company: "Acme", grants: [
-  {person: ("ann", "bo", "cy", "di", "ed"), repository: ("api", "web", "docs"), permission: "write"},
-  {person: "flo", repository: ("api", "web"), permission: "write", until: "2030-12-31"}
+  {person: ("ann", "bo", "cy", "di", "ed"), repository: ("acme/api", "acme/web", "acme/docs"), permission: "write"},
+  {person: "flo", repository: ("acme/api", "acme/web"), permission: "write", until: "2030-12-31"}
 ]}' | api /grants --json @-
 
-api /proposals                                          # 17 assignments, or 10 with one role
+# There are 17 assignments, and one role would make them 10. Name that role, and adopt it.
+api /proposals
 id=$(api /proposals | jq -r '.proposals[0].id')
 api /proposals/$id/name -X PUT --json '{"name":"Web team"}'
-api /proposals/$id/adopt -X POST                        # {"joined":5,"saved":7}
+api /proposals/$id/adopt -X POST   # This prints {"joined":5,"saved":7}.
 
-api /roles/$id/near-misses                              # Flo could join, if given docs until 2030
+# Flo is a near miss. She joins the role if she's given acme/docs until the end of 2030.
+api /roles/$id/near-misses
 offer=$(api /roles/$id/near-misses | jq -r '.near_misses[0].id')
 api /roles/$id/near-misses/$offer/approve -X POST
 api /people/flo
 
-# The team has a new repository. The reply says who would gain and lose what.
-change=$(api /roles/$id/changes --json '{"add_rights":[{"repository":"ci","permission":"write"}]}')
+# The team has a new repository. See who would gain and lose what, and then approve just that.
+change=$(api /roles/$id/changes --json '{"add_rights":[{"repository":"acme/ci","permission":"write"}]}')
+jq -c '.effects[]' <<<"$change"
 id=$(jq '{fingerprint}' <<<"$change" | api /changes/$(jq -r .id <<<"$change")/approve --json @- | jq -r .role)
 
-api /roles/$id -X DELETE                                # Everyone has their own grants again.
+# Dissolving the role gives everyone its rights as grants.
+api /roles/$id -X DELETE
+api /people/ann
 ```
+
+**Put the company in each repository's name,** as the example does. If the two companies' repositories
+share a name, they're taken for one, and people from both may be put in the same role.
 
 ### Replacing an owner
 1. Start the service with a new `OWNER_NAME` and `OWNER_PASSWORD`. The name has to be one that no account
@@ -53,9 +77,9 @@ owner.
 
 ## Routes
 
-A *right* is `{repository, permission}`. `until` is the last day of a grant or a membership, in UTC,
-and null means no end. A bundle of rights has the same id as a proposal and as a role, so a role's id
-changes with its rights.
+A right is written `{repository, permission}`. `until` is the last day of a grant or a membership, in UTC,
+and null means no end. A bundle has the same id as a proposal and as a role, so a role's id changes with
+its rights.
 
 | Route | Who | What it does |
 |-|-|-|
@@ -83,52 +107,54 @@ changes with its rights.
 | `GET /accounts`, `POST /accounts`, `DELETE /accounts/:id` | administrator | Lists accounts, and adds `{name, password, rank}` or removes one, of a lower rank. The ranks are `lead`, `administrator` and `owner`. An owner can also remove an earlier owner |
 | `POST /login`, `/logout`, `/password` | | Take `{name, password}`, nothing, and `{old_password, password}` |
 
-A new name gets 400 if it has a control character, a space at either end, or one of the invisible
-characters that NOTES.md lists, such as a byte order mark. Other names that look alike are still different
-names: a Latin `o` isn't a Cyrillic one, and `ë` as one character isn't `e` with a combining mark.
+Names are compared exactly, so a Latin `o` isn't a Cyrillic one, and `ë` as one character isn't `e` with a
+combining mark. A new name gets 400 if it has a control character, any kind of space at either end, or one
+of the invisible characters that NOTES.md lists, such as a byte order mark.
 
-A change's `effects` has `{person, is_new, gains, loses}` for each person whose `effective` list would
-differ, in order of name. `saves` is how far the total of assignments would fall, and may be zero or
-negative. `request` is as it was sent, less any empty lists and nulls. NOTES.md says what a change does,
-and when it's refused.
+A change's `effects` has `{person, is_new, gains, loses}` for each person whose effective rights would
+differ, in order of name. Those are all the rights that someone has, by a grant or through a role. The
+`fingerprint` stands for the effects, so an approval can't apply to any others. `saves` is how far the total
+of assignments would fall, and may be zero or negative. `request` is as it was sent, less any empty lists
+and nulls. NOTES.md says what a change does, and when it's refused.
 
 Changes can be approved together only if each still gives and takes just what it showed once those
 before it are made. Adding a right and a member to one role doesn't, since neither shows the new member
 gaining the new right. That gets 409 `stale`, so approve one, and then look at the other again. A
 refusal's `field` is `changes[N]`, counting from 0.
 
-A list that has a `next` is paged by `?from=NEXT&limit=N`. An error is `{error, message}`, with a
-`field` if one is at fault. A write can be retried safely with an `idempotency-key` header. If its reply
-was over 1 MiB, as a large change's is, the retry gets 409 `already_done`.
+A list that has a `next` is paged by `?from=NEXT&limit=N`. The limit is 1 to 1,000, and is 100 if it's left
+out. An error is `{error, message}`, with a `field` if one is at fault. A write can be retried safely with
+an `idempotency-key` header. If its reply was over 1 MiB, as a large change's is, the retry gets 409
+`already_done`.
 
-There's room for 10,000 people and 100,000 rights between them, and a load, a change or an approval that
-needs more is refused. At that size, working out the proposals took 0.2 to 0.5 s for people in teams, 0.4 s
-for two bots whose grants end on 120 different days, and 2 to 3 s for one bot among many people. The
-slowest shape that's known is 1,000 people who all have the same 100 rights, with each grant ending on one
-of 50 days at random. That took 3 to 4 s, or 13 to 23 s with the longest names. Each rejection adds a little
-for good: 5 ms for a bundle of 20,000 rights. A request fails after 30 s, or 20 s of CPU on a busy server.
-A split works the proposals out twice, and may take twice as long.
+## Limits
 
-Revoking a right from an account that has it through 1,500 roles took 0.03 s.
+- There's room for 10,000 people and 100,000 rights between them, which is called the quota. A load, a
+  change or an approval that needs more is refused. A name can have up to 200 bytes.
+- A request fails after 30 s, or after 20 s of CPU on a busy server. A split works the proposals out twice,
+  and may take twice as long.
+- With a full quota, working out the proposals usually takes from under a second to 3 s. Every bundle that
+  was ever rejected adds a little to that. The slowest shape that's known is 1,000 people who all have the
+  same 100 rights, with each grant ending on one of 50 days at random. That takes 3 to 4 s, or up to 24 s
+  with the longest names.
+- Other writes wait while a change or a list of changes is approved. A list may use 60 s of CPU, and the
+  largest have taken 34 s and 1.1 GB.
+- Dissolving a role, or changing its rights, can get 413 and alter nothing. That happens with 9,500 people
+  in ten overlapping roles whose rights have the longest names.
 
-Replacing all ten rights of a role with 10,000 members took 0.1 s to ask for and 0.3 s to approve. With
-the longest names it took 0.9 s and 1.5 s, and the server used 670 MB. Other writes wait meanwhile.
+## What's proved, and what's only tested
 
-Approving a new right for each of 50 roles of 200 people took 0.6 s, and 50 changes to one role that
-fills the quota took 1 to 7 s. With the longest names, lists took up to 34 s and 1.1 GB. With 9,500
-people who were each in 50 roles, one took 25 s. So a list may use 60 s of CPU, and other writes wait
-for it too.
+`stet prove --thorough` checks the proofs, which hold for every input. `stet test --thorough --scripts` runs
+the tests, which try only some.
 
-## What's checked, and how
-
-**Proved for every route.** All but the first are also checked at each change.
+**These are proved for every route.** All but the first are also checked at each write.
 - Every route requires signing in, apart from `/login` and the health check.
 - Only an administrator changes what people hold, or adopts, changes or dissolves a role.
 - Adopting a new role reduces the total number of assignments, counting the role's own rights. An
   approved change to a role needn't.
 - A rejection, or an entry in someone's history, is never edited or removed.
 
-**Proved of the functions that the routes call**
+**These are proved of the functions that the routes call.**
 - Adopting or dissolving a role leaves every person with the same rights on every day.
 - No bundle whose rejection is in the store is listed or shown as a proposal.
 - Each proposal saves something. Once it's named, it can be adopted that day unless something has
@@ -148,43 +174,44 @@ for it too.
 - A change to a role gives nobody a right that the role won't have, and takes none that another role
   or a direct grant still gives. A grant that the role replaced earlier is gone, and protects nothing.
 
-**What the proofs leave out**
+**The proofs leave some things out.**
 - A request that they say will work can still fail: for time, size or memory, on a disk fault, or by a
-  check below. REVIEWS.md has a case within the quota where dissolving or changing a role fails.
+  check below. The 413 under Limits is such a case.
 - They assume that the server library and its tables work as documented, and that different near
   misses or effects never have the same id or fingerprint. Those are 128 bits of SHA-256.
 - That a handler passes its request to these functions and sends back their answer is only tested. So
   are reading and writing JSON, and working out today's date, ids and fingerprints.
 
-**Checked on every change,** which saves nothing if it fails
+**These are checked at each write,** which saves nothing if one fails.
 - Each person's new history entries list just the rights that they gained or lost, with their end dates.
 - People are members only of adopted roles, and changes wait only for those.
 - Nothing is added beyond the room for people and rights.
 
-**Only tested**
-- That the search finds good roles. It's greedy, so they needn't be the best possible.
-- That the people shown in a proposal are those who join, until the days shown.
-- That proposals adopted in the list's order each save just what they say, and then leave no bundle
+**These are only tested.**
+- The search finds good roles. It's greedy, so they needn't be the best possible.
+- The people shown in a proposal are those who join, until the days shown.
+- Proposals that are adopted in the list's order each save just what they say, and then leave no bundle
   that three people share and nobody rejected. Tests look for one of any size, in drawn histories of
   up to 16 rights.
-- That named proposals come first, in the order that they were named, and keep their people.
-- That the search's shortcuts for large accounts give the same proposals as the plain way.
-- That a split is refused for a part only if the list wouldn't have it, and answers as the list does.
-- Naming, splitting, which near misses are offered, and that one can be approved until it has changed
-  or been declined.
-- That a change does what it asked for: who is in the role afterward and until when, which grants are
+- Named proposals come first, in the order that they were named, and keep their people.
+- The search's shortcuts for large accounts give the same proposals as the plain way.
+- Naming and splitting work as described. A split is refused for a part only if the list wouldn't have it,
+  and answers as the list does.
+- The right near misses are offered, and one can be approved until it has changed or been declined.
+- A change does what it asked for: who is in the role afterward and until when, which grants are
   replaced, and what that saves. Tests compare those with a plain model, in drawn histories.
-- Which changes are refused, that one can be approved while its effects stay the same, that waiting
-  changes follow their role, and who may drop one.
-- Which lists of changes are refused and at which place, that a refusal alters nothing, the order in
-  which a list is made, and the roles' ids in its answer.
-- Which names are refused, and that whoever is loaded can be looked up, lose a right and be removed, even
-  with a name that was saved before it was ruled out.
-- That requests fit their time and memory at full size, for some shapes of grants. slow/ has more
-  shapes, the slowest one and the slowest lists of changes, which are run by hand.
-- That only a later owner can remove an owner, so that one remains.
-- Passwords and sessions, who can make an administrator or remove an account, which other routes a team
-  lead may call, and that a guest learns nothing of who holds what, even from a refusal.
-- That acknowledged changes to people, roles, decisions and waiting requests survive crashes and disk
-  faults, that none is left half done, even a list, and that racing decisions or approvals don't
-  mix.
+- The right changes are refused, and one can be approved while its effects stay the same. Waiting changes
+  follow their role, and only an administrator or the asker can drop one.
+- A list of changes is made in order, and is answered with its roles' ids. If it's refused, the refusal
+  names the right place, and nothing is altered.
+- The right names are refused. Whoever is loaded can be looked up, lose a right and be removed, even with
+  a name that was saved before it was ruled out.
+- Ids and fingerprints stay the same from one build to the next. Pages and retries work as described.
+- Requests fit their time and memory at full size, for some shapes of grants. slow/ has more shapes, the
+  slowest one and the slowest lists of changes, which are run by hand.
+- Only a later owner can remove an owner, so one remains.
+- Passwords and sessions work, and accounts are added and removed only by a higher rank. A team lead can
+  call just the routes that are open to anyone signed in, and a guest learns nothing of who holds what,
+  even from a refusal.
+- Acknowledged changes to people, roles, decisions and waiting requests survive crashes and disk faults.
+  None is left half done, even a list, and racing decisions or approvals don't mix.
