@@ -2,7 +2,7 @@
 import error
 import json { Json }
 import time
-import ./names { GivenName, Name, PersonName }
+import ./names { Name, check_given, check_person }
 import ./rights { Bundle, Right }
 
 // `company` is needed only for someone who isn't known yet.
@@ -27,16 +27,16 @@ pub fn ChangeRequest.adds_anything(self) -> Bool {
 
 fn ChangeRequest.check_new_names(self) {
   for at, new in @add_rights {
-    names.check<GivenName>(new.repository, "add_rights[{at}].repository")
-    names.check<GivenName>(new.permission, "add_rights[{at}].permission")
+    check_given(new.repository, "add_rights[{at}].repository")
+    check_given(new.permission, "add_rights[{at}].permission")
   }
 
   for at, new in @add_people {
-    names.check<PersonName>(new.person, "add_people[{at}].person")
-    if new.company is some(company) { names.check<GivenName>(company, "add_people[{at}].company") }
+    check_person(new.person, "add_people[{at}].person")
+    if new.company is some(company) { check_given(company, "add_people[{at}].company") }
   }
 
-  if @name is some(name) { names.check<GivenName>(name, "name") }
+  if @name is some(name) { check_given(name, "name") }
 }
 
 // Fails if the request would make no sense for any role.

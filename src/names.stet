@@ -45,10 +45,20 @@ fn fits_a_path(name: Str) -> Bool {
 
 const segment_ends = ascii_set(`\;`)
 
-// Refuses a name that isn't a T, just as a request is refused whose `field` has that type. Only
-// reading a value gives the message of the rule that it breaks.
-pub fn check<T: Json + Owned>(name: Str, field: Str) {
+// These refuse a name just as a request is refused whose `field` has that type.
+pub fn check_given(name: Name, field: Str) {
+  if GivenName.of(name) is none { fail refusal<GivenName>(name, field) }
+}
+
+pub fn check_person(name: Name, field: Str) {
+  if PersonName.of(name) is none { fail refusal<PersonName>(name, field) }
+}
+
+// Only reading a name as its type gives the message of the rule that it breaks.
+fn refusal<T: Json + Owned>(name: Str, field: Str) -> error.Error {
   _ = json.decode<T>(json.quote(name)) catch e {
-    fail error.with_field(error.bad_request(e.reason_as_sentence()), field)
+    return error.with_field(error.bad_request(e.reason_as_sentence()), field)
   }
+
+  panic("the name breaks one of the type's rules")
 }
